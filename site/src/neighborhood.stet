@@ -1,0 +1,47 @@
+// What has been painted on each cell, and what that means for snow.
+import ./grid { Cell, cell_count }
+
+pub type Ground = lawn | pavement | pile_lawn | building
+
+// A mark lies over the ground, so painting a pile across a hydrant doesn't remove the hydrant.
+pub type Mark = unmarked | hydrant | corner
+
+pub data Square { ground: Ground = :lawn, mark: Mark = :unmarked }
+
+pub data Neighborhood { squares: List<Square> } where squares.size == cell_count
+
+pub fn Neighborhood.new() -> Neighborhood {
+  Neighborhood { squares: List.filled(cell_count, Square {}) }
+}
+
+pub fn Neighborhood.is_paved(self, cell: Cell) -> Bool { @squares[cell].ground == :pavement }
+
+// The cells whose squares pass a test, in reading order.
+pub fn Neighborhood.cells_where(self, is_wanted: pure fn(Square) -> Bool) -> List<Cell> {
+  claim every cell: Cell { result.has(cell) == is_wanted(@squares[cell]) }
+  claim result.size == @squares.count(is_wanted)
+
+  var found = List<Cell>()
+  for cell, square in @squares {
+    if is_wanted(square) { found.push(cell) }
+  }
+
+  found
+}
+
+// A corner has to stay clear, and so do a hydrant and the eight cells around it.
+pub spec fn Neighborhood.must_stay_clear(self, cell: Cell) -> Bool {
+  @squares[cell].mark == :corner
+    or any other: Cell { @squares[other].mark == :hydrant and grid.touch(cell, other) }
+}
+
+// For each cell, whether it has to stay clear.
+pub fn Neighborhood.keep_clear(self) -> List<Bool> {
+  claim result.size == cell_count
+  claim every cell: Cell { result[cell] == @must_stay_clear(cell) }
+
+  hydrants = @cells_where(square => square.mark == :hydrant)
+  List.filled_by(cell_count, cell => {
+    @squares[cell].mark == :corner or hydrants.any(hydrant => grid.touch(cell, hydrant))
+  })
+}

@@ -1,0 +1,52 @@
+// A neighborhood as lines of text, with a character for each cell. Plans are saved like this.
+import ./grid
+import ./neighborhood { Ground, Mark, Neighborhood, Square }
+
+table symbol(ground: Ground, mark: Mark) -> u8 {
+  :lawn      | :unmarked => '.'
+  :lawn      | :hydrant  => 'H'
+  :lawn      | :corner   => 'X'
+  :pile_lawn | :unmarked => 'o'
+  :pile_lawn | :hydrant  => 'h'
+  :pile_lawn | :corner   => 'x'
+  :pavement  | :unmarked => '='
+  :pavement  | :hydrant  => '!'
+  :pavement  | :corner   => '+'
+  :building  | :unmarked => '#'
+  :building  | :hydrant  => '$'
+  :building  | :corner   => '%'
+}
+
+fn square_for(character: u8) -> Square? {
+  for ground in Ground.all {
+    for mark in Mark.all {
+      if symbol(ground, mark) == character { return Square { ground, mark } }
+    }
+  }
+
+  none
+}
+
+pub fn write(map: Neighborhood) -> List<Text> {
+  var lines: List<Text> = List.filled(grid.rows, "")
+  for cell, square in map.squares {
+    lines[grid.row_of(cell)].push(symbol(square.ground, square.mark))
+  }
+
+  lines
+}
+
+// Whatever the lines leave out is lawn. Returns none if they're too large for the grid, or have a
+// character that stands for nothing.
+pub fn read(lines: [Text]) -> Neighborhood? {
+  if lines.size > grid.rows { return none }
+  var map = Neighborhood()
+  for row, line in lines {
+    if line.size > grid.columns { return none }
+    for column, character in line.bytes {
+      map.squares[grid.cell_at(column, row)] = try square_for(character)
+    }
+  }
+
+  map
+}
