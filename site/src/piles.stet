@@ -1,0 +1,86 @@
+// Finds the piles. Each is one connected patch of the lawn that may take snow.
+import ./grid { Cell, cell_count }
+import ./neighborhood { Neighborhood }
+
+pub spec fn may_pile_on(map: Neighborhood, cell: Cell) -> Bool {
+  map.squares[cell].ground == :pile_lawn and not map.must_stay_clear(cell)
+}
+
+spec fn one_if(condition: Bool) -> Int {
+  if condition { 1 } else { 0 }
+}
+
+spec fn times_in(pile: [Cell], cell: Cell) -> Int { pile.count(other => other == cell) }
+
+spec fn piles_with(piles: [List<Cell>], cell: Cell) -> Int {
+  piles.sum(pile => times_in(pile, cell))
+}
+
+// The cells of each pile. The piles are in the reading order of their first cells.
+pub fn find(map: Neighborhood) -> List<List<Cell>> {
+  claim every pile in result {
+    every cell in pile { may_pile_on(map, cell) }
+  }
+
+  // No cell is left out, and none counts twice toward a capacity.
+  claim every cell: Cell { piles_with(result, cell) == one_if(may_pile_on(map, cell)) }
+
+  keep_clear = map.keep_clear()
+  var is_free = List.filled_by(cell_count, cell => {
+    map.squares[cell].ground == :pile_lawn and not keep_clear[cell]
+  })
+
+  var piles = List<List<Cell>>()
+  for start in 0..cell_count {
+    invariant every pile in piles {
+      every cell in pile { may_pile_on(map, cell) }
+    }
+
+    invariant every cell: Cell {
+      if is_free[cell] { cell >= start and may_pile_on(map, cell) }
+    }
+
+    invariant every cell: Cell {
+      piles_with(piles, cell) + one_if(is_free[cell]) == one_if(may_pile_on(map, cell))
+    }
+
+    if is_free[start] { piles.push(take_patch(edit is_free, start)) }
+  }
+
+  piles
+}
+
+// Returns the free cells that are connected to `start`, which are then no longer free.
+fn take_patch(edit is_free: List<Bool>, start: Cell) -> List<Cell> {
+  require is_free.size == cell_count and is_free[start]
+  claim is_free.size == cell_count and not is_free[start]
+  claim every cell: Cell {
+    times_in(result, cell) + one_if(is_free[cell]) == one_if((old is_free)[cell])
+  }
+
+  claim every cell in result { (old is_free)[cell] }
+  claim every cell: Cell {
+    if is_free[cell] { (old is_free)[cell] }
+  }
+
+  var patch: List<Cell> = [start], visited = 0
+  is_free[start] = false
+  while visited < patch.size {
+    for cell in grid.neighbors(patch[visited]) {
+      if is_free[cell] {
+        is_free[cell] = false
+        patch.push(cell)
+      }
+    }
+
+    visited += 1
+  }
+
+  patch
+}
+
+// Piles are lettered as a spreadsheet's columns are: A to Z, and then AA.
+pub fn letter(pile: Int) -> Text {
+  last = "{Char(u8('A' + pile % 26))}"
+  if pile < 26 { last } else { letter(pile / 26 - 1) + last }
+}

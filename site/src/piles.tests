@@ -1,0 +1,17 @@
+import ./helpers { drawn }
+
+fn sizes(lines: [Text]) -> List<Int> { find(drawn(lines)).map(pile => Int(pile.size)) }
+
+expect sizes([]) == []
+expect sizes(["o.o", "ooo"]) == [5]
+
+test "patches that meet only at a corner are separate piles" {
+  expect sizes(["oo.", "..o"]) == [2, 1]
+}
+
+test "a hydrant or a corner cuts a patch in two" {
+  expect sizes(["ooohoo"]) == [2, 1]
+  expect sizes(["oooxoo"]) == [3, 2]
+}
+
+expect [0, 25, 26, 27, 701, 702].map(pile => letter(pile)) == ["A", "Z", "AA", "AB", "ZZ", "AAA"]
