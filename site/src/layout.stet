@@ -1,0 +1,82 @@
+// Which piles each paved cell can send its snow to. This doesn't depend on the weather.
+import ./grid { Cell }
+import ./neighborhood { Neighborhood }
+import ./piles
+import ./routes { Routes }
+
+pub data Pile { cells: List<Cell>, routes: Routes }
+
+// A pile, by its place in the layout's list, and how far away it is.
+pub data Choice { pile: Size, steps: Int }
+
+// A paved cell, and the piles that are in its reach, nearest first.
+pub data Source { cell: Cell, choices: List<Choice> }
+
+pub type Layout {
+  pub readonly map: Neighborhood,
+  pub readonly piles: List<Pile>,
+  // These are in the order that they're plowed, which begins with the cells nearest to a pile.
+  pub readonly sources: List<Source>,
+}
+  // No pile covers a cell that has to stay clear, and no route leaves the pavement.
+  claim every pile in @piles {
+    every cell in pile.cells { piles.may_pile_on(@map, cell) }
+  }
+  claim every pile in @piles { pile.routes.lead_to(pile.cells, @map) }
+  // Each paved cell is plowed once, and only toward piles that it has a route to.
+  claim @sources.size == @map.squares.count(square => square.ground == :pavement)
+  claim every cell: Cell {
+    @map.is_paved(cell) == any source in @sources { source.cell == cell }
+  }
+  claim every source in @sources { are_choices_for(source.cell, source.choices, @piles) }
+
+// The choices are just the piles that the cell has a route to, nearest first.
+pub spec fn are_choices_for(cell: Cell, choices: [Choice], among: [Pile]) -> Bool {
+  (every choice in choices {
+    choice.pile < among.size and among[choice.pile].routes.ways[cell]?.steps == choice.steps
+  })
+    and (every pile in 0..among.size {
+      among[pile].routes.ways[cell] is none or any choice in choices { choice.pile == pile }
+    })
+    and every i in 1..choices.size { choices[i - 1].steps <= choices[i].steps }
+}
+
+pub fn Layout.new(map: Neighborhood, max_steps: Size) -> Layout {
+  claim result.map == map
+  claim every pile in result.piles {
+    pile.routes.end_within(max_steps) and pile.routes.are_shortest(pile.cells, map, max_steps)
+  }
+
+  found = piles.find(map).map(cells => Pile { cells, routes: routes.find(map, cells, max_steps) })
+  paved = map.cells_where(square => square.ground == :pavement)
+  var sources = paved.map(cell => Source { cell, choices: choices_for(cell, found) })
+  sources.sort_by(source => source.choices.first()?.steps else 0)
+  Layout { map, piles: found, sources }
+}
+
+// Of two piles that are equally near, the one with the earlier letter comes first.
+fn choices_for(cell: Cell, among: [Pile]) -> List<Choice> {
+  claim are_choices_for(cell, result, among)
+
+  var choices = List<Choice>()
+  for pile in 0..among.size {
+    if among[pile].routes.ways[cell] is some(way) {
+      choices.push(Choice { pile, steps: way.steps })
+    }
+  }
+
+  choices.sort_by(choice => choice.steps)
+  choices
+}
+
+pub fn Source.nearest_pile(self) -> Size? { @choices.first()?.pile }
+
+// How many paved cells go to this pile while every pile has room. For none, it's how many have no
+// pile in reach.
+pub fn Layout.cells_served_by(self, pile: Size?) -> Int {
+  @sources.count(source => source.nearest_pile() == pile)
+}
+
+pub fn Layout.can_reach(self, pile: Size) -> Bool {
+  @sources.any(source => @piles[pile].routes.ways[source.cell] is not none)
+}
