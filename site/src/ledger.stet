@@ -1,0 +1,81 @@
+// The account of a winter's snow. A unit is what one inch of snowfall leaves on one cell.
+import ./layout { Choice }
+
+pub type Percent = Int where 1 <= it <= 100, "Enter a whole percentage from 1 to 100."
+
+pub data Stock { capacity: Int, load: Int }
+
+pub fn Stock.has_room(self) -> Bool { @load < @capacity }
+
+// Rounded down, so that only a full pile is at 100.
+pub fn Stock.percent_full(self) -> Int { @load * 100 / @capacity }
+
+// Other files can't write these fields, so the functions here are all that have to keep the rules.
+pub type Ledger {
+  pub readonly piles: List<Stock>,
+  pub readonly cleared: Int = 0,
+  pub readonly melted: Int = 0,
+  pub readonly hauled: Int = 0,
+}
+  // A pile never exceeds its capacity.
+  claim every pile in @piles { 0 <= pile.load <= pile.capacity }
+  // All snow cleared equals what is piled, melted and hauled away.
+  claim @cleared == @piles.sum(pile => pile.load) + @melted + @hauled
+  claim @melted >= 0 and @hauled >= 0
+
+pub fn Ledger.new(capacities: [Int]) -> Ledger {
+  proved require every capacity in capacities { capacity >= 0 }
+  claim result.has_capacities(capacities) and result.cleared == 0 and result.hauled == 0
+
+  Ledger { piles: capacities.map(capacity => Stock { capacity, load: 0 }) }
+}
+
+pub spec fn Ledger.has_capacities(self, capacities: [Int]) -> Bool {
+  @piles.size == capacities.size
+    and every i in 0..@piles.size { @piles[i].capacity == capacities[i] }
+}
+
+pub spec fn Ledger.has_same_piles_as(self, other: Ledger) -> Bool {
+  @piles.size == other.piles.size
+    and every i in 0..@piles.size { @piles[i].capacity == other.piles[i].capacity }
+}
+
+pub fn Ledger.piled(self) -> Int {
+  claim result + @melted + @hauled == @cleared
+
+  @piles.sum(pile => pile.load)
+}
+
+// Puts one unit on the first of these piles that has room, and returns that pile. If they're all
+// full, the unit is hauled away.
+pub fn Ledger.clear_unit(edit self, choices: [Choice]) -> Size? {
+  proved require every choice in choices { choice.pile < @piles.size }
+  claim result == choices.first_where(choice => (old @piles)[choice.pile].has_room())?.pile
+  claim @cleared == old @cleared + 1 and @melted == old @melted and @has_same_piles_as(old self)
+  claim every i in 0..@piles.size {
+    @piles[i].load == (old @piles)[i].load + (if result == i { 1 } else { 0 })
+  }
+
+  // Nobody pays to haul snow that a pile in reach had room for.
+  claim @hauled == old @hauled
+    or every choice in choices { @piles[choice.pile].load == @piles[choice.pile].capacity }
+
+  chosen = choices.first_where(choice => @piles[choice.pile].has_room())?.pile
+  if chosen is some(pile) { @piles[pile].load += 1 } else { @hauled += 1 }
+  @cleared += 1
+  chosen
+}
+
+// Each pile loses its share, rounded down so that a thaw never promises room that isn't there.
+pub fn Ledger.thaw(edit self, percent: Percent) {
+  claim @cleared == old @cleared and @hauled == old @hauled and @has_same_piles_as(old self)
+  claim every i in 0..@piles.size {
+    @piles[i].load == (old @piles)[i].load - (old @piles)[i].load * percent / 100
+  }
+
+  for i in 0..@piles.size {
+    loss = @piles[i].load * percent / 100
+    @piles[i].load -= loss
+    @melted += loss
+  }
+}
