@@ -1,0 +1,123 @@
+// Plays a winter out on a layout, one storm or thaw at a time.
+import ./equipment { Equipment }
+import ./layout { Layout }
+import ./ledger { Ledger }
+import ./weather { Weather }
+
+// Some of one cell's snow, and the pile that took it, or none if it was hauled.
+pub data Delivery { pile: Size?, units: Int }
+
+// Where the snow of one storm went.
+pub data Traffic {
+  // For each of the layout's sources, its deliveries in the order that they were made.
+  deliveries: List<List<Delivery>>,
+  // For each pile, the inch of the storm in which it first had to turn snow away.
+  overflow_inches: List<Int?>,
+}
+
+// One storm or thaw, and the ledger on each side of it.
+pub data Stage { before: Ledger, after: Ledger, traffic: Traffic, truckloads: Int }
+
+pub fn Stage.cleared(self) -> Int { @after.cleared - @before.cleared }
+
+pub fn Stage.melted(self) -> Int { @after.melted - @before.melted }
+
+pub fn Stage.hauled(self) -> Int { @after.hauled - @before.hauled }
+
+pub spec fn Stage.fits(self, layout: Layout, equipment: Equipment) -> Bool {
+  @after.piles.size == layout.piles.size and every i in 0..layout.piles.size {
+    @after.piles[i].load <= @after.piles[i].capacity
+      and @after.piles[i].capacity == equipment.capacity_of(layout.piles[i].cells.size)
+  }
+}
+
+// Stage 0 is the bare ground before the winter, and stage n follows its nth storm or thaw.
+pub fn play(layout: Layout, winter: [Weather], equipment: Equipment) -> List<Stage> {
+  claim result.size == winter.size + 1
+  claim every stage in result { stage.fits(layout, equipment) }
+
+  // Every inch that has fallen on the pavement has been cleared.
+  claim every n in 0..result.size {
+    result[n].after.cleared == layout.sources.size * winter[..n].sum(weather => weather.inches())
+  }
+
+  // Trucks don't wait for the next storm, so each storm's last load counts even if it isn't full.
+  claim every stage in result { stage.truckloads == equipment.truckloads_for(stage.hauled()) }
+  claim every n in 1..result.size { result[n].before == result[n - 1].after }
+
+  var stages: List<Stage> = [bare_ground(layout, equipment)]
+  for done, weather in winter {
+    invariant stages.size == done + 1
+
+    stages.push(next_stage(stages[done].after, layout, weather, equipment))
+  }
+
+  stages
+}
+
+fn bare_ground(layout: Layout, equipment: Equipment) -> Stage {
+  empty = Ledger(layout.piles.map(pile => equipment.capacity_of(pile.cells.size)))
+  Stage { before: empty, after: empty, traffic: Traffic(layout), truckloads: 0 }
+}
+
+fn next_stage(before: Ledger, layout: Layout, weather: Weather, equipment: Equipment) -> Stage {
+  proved require before.piles.size == layout.piles.size
+  claim result.before == before and result.after.has_same_piles_as(before)
+  claim result.cleared() == layout.sources.size * weather.inches()
+
+  var after = before, traffic = Traffic(layout)
+  match weather {
+    // A storm is plowed an inch at a time, so every pile fills at its own true rate.
+    :storm(inches) => for inch in 1..=inches {
+      invariant after.has_same_piles_as(before)
+      invariant after.cleared == before.cleared + layout.sources.size * (inch - 1)
+
+      plow_inch(edit after, edit traffic, layout, inch)
+    }
+    :thaw(percent) => after.thaw(percent)
+  }
+
+  Stage {
+    before,
+    after,
+    traffic,
+    truckloads: equipment.truckloads_for(after.hauled - before.hauled),
+  }
+}
+
+fn plow_inch(edit account: Ledger, edit traffic: Traffic, layout: Layout, inch: Int) {
+  proved require account.piles.size == layout.piles.size
+  claim account.has_same_piles_as(old account)
+  claim account.cleared == old account.cleared + layout.sources.size
+
+  for index, source in layout.sources {
+    invariant account.cleared == old account.cleared + index
+
+    pile = account.clear_unit(source.choices)
+    traffic.note_delivery(index, pile)
+    for choice in source.choices {
+      if choice.pile == pile { break }
+      traffic.note_overflow(choice.pile, inch)
+    }
+  }
+}
+
+fn Traffic.new(layout: Layout) -> Traffic {
+  Traffic {
+    deliveries: List.filled(layout.sources.size, []),
+    overflow_inches: List.filled(layout.piles.size, none),
+  }
+}
+
+fn Traffic.note_delivery(edit self, source: Size, pile: Size?) {
+  edit made = @deliveries[source]
+  if edit made.last() is some(latest) and latest.pile == pile {
+    latest.units += 1
+  } else {
+    made.push(Delivery { pile, units: 1 })
+  }
+}
+
+fn Traffic.note_overflow(edit self, pile: Size, inch: Int) {
+  if @overflow_inches[pile] is none { @overflow_inches[pile] = inch }
+}
