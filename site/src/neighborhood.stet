@@ -1,5 +1,6 @@
 // What has been painted on each cell, and what that means for snow.
 import ./grid { Cell, cell_count }
+import ./sketch
 
 pub type Ground = lawn | pavement | pile_lawn | building
 
@@ -9,6 +10,12 @@ pub type Mark = unmarked | hydrant | corner
 pub data Square { ground: Ground = :lawn, mark: Mark = :unmarked }
 
 pub data Neighborhood { squares: List<Square> } where squares.size == cell_count
+
+pub Neighborhood is StandIn {
+  fn stand_in(self) -> List<Text> { sketch.write(self) }
+
+  fn from_stand_in(take lines: List<Text>) -> Neighborhood? { sketch.read(lines) }
+}
 
 pub fn Neighborhood.new() -> Neighborhood {
   Neighborhood { squares: List.filled(cell_count, Square {}) }

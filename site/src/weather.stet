@@ -11,3 +11,14 @@ pub fn Weather.inches(self) -> Int {
     :thaw(_) => 0
   }
 }
+
+pub fn Weather.kind(self) -> Text {
+  if self is :storm(_) { "Storm" } else { "Thaw" }
+}
+
+pub fn Weather.amount(self) -> Text {
+  match self {
+    :storm(inches) => "{inches} in"
+    :thaw(percent) => "−{percent}%"
+  }
+}

@@ -1,0 +1,50 @@
+// All that the secretary decides. This is what's saved, and everything else is worked out from it.
+import json { Json }
+import ./equipment { Equipment }
+import ./neighborhood { Neighborhood }
+import ./weather { Weather }
+
+// That's more than two a week from November to March, and keeps a forecast quick.
+pub const max_events = 50
+
+pub data Event { key id: Int, name: Text, weather: Weather }
+
+pub data Plan { name: Text, map: Neighborhood, winter: List<Event>, equipment: Equipment }
+  where winter.size <= max_events and have_own_ids(winter)
+
+pub Plan is Json
+
+fn have_own_ids(events: [Event]) -> Bool {
+  events.all(event => events.count(other => other.id == event.id) == 1)
+}
+
+pub fn Plan.title(self) -> Text {
+  if @name.is_blank() { "Our neighborhood" } else { @name.trim() }
+}
+
+// What to call a stage of the winter. Stage 0 comes before the first event.
+pub fn Plan.stage_name(self, stage: Int) -> Text {
+  if stage == 0 { return "Before the snow" }
+  event = @winter[stage - 1]
+  if not event.name.is_blank() { return event.name.trim() }
+  kind = event.weather.kind()
+  "{kind} {@winter[..stage].count(other => other.weather.kind() == kind)}"
+}
+
+// Does nothing if the winter is full.
+pub fn Plan.add_event(edit self, weather: Weather) {
+  if @winter.size == max_events { return }
+  var id = 1
+  while @winter.any(event => event.id == id) { id += 1 }
+  @winter.push(Event { id, name: "", weather })
+}
+
+pub fn Plan.remove_event(edit self, id: Int) { @winter.retain(event => event.id != id) }
+
+pub fn Plan.rename_event(edit self, id: Int, name: Str) {
+  if @winter.find_where(event => event.id == id) is some(at) { @winter[at].name = name }
+}
+
+pub fn Plan.set_weather(edit self, id: Int, weather: Weather) {
+  if @winter.find_where(event => event.id == id) is some(at) { @winter[at].weather = weather }
+}
