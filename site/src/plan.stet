@@ -10,12 +10,15 @@ pub const max_events = 50
 pub data Event { key id: Int, name: Text, weather: Weather }
 
 pub data Plan { name: Text, map: Neighborhood, winter: List<Event>, equipment: Equipment }
-  where winter.size <= max_events and have_own_ids(winter)
+  where winter.size <= max_events
 
 pub Plan is Json
 
-fn have_own_ids(events: [Event]) -> Bool {
-  events.all(event => events.count(other => other.id == event.id) == 1)
+// Reads a saved plan, which someone may have edited by hand.
+pub fn Plan.parse(text: Str) -> Plan? {
+  plan = try json.try_decode<Plan>(text)
+  ids = Set.of(plan.winter.map(event => event.id))
+  if ids.size == plan.winter.size { plan } else { none }
 }
 
 pub fn Plan.title(self) -> Text {

@@ -1,7 +1,7 @@
 import ./example
 
 test "a plan reads back as it was saved" {
-  expect json.try_decode<Plan>(json.encode(example.alder_court())) == example.alder_court()
+  expect Plan.parse(json.encode(example.alder_court())) == example.alder_court()
 }
 
 test "a damaged plan is refused" {
@@ -13,7 +13,7 @@ test "a damaged plan is refused" {
     ("XX", "??"),
   )
   saved = json.encode(example.alder_court())
-  expect json.try_decode<Plan>(saved.replace(good, bad)) is none
+  expect Plan.parse(saved.replace(good, bad)) is none
 }
 
 test "an event with no name is numbered among its kind" {
