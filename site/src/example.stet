@@ -17,10 +17,10 @@ const map_lines: List<Text> = [
   "............====...........oo============oooo...",
   "....#####....==....#####...oo============oooo...",
   "....#####==========#####.....============oooo...",
-  "....#####....==....#####..........==............",
-  "....#####....==....#####..........==............",
-  "..oooooo...XX==XX...............XX==XX..........",
-  "..oooooo...XX==XX.........H.....XX==XX..........",
+  "ooo.#####....==....#####..........==............",
+  "ooo.#####....==....#####..........==............",
+  "ooo........XX==XX...............XX==XX..........",
+  "ooo........XX==XX.........H.....XX==XX..........",
   "================================================",
   "================================================",
   "....=...H...=...ooooooo.....=.......=.hoooo..=..",

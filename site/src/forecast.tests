@@ -1,5 +1,4 @@
 import random
-import ./equipment { Equipment }
 import ./example
 import ./grid
 import ./helpers { small_plan }

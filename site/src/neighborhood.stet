@@ -52,3 +52,14 @@ pub fn Neighborhood.keep_clear(self) -> List<Bool> {
     @squares[cell].mark == :corner or hydrants.any(hydrant => grid.touch(cell, hydrant))
   })
 }
+
+pub fn Neighborhood.keep_clear_cells(self) -> List<Cell> {
+  claim every cell: Cell { result.has(cell) == @must_stay_clear(cell) }
+
+  var found = List<Cell>()
+  for cell, is_clear in @keep_clear() {
+    if is_clear { found.push(cell) }
+  }
+
+  found
+}

@@ -1,0 +1,140 @@
+// The drawing of the neighborhood at one stage of the winter.
+import ../forecast { Forecast }
+import ../grid { Cell }
+import ../layout { Pile }
+import ../ledger { Stock }
+import ../neighborhood { Neighborhood }
+import ../piles
+import ../shapes { center_x, center_y }
+import ../zones { Zones }
+
+// The style sheet has this many colors for piles, as the classes tint-0 and so on.
+pub const tints = 8
+
+pub view Map(forecast: Forecast, stage: Int, children: view(), ...svg) {
+  live map = forecast.layout.map
+  live stocks = forecast.stages[stage].after.piles
+  live zones = Zones(forecast.layout, forecast.stages[stage])
+
+  <svg class="map" viewBox="0 0 {shapes.width} {shapes.height}" ...>
+    <Patterns/>
+    <rect class="lawn" width={shapes.width} height={shapes.height}/>
+    <rect fill="url(#grid)" width={shapes.width} height={shapes.height}/>
+    <path class="pavement" d={shapes.area(@map.cells_where(square => square.ground == :pavement))}/>
+    <path class="hauled" d={shapes.area(@zones.hauled)}/>
+    for index, pile in forecast.layout.piles key index {
+      <g class="tint-{index % tints}" data-pile={piles.letter(index)}>
+        <Zone pile={pile} cells={@zones.by_pile[index]}/>
+        <Mound cells={pile.cells} stock={@stocks[index]}/>
+      </g>
+    }
+    <Buildings map={@map}/>
+    <KeepClear map={@map}/>
+    <Scale/>
+    for index, pile in forecast.layout.piles key index {
+      <Label index={index} at={shapes.middle(pile.cells)} stock={@stocks[index]}/>
+    }
+    children()
+  </svg>
+}
+
+view Patterns() {
+  <defs>
+    <pattern id="grid" width="10" height="10" patternUnits="userSpaceOnUse">
+      <path class="grid-line" d="M10 0H0V10"/>
+    </pattern>
+    <pattern id="haul" width="5" height="5" patternUnits="userSpaceOnUse">
+      <rect width="5" height="5" fill="#a3242b"/>
+      <circle cx="2.5" cy="2.5" r="0.8" fill="#ffd9d6"/>
+    </pattern>
+    <pattern
+      id="stripes"
+      width="3.5"
+      height="3.5"
+      patternUnits="userSpaceOnUse"
+      patternTransform="rotate(45)"
+    >
+      <rect width="3.5" height="3.5" fill="#ffd452" opacity="0.25"/>
+      <rect width="1.2" height="3.5" fill="#e8a800" opacity="0.8"/>
+    </pattern>
+    <radialGradient id="snow" cx="0.38" cy="0.32" r="0.75">
+      <stop offset="0.45" stop-color="#ffffff"/>
+      <stop offset="1" stop-color="#dfe9f5"/>
+    </radialGradient>
+  </defs>
+}
+
+// The pavement whose snow goes to one pile, with an arrow on each cell for the way to push it.
+view Zone(pile: Pile, cells: [Cell]) {
+  live arrows =
+    cells.filter_map(cell => pile.routes.ways[cell].map(way => shapes.arrow(cell, way.next)))
+
+  <path class="zone" d={shapes.area(cells)}/>
+  <path class="arrows" d={@arrows.join("")}/>
+}
+
+view Mound(cells: [Cell], stock: Stock) {
+  <path class="pile-edge" d={shapes.area(cells)}/>
+  <path class="pile-lawn" d={shapes.area(cells)}/>
+  <g class="mound">
+    for lump in shapes.lumps(cells, F64(stock.load) / F64(stock.capacity)) {
+      <circle class="lump" cx={lump.at.x} cy={lump.at.y} r={lump.radius}/>
+    }
+  </g>
+}
+
+view Buildings(map: Neighborhood) {
+  live cells = map.cells_where(square => square.ground == :building)
+
+  <path class="building-shadow" transform="translate(1.5 2)" d={shapes.area(@cells)}/>
+  <path class="building" d={shapes.area(@cells)}/>
+  for index, block in shapes.blocks(@cells) key index {
+    (south, east) = block.roof_faces()
+    <path class="roof-south" d={south}/>
+    <path class="roof-east" d={east}/>
+  }
+}
+
+view KeepClear(map: Neighborhood) {
+  live cells = map.keep_clear_cells()
+  live unused_lawn = @cells.filter(cell => map.squares[cell].ground == :pile_lawn)
+
+  <path class="unused-lawn" d={shapes.area(@unused_lawn)}/>
+  <path class="keep-clear" d={shapes.area(@cells)}/>
+  for cell in map.cells_where(square => square.mark == :hydrant) key cell {
+    <g class="hydrant" transform="translate({center_x(cell)} {center_y(cell)})">
+      <circle r="5.2"/>
+      <path d="M-1.7 -1.6a1.7 2 0 0 1 3.4 0v.7h1.1v1.6h-1.1v1.8h.8v1h-5v-1h.8v-1.8h-1.1v-1.6h1.1z"/>
+    </g>
+  }
+}
+
+view Label(index: Int, at: shapes.Point, stock: Stock) {
+  live gauge = if stock.load == 0 {
+    ""
+  } else if stock.has_room() {
+    " {stock.percent_full()}%"
+  } else {
+    " full"
+  }
+
+  live words = piles.letter(index) + @gauge
+  live half_width = 4 + 2 * @words.size
+  live x = at.x.clamp(F64(@half_width), F64(shapes.width - @half_width))
+
+  <g
+    class="label tint-{index % tints}"
+    class.full={not stock.has_room()}
+    transform="translate({@x} {at.y})"
+  >
+    <rect x={-@half_width} y="-5" width={2 * @half_width} height="10" rx="5"/>
+    <text y="2.3">{@words}</text>
+  </g>
+}
+
+view Scale() {
+  <g class="scale" transform="translate({shapes.width - 60} 12)">
+    <path d="M0 -2v2h50v-2"/>
+    <text x="25" y="-2.5">"50 ft"</text>
+  </g>
+}
