@@ -11,3 +11,10 @@
 .tint-5 { --tint: #bb3f94; }
 .tint-6 { --tint: #587d16; }
 .tint-7 { --tint: #4d4fb8; }
+
+html, body { background: light-dark(#f1f5fa, #0e141e); }
+
+.panel { min-width: 0; overflow: hidden; border: 1px solid var(--border); border-radius: 14px; background: var(--card); }
+
+/* A pile's letter, on its color. */
+.letter { display: inline-grid; place-items: center; min-width: 1.9rem; height: 1.9rem; border-radius: 1rem; color: #fff; background: var(--tint); }

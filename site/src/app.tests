@@ -1,7 +1,74 @@
-import test_tabs { css, open_tab }
+import test_tabs { css, open_tab, wait }
+import ./helpers { small_plan }
+import ./page_helpers { open_lane, open_plan, path_of, text_of }
 
-test "the example's piles and hydrants are on the map" with test_tabs {
+with test_tabs
+
+test "the example's piles and hydrants are on the map" {
   tab = open_tab("/")
   expect tab.count(css(".map .label")) == 6
   expect tab.count(css(".map .hydrant")) == 4
+}
+
+test "the page opens at the first overflow, with the winter's totals" {
+  tab = open_lane()
+  expect text_of(tab, ".verdict h2") == "Pile A overflows first"
+  expect tab.is_visible("That happens at inch 11 of “Storm 1”.")
+  expect text_of(tab, ".totals dd") == "2 | $200 | 24 in"
+  expect tab.is_visible("Piles after “Storm 1”")
+  expect text_of(tab, ".gauges .load") == "20 of 20 units | 28 of 40 units"
+  expect text_of(tab, ".gauges .percent") == "Full | 70%"
+  expect text_of(tab, ".gauges small")
+    == "Overflows at inch 11 of “Storm 1” | Overflows at inch 10 of “Storm 2”"
+  expect text_of(tab, ".map .label") == "A full | B 70%"
+}
+
+test "the map shows where each cell's snow is going" {
+  tab = open_lane()
+  expect path_of(tab, "[data-pile=B] .zone") == "M10 0h40v10h-40z"
+  tab.click("Show Thaw 1")
+  expect path_of(tab, "[data-pile=A] .zone") == "M10 0h20v10h-20z"
+  expect path_of(tab, "[data-pile=A] .arrows") == "M16 7L14 5L16 3M26 7L24 5L26 3"
+  expect path_of(tab, ".hauled") == ""
+  tab.click("Show Storm 2")
+  expect path_of(tab, ".hauled") == "M10 0h40v10h-40z"
+}
+
+test "the balance and the bars follow the stage" {
+  tab = open_lane()
+  tab.click("Show Thaw 1")
+  expect text_of(tab, ".balance") == "48 units cleared so far = 24 piled + 24 melted + 0 hauled"
+  tab.click("Show Storm 2")
+  expect text_of(tab, ".balance") == "96 units cleared so far = 60 piled + 24 melted + 12 hauled"
+  expect text_of(tab, ".stage .trucks") == "2"
+  for (part, height) in [("piled", "62.5%"), ("melted", "25%"), ("hauled", "12.5%")] {
+    expect tab.attribute(css(".stage:last-child .{part}"), "style") == "height: {height};"
+  }
+}
+
+test "playing runs from bare ground to the end, and stops" {
+  tab = open_lane()
+  tab.click("Play the winter")
+  expect tab.is_visible("Piles before the snow")
+  wait(2500ms)
+  expect tab.is_visible("Piles after “Thaw 1”")
+  wait(5s)
+  expect tab.is_visible("Piles after “Storm 2”") and tab.is_visible("Play the winter")
+}
+
+test "Stop or choosing a stage ends the playing" {
+  tab = open_lane()
+  tab.click("Play the winter")
+  wait(1s)
+  tab.click(each("Stop", "Show Storm 1"))
+  wait(10s)
+  expect tab.is_visible("Piles after “Storm 1”")
+}
+
+test "an empty plan says what to do" {
+  tab = open_plan(small_plan([], []))
+  tab.click("Play the winter")
+  wait(5s)
+  expect tab.is_visible("Nothing to plow yet")
+  expect text_of(tab, ".totals dd") == "0 | $0 | 0 in"
 }

@@ -1,0 +1,84 @@
+// Puts a forecast into sentences.
+import ./forecast { Forecast, Overflow }
+import ./grid
+import ./piles
+
+// As in "A", "A and B" or "A, B and C". A long list is cut short.
+pub fn letters(numbers: [Int]) -> Text {
+  names = numbers.map(pile => piles.letter(pile))
+  match names.size {
+    0 | 1 => names.join("")
+    2..=5 => "{names[..names.size - 1].join(", ")} and {names[names.size - 1]}"
+    else => "{names[..4].join(", ")} and {names.size - 4} more"
+  }
+}
+
+fn moment(forecast: Forecast, overflow: Overflow) -> Text {
+  "inch {overflow.inch} of “{forecast.plan.stage_name(overflow.stage)}”"
+}
+
+pub data Verdict { headline: Text, detail: Text, is_good: Bool = false }
+
+pub fn verdict(forecast: Forecast) -> Verdict {
+  if forecast.first_overflow() is some((overflow, first)) {
+    subject = if first.size == 1 {
+      "Pile {letters(first)} overflows"
+    } else {
+      "Piles {letters(first)} overflow"
+    }
+
+    Verdict { headline: "{subject} first", detail: "That happens at {moment(forecast, overflow)}." }
+  } else if forecast.layout.sources.is_empty() {
+    Verdict {
+      headline: "Nothing to plow yet",
+      detail: "Choose Pavement, and paint your streets and driveways.",
+    }
+  } else if forecast.layout.cells_served_by(none) == forecast.layout.sources.size {
+    Verdict {
+      headline: "The snow has nowhere to go",
+      detail: "Choose Pile lawn, and paint some beside the pavement.",
+    }
+  } else if forecast.inches() == 0 {
+    Verdict { headline: "No storms yet", detail: "Add a storm to the winter below." }
+  } else {
+    Verdict {
+      headline: "No pile overflows",
+      detail: "Every pile lasts the whole winter.",
+      is_good: true,
+    }
+  }
+}
+
+pub fn pile_fate(forecast: Forecast, pile: Int) -> Text {
+  if forecast.overflow_of(pile) is some(overflow) {
+    "Overflows at {moment(forecast, overflow)}"
+  } else if forecast.layout.can_reach(pile) {
+    "Lasts the winter"
+  } else {
+    "Touches no pavement"
+  }
+}
+
+pub fn square_feet(cells: Int) -> Text {
+  "{(cells * grid.cell_feet * grid.cell_feet).with_commas()} sq ft"
+}
+
+// What someone may not have meant to paint.
+pub fn warnings(forecast: Forecast) -> List<Text> {
+  var found = List<Text>()
+  stranded = forecast.layout.cells_served_by(none)
+  if stranded > 0 {
+    reach = forecast.plan.equipment.push_feet
+    found.push(
+      "{square_feet(stranded)} of pavement has no pile within a {reach} ft push, so its snow is always hauled."
+    )
+  }
+
+  map = forecast.layout.map
+  blocked = map.keep_clear_cells().count(cell => map.squares[cell].ground == :pile_lawn)
+  if blocked > 0 {
+    found.push("{square_feet(blocked)} of pile lawn stays empty for a hydrant or a corner.")
+  }
+
+  found
+}

@@ -1,0 +1,30 @@
+import ./helpers { small_plan }
+import ./weather { Weather }
+
+fn headline(line: Text, winter: [Weather]) -> Text {
+  verdict(Forecast(small_plan([line], winter))).headline
+}
+
+expect headline("o", [:storm(1)]) == "Nothing to plow yet"
+expect headline("o.=", [:storm(1)]) == "The snow has nowhere to go"
+expect headline("o=", [:thaw(1)]) == "No storms yet"
+expect headline("o=", [:storm(20)]) == "No pile overflows"
+expect headline("o=", [:storm(21)]) == "Pile A overflows first"
+expect headline("o=.o=.o=", [:storm(21)]) == "Piles A, B and C overflow first"
+
+expect letters([0, 1, 2, 3, 4, 5]) == "A, B, C, D and 2 more"
+
+test "each pile's fate is told" {
+  forecast = Forecast(small_plan(["o==.o=.o"], [:storm(12)]))
+  expect pile_fate(forecast, 0) == "Overflows at inch 11 of “Storm 1”"
+  expect pile_fate(forecast, 1) == "Lasts the winter"
+  expect pile_fate(forecast, 2) == "Touches no pavement"
+}
+
+test "stranded pavement and blocked lawn get a warning" {
+  expect warnings(Forecast(small_plan(["o=X"], []))) == []
+  expect warnings(Forecast(small_plan(["hoo=#==="], []))) == [
+    "300 sq ft of pavement has no pile within a 150 ft push, so its snow is always hauled.",
+    "200 sq ft of pile lawn stays empty for a hydrant or a corner.",
+  ]
+}
