@@ -1,0 +1,82 @@
+// What each tool does to the map, and which cells a stroke covers.
+import ./grid { Cell, cell_at, column_of, row_of }
+import ./neighborhood { Neighborhood, Square }
+
+pub table Tool | label: Str  | hint: Str {
+  look         | "Look"      | "Point at the pavement to follow its snow, or pick a tool and paint."
+  pavement     | "Pavement"  | "Drag over the streets, driveways and lots that have to be cleared."
+  pile_lawn    | "Pile lawn" | "Drag over lawn that can take snow. It has to touch the pavement."
+  building     | "Building"  | "Drag over houses, garages and anything else that blocks a plow."
+  hydrant      | "Hydrant"   | "Click to place a hydrant. No snow is piled within one cell of it."
+  corner       | "Corner"    | "Drag over the corners that drivers have to see across."
+  eraser       | "Eraser"    | "Takes off a hydrant or a corner. Elsewhere, it leaves plain lawn."
+}
+
+fn Tool.applied_to(self, square: Square) -> Square {
+  // Only the eraser can take away a hydrant, or let snow onto a corner.
+  claim if self != :eraser and square.mark == :hydrant { result.mark == :hydrant }
+  claim if self != :eraser and square.mark == :corner { result.mark != :unmarked }
+
+  match self {
+    :look => square
+    :pavement => Square { ..square, ground: :pavement }
+    :pile_lawn => Square { ..square, ground: :pile_lawn }
+    :building => Square { ..square, ground: :building }
+    :hydrant => Square { ..square, mark: :hydrant }
+    :corner if square.mark == :hydrant => square
+    :corner => Square { ..square, mark: :corner }
+    :eraser if square.mark == :unmarked => Square {}
+    :eraser => Square { ..square, mark: :unmarked }
+  }
+}
+
+pub table Shape | label: Str {
+  box           | "Box"
+  freehand      | "Freehand"
+}
+
+pub type Stroke { tool: Tool, shape: Shape, start: Cell, end: Cell, pub readonly cells: List<Cell> }
+
+pub fn Stroke.new(tool: Tool, shape: Shape, start: Cell) -> Stroke {
+  Stroke { tool, shape, start, end: start, cells: [start] }
+}
+
+pub fn Stroke.move_to(edit self, cell: Cell) {
+  if @tool == :hydrant {
+    @cells = [cell]
+  } else if @shape == :box {
+    @cells = box_between(@start, cell)
+  } else {
+    @cells += line_between(@end, cell).filter(passed => not @cells.has(passed))
+  }
+
+  @end = cell
+}
+
+pub fn Stroke.paint(self, edit map: Neighborhood) {
+  for cell in @cells { map.squares[cell] = @tool.applied_to(map.squares[cell]) }
+}
+
+fn box_between(a: Cell, b: Cell) -> List<Cell> {
+  var cells = List<Cell>()
+  for row in min(row_of(a), row_of(b))..=max(row_of(a), row_of(b)) {
+    for column in min(column_of(a), column_of(b))..=max(column_of(a), column_of(b)) {
+      cells.push(cell_at(column, row))
+    }
+  }
+
+  cells
+}
+
+// Each cell shares a side with the one before, so that a plow can follow a slanting street.
+fn line_between(from: Cell, to: Cell) -> List<Cell> {
+  (across, down) = (column_of(to) - column_of(from), row_of(to) - row_of(from))
+  var cells: List<Cell> = [from], x = 0, y = 0
+  while x != across or y != down {
+    crosses_column_first = (2 * x.abs() + 1) * down.abs() < (2 * y.abs() + 1) * across.abs()
+    if crosses_column_first { x += across.clamp(-1, 1) } else { y += down.clamp(-1, 1) }
+    cells.push(cell_at(column_of(from) + x, row_of(from) + y))
+  }
+
+  cells
+}
