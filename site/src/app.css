@@ -1,6 +1,7 @@
 .app { max-width: 96rem; margin-inline: auto; padding: 0 1.25rem 3rem; }
 .top { display: flex; flex-wrap: wrap; align-items: center; gap: 0.25rem 1.5rem; padding-block: 0.6rem; }
 h1 { display: flex; align-items: center; gap: 0.45rem; font-size: 1.25rem; color: var(--primary-text); }
+.actions { display: flex; gap: 2px; margin-inline-start: auto; }
 
 .planner { display: grid; grid-template-columns: minmax(0, 1fr) 21.5rem; gap: 1.25rem; align-items: start; }
 

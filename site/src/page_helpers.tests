@@ -22,3 +22,18 @@ pub fn text_of(tab: BrowserTab, selector: Str) -> Text { tab.texts(css(selector)
 pub fn path_of(tab: BrowserTab, selector: Str) -> Text? {
   tab.attribute(css(".map {selector}"), "d")
 }
+
+pub fn saved_plan(tab: BrowserTab) -> Plan {
+  Plan.parse(tab.stored(:local, "plan") else "") else panic("no plan is saved")
+}
+
+pub fn point_at_cell(tab: BrowserTab, column: Int, row: Int) {
+  tab.point_at("Neighborhood map", F64(column * 10 + 5), F64(row * 10 + 5))
+}
+
+pub fn drag_cells(tab: BrowserTab, from: (Int, Int), to: (Int, Int)) {
+  point_at_cell(tab, from.0, from.1)
+  tab.pointer_down()
+  point_at_cell(tab, to.0, to.1)
+  tab.pointer_up()
+}

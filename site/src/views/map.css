@@ -33,3 +33,6 @@ text { text-anchor: middle; font-size: 6.4px; font-weight: 700; }
 @media (prefers-reduced-motion: no-preference) {
   .lump { transition: r 0.6s ease-out; }
 }
+
+/* Shapes come and go under the brush, so the events belong to the map itself. */
+.map :global(*) { pointer-events: none; }

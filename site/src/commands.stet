@@ -1,0 +1,41 @@
+// What the keyboard's shortcuts do.
+import widgets/shortcuts { Command }
+import ./brush { Shape, Tool }
+import ./state/desk
+import ./state/painting
+import ./state/playback
+
+pub type Action = pick_tool(Tool) | pick_shape(Shape) | cancel | undo | redo | play | step(Int)
+
+pub fn all() -> List<Command<Action>> {
+  tools = Tool.all.map(tool => Command {
+    id: Action.pick_tool(tool),
+    label: tool.label,
+    keys: "{Int(tool) + 1}",
+  })
+
+  tools + [
+    Command { id: Action.pick_shape(:box), label: "Paint boxes", keys: "b" },
+    Command { id: Action.pick_shape(:freehand), label: "Paint freehand", keys: "f" },
+    Command { id: Action.cancel, label: "Cancel a stroke", keys: "escape" },
+    Command { id: Action.undo, label: "Undo", keys: "mod+z" },
+    Command { id: Action.redo, label: "Redo", keys: "mod+shift+z" },
+    Command { id: Action.play, label: "Play or stop the winter", keys: "p" },
+    Command { id: Action.step(-1), label: "Previous storm or thaw", keys: "," },
+    Command { id: Action.step(1), label: "Next storm or thaw", keys: "." },
+  ]
+}
+
+// A stroke that's under way is dropped first, whatever the command is.
+pub fn run(command: Action) {
+  painting.cancel()
+  match command {
+    :pick_tool(tool) => painting.choose_tool(tool)
+    :pick_shape(shape) => painting.choose_shape(shape)
+    :cancel => {}
+    :undo => desk.undo_change()
+    :redo => desk.redo_change()
+    :play => playback.toggle()
+    :step(stages) => playback.show(playback.stage + stages)
+  }
+}

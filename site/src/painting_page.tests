@@ -1,0 +1,129 @@
+import test_tabs { open_tab, wait }
+import ./helpers { drawn }
+import ./page_helpers { drag_cells, open_lane, path_of, point_at_cell, saved_plan, text_of }
+
+with test_tabs
+
+const map = "Neighborhood map"
+
+test "more pile lawn saves the hauling, and is still there after a reload" {
+  tab = open_lane()
+  tab.click("Pile lawn")
+  drag_cells(tab, (5, 1), (6, 1))
+  expect text_of(tab, ".totals dd") == "0 | $0 | 24 in"
+  tab.reload()
+  expect path_of(tab, "[data-pile=B] .pile-lawn") == "M50 0h20v20h-20z"
+}
+
+test "a hydrant takes its surroundings out of a pile" {
+  tab = open_lane()
+  tab.press("5")
+  drag_cells(tab, (7, 1), (7, 1))
+  expect path_of(tab, ".keep-clear") == "M60 0h30v30h-30z"
+  expect path_of(tab, "[data-pile=B] .pile-lawn") == "M50 0h10v10h-10z"
+  expect text_of(tab, ".caution") == "100 sq ft of pile lawn stays empty for a hydrant or a corner."
+}
+
+test "a building across the street stops snow from getting past" {
+  tab = open_lane()
+  tab.click("Building")
+  drag_cells(tab, (3, 0), (3, 1))
+  expect path_of(tab, ".building") == "M30 0h10v20h-10z"
+  expect path_of(tab, ".hauled") == "M10 0h20v10h-20z"
+}
+
+test "a freehand stroke is one step to undo, and painting it twice adds none" {
+  tab = open_lane()
+  tab.click("Pavement")
+  tab.click("Freehand")
+  for _ in 0..2 { drag_cells(tab, (1, 1), (3, 2)) }
+  tab.press("ctrl+z")
+  expect saved_plan(tab).map == drawn(["o====oo"]) and tab.is_disabled("Undo")
+  tab.click("Redo")
+  expect saved_plan(tab).map == drawn(["o====oo", ".==", "..=="])
+}
+
+test "a stroke shows its effect at once, and a key that interrupts it leaves nothing" {
+  tab = open_lane()
+  tab.click("Pile lawn")
+  point_at_cell(tab, 5, 1)
+  tab.pointer_down()
+  expect text_of(tab, ".totals dd") == "0 | $0 | 24 in"
+  tab.press(each("escape", "2", "ctrl+z"))
+  point_at_cell(tab, 6, 1)
+  tab.pointer_up()
+  expect text_of(tab, ".totals dd") == "2 | $200 | 24 in"
+  expect saved_plan(tab).map == drawn(["o====oo"])
+}
+
+test "Look paints nothing" {
+  tab = open_lane()
+  drag_cells(tab, (0, 0), (9, 9))
+  expect saved_plan(tab).map == drawn(["o====oo"])
+}
+
+test "a drag off the map stops at its edge" {
+  tab = open_lane()
+  tab.click("Eraser")
+  drag_cells(tab, (1, 1), (-1, -1))
+  expect saved_plan(tab).map == drawn(["..===oo"])
+}
+
+test "a second finger doesn't take over the stroke" {
+  tab = open_lane()
+  tab.click("Building")
+  tab.finger_down(map, 5, 15)
+  tab.finger_down(map, 205, 105, finger: 2)
+  tab.finger_move(map, 225, 105, finger: 2)
+  tab.finger_up(finger: 2)
+  tab.finger_move(map, 25, 15)
+  tab.finger_up()
+  expect saved_plan(tab).map == drawn(["o====oo", "###"])
+}
+
+test "an interrupted touch paints nothing" {
+  tab = open_lane()
+  tab.click("Building")
+  tab.finger_down(map, 5, 15)
+  tab.cancel_touch()
+  expect path_of(tab, ".building") == ""
+}
+
+test "the keys can paint a box" {
+  tab = open_lane()
+  tab.focus(map)
+  for key in ["4", "left", "space", "right", "down", "space"] { tab.press(key) }
+  tab.reload()
+  expect path_of(tab, ".building") == "M230 130h20v20h-20z"
+}
+
+test "paint lands under the pointer when the map is zoomed in" {
+  tab = open_lane()
+  tab.click("Zoom in")
+  wait(1s)
+  tab.click("Building")
+  drag_cells(tab, (20, 10), (22, 11))
+  expect path_of(tab, ".building") == "M200 100h30v20h-30z"
+}
+
+test "two tabs keep each other's strokes, even in the middle of one" {
+  first = open_lane()
+  second = open_tab("/")
+  first.click("Building")
+  point_at_cell(first, 0, 1)
+  first.pointer_down()
+  second.click("Pavement")
+  drag_cells(second, (2, 1), (2, 1))
+  first.pointer_up()
+  expect saved_plan(first).map == drawn(["o====oo", "#.="])
+  expect second.is_disabled("Undo")
+}
+
+test "painting goes on when the browser can't save" {
+  tab = open_lane()
+  tab.set_storage_full(true)
+  tab.click("Building")
+  drag_cells(tab, (0, 1), (0, 1))
+  drag_cells(tab, (1, 1), (1, 1))
+  expect path_of(tab, ".building") == "M0 10h20v10h-20z"
+}

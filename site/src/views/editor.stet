@@ -1,0 +1,89 @@
+// The map that's painted on, by a pointer or by the keys.
+import extra/zoomable { Zoomable }
+import ../grid { Cell }
+import ../shapes
+import ../state/desk
+import ../state/painting
+import ../state/playback
+import ./map { Map }
+
+pub view Editor() {
+  // The pointer that's making the stroke. A second finger is ignored.
+  var pointer: Int? = none
+
+  fn press(event: PointerEvent) {
+    if event.button != 0 { return }
+    if painting.tool != :look { event.stop_propagation() }
+    if is_intruder(event) { return }
+    painting.cancel()
+    painting.move_to(cell_under(event))
+    painting.begin()
+    @pointer = event.id
+  }
+
+  fn is_intruder(event: PointerEvent) -> Bool {
+    painting.stroke is not none and @pointer != event.id
+  }
+
+  fn press_key(event: KeyEvent) {
+    if event.ctrl or event.meta or event.alt { return }
+    match event.key {
+      "ArrowLeft" => step_cursor(-1, 0)
+      "ArrowRight" => step_cursor(1, 0)
+      "ArrowUp" => step_cursor(0, -1)
+      "ArrowDown" => step_cursor(0, 1)
+      " " | "Enter" if event.repeat => {}
+      " " | "Enter" => {
+        @pointer = none
+        if painting.stroke is none { painting.begin() } else { painting.finish() }
+      }
+      else => return
+    }
+
+    event.prevent_default()
+    event.stop_propagation()
+  }
+
+  // With a painting tool, the map keeps its presses from the frame, which would pan and zoom.
+  <Zoomable label="Map frame" most={4.0}>
+    <Map
+      forecast={desk.forecast}
+      stage={playback.stage}
+      role="application"
+      aria-label="Neighborhood map"
+      aria-description="The arrow keys move the cursor. Space starts and ends a stroke."
+      tabindex="0"
+      class={if painting.tool == :look { "looking" } else { "painting" }}
+      on.pointerdown={press(event)}
+      on.pointermove={if not is_intruder(event) { painting.move_to(cell_under(event)) }}
+      on.pointerup={if not is_intruder(event) { painting.finish() }}
+      on.pointercancel={painting.cancel()}
+      on.pointerleave={if not event.touch { painting.leave() }}
+      on.dblclick={if painting.tool != :look { event.stop_propagation() }}
+      on.keydown={press_key(event)}
+      on.blur={painting.cancel()}
+    >
+      <Cursor/>
+    </Map>
+  </Zoomable>
+  <p class="hint">{painting.tool.hint}</p>
+}
+
+view Cursor() {
+  if painting.stroke is some(stroke) { <path class="stroke" d={shapes.area(stroke.cells)}/> }
+  if painting.cursor is some(cell) { <path class="cursor" d={shapes.area([cell])}/> }
+}
+
+// A drag that leaves the map stays on its edge.
+fn cell_under(event: PointerEvent) -> Cell {
+  column = (event.x / event.width * F64(grid.columns)).floor().to_int_clamped(0, grid.columns - 1)
+  row = (event.y / event.height * F64(grid.rows)).floor().to_int_clamped(0, grid.rows - 1)
+  grid.cell_at(column, row)
+}
+
+fn step_cursor(across: Int, down: Int) {
+  from = painting.cursor else grid.cell_at(grid.columns / 2, grid.rows / 2)
+  column = (grid.column_of(from) + across).clamp(0, grid.columns - 1)
+  row = (grid.row_of(from) + down).clamp(0, grid.rows - 1)
+  painting.move_to(grid.cell_at(column, row))
+}
