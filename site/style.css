@@ -14,6 +14,8 @@
 
 html, body { background: light-dark(#f1f5fa, #0e141e); }
 
+h1, h2, h3, p { margin: 0; }
+
 .panel { min-width: 0; overflow: hidden; border: 1px solid var(--border); border-radius: 14px; background: var(--card); }
 
 /* A pile's letter, on its color. */

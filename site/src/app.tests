@@ -1,6 +1,6 @@
 import test_tabs { css, open_tab, wait }
 import ./helpers { small_plan }
-import ./page_helpers { open_lane, open_plan, path_of, text_of }
+import ./page_helpers { open_lane, open_plan, path_of, point_at_cell, text_of }
 
 with test_tabs
 
@@ -71,4 +71,13 @@ test "an empty plan says what to do" {
   wait(5s)
   expect tab.is_visible("Nothing to plow yet")
   expect text_of(tab, ".totals dd") == "0 | $0 | 0 in"
+}
+
+test "pointing at the pavement traces its snow" {
+  tab = open_lane()
+  tab.click("Show Storm 2")
+  point_at_cell(tab, 2, 0)
+  expect text_of(tab, ".hint")
+    == "From here: 5 in to pile A (20 ft), then 4 in to pile B (30 ft), then 3 in hauled away."
+  expect path_of(tab, ".route") == "M25 5L15 5L5 5M25 5L35 5L45 5L55 5"
 }

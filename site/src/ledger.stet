@@ -46,6 +46,10 @@ pub fn Ledger.piled(self) -> Int {
   @piles.sum(pile => pile.load)
 }
 
+pub fn Ledger.first_with_room(self, choices: [Choice]) -> Size? {
+  choices.first_where(choice => @piles[choice.pile].has_room())?.pile
+}
+
 // Puts one unit on the first of these piles that has room, and returns that pile. If they're all
 // full, the unit is hauled away.
 pub fn Ledger.clear_unit(edit self, choices: [Choice]) -> Size? {
@@ -60,7 +64,7 @@ pub fn Ledger.clear_unit(edit self, choices: [Choice]) -> Size? {
   claim @hauled == old @hauled
     or every choice in choices { @piles[choice.pile].load == @piles[choice.pile].capacity }
 
-  chosen = choices.first_where(choice => @piles[choice.pile].has_room())?.pile
+  chosen = @first_with_room(choices)
   if chosen is some(pile) { @piles[pile].load += 1 } else { @hauled += 1 }
   @cleared += 1
   chosen

@@ -101,3 +101,7 @@ pub fn lumps(cells: [Cell], share: F64) -> List<Lump> {
 
   found.sorted_by(lump => lump.cell)
 }
+
+pub fn line_through(cells: [Cell]) -> Text {
+  "M" + cells.map(cell => "{center_x(cell)} {center_y(cell)}").join("L")
+}

@@ -12,7 +12,7 @@ pub fn Zones.new(layout: Layout, stage: Stage) -> Zones {
   for index, source in layout.sources {
     destination = match stage.traffic.deliveries[index].last() {
       some(delivery) => delivery.pile
-      none => source.choices.first_where(choice => stage.after.piles[choice.pile].has_room())?.pile
+      none => stage.after.first_with_room(source.choices)
     }
 
     match destination {

@@ -4,4 +4,17 @@
 .stroke { fill: #fff; opacity: 0.25; }
 .cursor { fill: none; stroke: light-dark(#101c2e, #fff); stroke-width: 1; stroke-linejoin: round; }
 
-.hint { padding: 0.4rem 0.85rem; border-block: 1px solid var(--border); font-size: 0.85rem; background: var(--muted); }
+.route-edge, .route { fill: none; stroke-linecap: round; stroke-linejoin: round; }
+.route-edge { stroke: #101c2e; stroke-width: 4; }
+.route { stroke: #fff; stroke-width: 2.2; stroke-dasharray: 0 5; }
+
+@media (prefers-reduced-motion: no-preference) {
+  .route { animation: push 0.35s linear infinite; }
+}
+
+@keyframes push {
+  to { stroke-dashoffset: -5; }
+}
+
+.hint { flex: 1 1 18rem; }
+.caption { display: flex; flex-wrap: wrap; align-items: center; gap: 0.2rem 1rem; padding: 0.4rem 0.85rem; border-block: 1px solid var(--border); font-size: 0.85rem; background: var(--muted); }

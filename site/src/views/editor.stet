@@ -1,15 +1,21 @@
 // The map that's painted on, by a pointer or by the keys.
 import extra/zoomable { Zoomable }
 import ../grid { Cell }
+import ../inspection { inspect }
 import ../shapes
 import ../state/desk
 import ../state/painting
 import ../state/playback
+import ./legend { Legend }
 import ./map { Map }
+import ./snowfall { Snowfall }
 
 pub view Editor() {
   // The pointer that's making the stroke. A second finger is ignored.
   var pointer: Int? = none
+
+  live inspected = if painting.tool == :look { painting.cursor } else { none }
+  live inspection = @inspected.map(cell => inspect(desk.forecast, playback.stage, cell))
 
   fn press(event: PointerEvent) {
     if event.button != 0 { return }
@@ -63,10 +69,24 @@ pub view Editor() {
       on.keydown={press_key(event)}
       on.blur={painting.cancel()}
     >
+      if @inspection is some(found) { <Routes paths={found.paths}/> }
+      if playback.is_snowing { <Snowfall/> }
       <Cursor/>
     </Map>
   </Zoomable>
-  <p class="hint">{painting.tool.hint}</p>
+  <div class="caption">
+    <p class="hint">
+      if @inspection is some(found) { {found.sentence} } else { {painting.tool.hint} }
+    </p>
+    <Legend/>
+  </div>
+}
+
+view Routes(paths: [List<Cell>]) {
+  live lines = paths.map(path => shapes.line_through(path)).join("")
+
+  <path class="route-edge" d={@lines}/>
+  <path class="route" d={@lines}/>
 }
 
 view Cursor() {

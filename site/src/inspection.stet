@@ -1,0 +1,71 @@
+// What to tell someone who points at a cell.
+import ./forecast { Forecast }
+import ./grid { Cell }
+import ./layout { Source }
+import ./piles
+import ./season { Delivery }
+
+// Each path is a route that the cell's snow takes.
+pub data Inspection { sentence: Text, paths: List<List<Cell>> = [] }
+
+pub fn inspect(forecast: Forecast, stage: Int, cell: Cell) -> Inspection {
+  match forecast.layout.sources.find_where(source => source.cell == cell) {
+    some(index) => follow_snow(forecast, stage, index)
+    none => Inspection { sentence: describe_unpaved(forecast, stage, cell) }
+  }
+}
+
+fn follow_snow(forecast: Forecast, stage: Int, index: Int) -> Inspection {
+  source = forecast.layout.sources[index]
+  deliveries = forecast.stages[stage].traffic.deliveries[index]
+  if deliveries.is_empty() { return look_ahead(forecast, stage, source) }
+
+  parts = deliveries.map(delivery => describe_delivery(source, delivery))
+  Inspection {
+    sentence: "From here: {parts.join(", then ")}.",
+    paths: deliveries.filter_map(it => it.pile).map(pile => path_to(forecast, source, pile)),
+  }
+}
+
+fn look_ahead(forecast: Forecast, stage: Int, source: Source) -> Inspection {
+  match forecast.stages[stage].after.first_with_room(source.choices) {
+    some(pile) => Inspection {
+      sentence: "The next snow here goes to {destination(source, pile)}.",
+      paths: [path_to(forecast, source, pile)],
+    }
+    none => Inspection { sentence: "No pile in reach has room, so the next snow here is hauled." }
+  }
+}
+
+fn path_to(forecast: Forecast, source: Source, pile: Int) -> List<Cell> {
+  forecast.layout.piles[pile].routes.path_from(source.cell)
+}
+
+fn describe_delivery(source: Source, delivery: Delivery) -> Text {
+  match delivery.pile {
+    some(pile) => "{delivery.units} in to {destination(source, pile)}"
+    none => "{delivery.units} in hauled away"
+  }
+}
+
+fn destination(source: Source, pile: Int) -> Text {
+  choice = source.choices.first_where(it => it.pile == pile) else panic("the pile is out of reach")
+  "pile {piles.letter(pile)} ({choice.steps * grid.cell_feet} ft)"
+}
+
+fn describe_unpaved(forecast: Forecast, stage: Int, cell: Cell) -> Text {
+  if forecast.layout.piles.find_where(pile => pile.cells.has(cell)) is some(pile) {
+    stock = forecast.stages[stage].after.piles[pile]
+    room = stock.capacity - stock.load
+    return "Pile {piles.letter(pile)} has room for {room.with_commas()} more of its {stock.capacity.with_commas()} units."
+  }
+
+  map = forecast.layout.map
+  match (map.squares[cell].mark, map.squares[cell].ground) {
+    (:hydrant, _) => "A hydrant, which stays clear."
+    (:corner, _) => "A corner, which stays clear so that drivers can see."
+    (_, :building) => "A building. Snow has to go around it."
+    _ if map.keep_clear()[cell] => "This cell is beside a hydrant, so it stays clear."
+    else => "Plain lawn, which takes no snow."
+  }
+}
