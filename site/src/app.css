@@ -5,6 +5,13 @@ h1 { display: flex; align-items: center; gap: 0.45rem; font-size: 1.25rem; color
 
 .planner { display: grid; grid-template-columns: minmax(0, 1fr) 21.5rem; gap: 1.25rem; align-items: start; }
 
+.details { display: grid; grid-template-columns: repeat(auto-fit, minmax(min(20rem, 100%), 1fr)); gap: 1.25rem; }
+
+/* The results stay in sight while the winter and the contract are changed. */
+@media (width > 62rem) {
+  .results { position: sticky; top: 0.75rem; grid-row: span 3; }
+}
+
 @media (max-width: 62rem) {
   .app { padding-inline: 0.6rem; }
   .planner { grid-template-columns: minmax(0, 1fr); }

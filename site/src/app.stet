@@ -5,9 +5,11 @@ import ./commands
 import ./state/desk
 import ./state/playback
 import ./views/editor { Editor }
+import ./views/settings { Settings }
 import ./views/summary { Summary }
 import ./views/timeline { Timeline }
 import ./views/toolbar { Toolbar }
+import ./views/winter { Winter }
 
 view Page() {
   var listener = shortcuts.Listener()
@@ -55,6 +57,10 @@ view Planner() {
       <Editor/>
       <Timeline/>
     </div>
-    <Summary forecast={desk.forecast} stage={playback.stage}/>
+    <div class="results"><Summary forecast={desk.forecast} stage={playback.stage}/></div>
+    <div class="details">
+      <Winter/>
+      <Settings/>
+    </div>
   </div>
 }

@@ -1,0 +1,78 @@
+import test_tabs
+import ./helpers { small_plan }
+import ./page_helpers { open_lane, open_plan, text_of }
+import ./weather { Weather }
+
+with test_tabs
+
+test "a changed storm or thaw changes the hauling" {
+  tab = open_lane()
+  tab.type("Inches in Storm 2", "20")
+  tab.press("enter")
+  expect text_of(tab, ".totals dd") == "5 | $500 | 32 in"
+  tab.type("Percent melted in Thaw 1", "100")
+  tab.press("enter")
+  expect text_of(tab, ".totals dd") == "2 | $200 | 32 in"
+}
+
+test "an impossible depth is refused" {
+  tab = open_lane()
+  tab.type("Inches in Storm 2", each("0", "61", "-3", "2.5", ""))
+  tab.click("Show Thaw 1")
+  expect text_of(tab, ".totals dd") == "2 | $200 | 24 in"
+  expect tab.value("Inches in Storm 2") == "12"
+}
+
+test "storms and thaws can be added and named" {
+  tab = open_lane()
+  tab.click("Add a storm")
+  tab.type("Name of Storm 3", "Big one")
+  tab.click("Add a thaw")
+  expect text_of(tab, ".stage small") == "No snow | Storm 1 | Thaw 1 | Storm 2 | Big one | Thaw 2"
+  expect text_of(tab, ".stage .amount") == "Start | 12 in | −50% | 12 in | 6 in | −25%"
+  expect text_of(tab, ".totals dd") == "5 | $500 | 30 in"
+}
+
+test "removing the storm that's on show goes back a stage, and can be undone" {
+  tab = open_lane()
+  tab.click("Show Storm 2")
+  tab.click("Remove Storm 2")
+  expect tab.is_visible("Piles after “Thaw 1”")
+  tab.click("Undo")
+  expect text_of(tab, ".totals dd") == "2 | $200 | 24 in"
+}
+
+test "a thaw that's moved before the snow melts nothing" {
+  tab = open_lane()
+  tab.press_in("Move Thaw 1", "space")
+  tab.press("up")
+  tab.press("space")
+  expect text_of(tab, ".totals dd") == "4 | $400 | 24 in"
+}
+
+test "a full winter says so" {
+  tab = open_plan(small_plan(["o="], List.filled(49, Weather.storm(1))))
+  tab.click("Add a storm")
+  expect tab.is_disabled("Add a thaw")
+  expect tab.is_visible("A winter holds up to 50 storms and thaws.")
+}
+
+test "each setting changes the forecast, at both of its ends" {
+  tab = open_lane()
+  for (setting, amount, totals) in [
+    ("Pile height", "12", "0 | $0"),
+    ("Pile height", "1", "2 | $200"),
+    ("Longest push", "10", "6 | $600"),
+    ("Longest push", "300", "2 | $200"),
+    ("Truck size", "40", "1 | $100"),
+    ("Truck size", "1", "2 | $200"),
+    ("Price of a truckload", "0", "2 | $0"),
+    ("Price of a truckload", "1000", "2 | $2,000"),
+  ] {
+    tab.type(setting, amount)
+    expect text_of(tab, ".totals dd") == "{totals} | 24 in"
+  }
+
+  tab.reload()
+  expect text_of(tab, "label b") == "1 ft | 300 ft | 1 yd³ | $1,000"
+}
