@@ -7,12 +7,14 @@
 .tint-1 { --tint: #0b8168; }
 .tint-2 { --tint: #8549cf; }
 .tint-3 { --tint: #a8620a; }
-.tint-4 { --tint: #0a7d9f; }
+.tint-4 { --tint: #587d16; }
 .tint-5 { --tint: #bb3f94; }
-.tint-6 { --tint: #587d16; }
+.tint-6 { --tint: #0a7d9f; }
 .tint-7 { --tint: #4d4fb8; }
 
-html, body { background: light-dark(#f1f5fa, #0e141e); }
+@media screen {
+  html, body { background: light-dark(#f1f5fa, #0e141e); }
+}
 
 h1, h2, h3, p { margin: 0; }
 
@@ -22,3 +24,7 @@ h1, h2, h3, p { margin: 0; }
 
 /* A pile's letter, on its color. */
 .letter { display: inline-grid; place-items: center; min-width: 1.9rem; height: 1.9rem; border-radius: 1rem; color: #fff; background: var(--tint); }
+
+/* A data table would cut long text short, and a printout has no way to show the rest. */
+.panel tr { --row-background: var(--card); }
+.panel :is(th, td) { white-space: normal; background: var(--card); }

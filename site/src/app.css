@@ -1,6 +1,7 @@
 .app { max-width: 96rem; margin-inline: auto; padding: 0 1.25rem 3rem; }
 .top { display: flex; flex-wrap: wrap; align-items: center; gap: 0.25rem 1.5rem; padding-block: 0.6rem; }
 h1 { display: flex; align-items: center; gap: 0.45rem; font-size: 1.25rem; color: var(--primary-text); }
+.screens, .screen { margin: 0; padding: 0; }
 .actions { display: flex; gap: 2px; margin-inline-start: auto; }
 
 .planner { display: grid; grid-template-columns: minmax(0, 1fr) 21.5rem; gap: 1.25rem; align-items: start; }
@@ -15,4 +16,15 @@ h1 { display: flex; align-items: center; gap: 0.45rem; font-size: 1.25rem; color
 @media (max-width: 62rem) {
   .app { padding-inline: 0.6rem; }
   .planner { grid-template-columns: minmax(0, 1fr); }
+}
+
+@media (max-width: 40rem) {
+  .top { column-gap: 0; }
+  h1 { font-size: 1.05rem; }
+  .screens { order: 1; width: 100%; }
+}
+
+@media print {
+  .app { padding: 0; }
+  .top { display: none; }
 }

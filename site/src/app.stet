@@ -1,17 +1,26 @@
 import icons { Icon }
 import widgets/shortcuts
+import widgets/tabs
 import widgets/tooltips
 import ./commands
 import ./state/desk
 import ./state/playback
+import ./views/accounts { Accounts }
 import ./views/editor { Editor }
 import ./views/settings { Settings }
+import ./views/sheet { ContractorSheet }
 import ./views/summary { Summary }
 import ./views/timeline { Timeline }
 import ./views/toolbar { Toolbar }
 import ./views/winter { Winter }
 
+table Screen | label: Str {
+  planner    | "Planner"
+  sheet      | "Contractor’s map"
+}
+
 view Page() {
+  var screen = Screen.planner
   var listener = shortcuts.Listener()
 
   <div
@@ -20,11 +29,28 @@ view Page() {
   >
     <header class="top">
       <h1><Icon name={icons.snowflake}/>"Snow Pile Planner"</h1>
+      <tabs.Tabs
+        id="screens"
+        class="screens"
+        aria-label="Screens"
+        items={Screen.all}
+        selected={@screen}
+        on.select={@screen = value}
+      >
+        view label(choice) { {choice.label} }
+      </tabs.Tabs>
       <div class="actions">
         <HistoryButtons/>
       </div>
     </header>
-    <main><Planner/></main>
+    <main>
+      <tabs.Panel id="screens" class="screen">
+        match @screen {
+          :planner => <Planner/>
+          :sheet => <ContractorSheet forecast={desk.forecast}/>
+        }
+      </tabs.Panel>
+    </main>
     <tooltips.Tooltips/>
   </div>
 }
@@ -62,5 +88,9 @@ view Planner() {
       <Winter/>
       <Settings/>
     </div>
+    <section class="panel padded">
+      <h2>"Storm by storm"</h2>
+      <Accounts forecast={desk.forecast}/>
+    </section>
   </div>
 }

@@ -51,7 +51,7 @@ pub view Editor() {
   }
 
   // With a painting tool, the map keeps its presses from the frame, which would pan and zoom.
-  <Zoomable label="Map frame" most={4.0}>
+  <Zoomable label="Map frame" most={4.0} class="frame">
     <Map
       forecast={desk.forecast}
       stage={playback.stage}

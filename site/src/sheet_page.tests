@@ -1,0 +1,42 @@
+import test_tabs { css }
+import ./helpers { small_plan }
+import ./page_helpers { open_lane, open_plan, path_of, text_of }
+import ./weather { Weather }
+
+with test_tabs
+
+test "the table accounts for each storm and thaw" {
+  tab = open_plan(small_plan(["o====oo"], [:storm(16), :thaw(50), :storm(12), :thaw(10)]))
+  expect tab.texts(css(".accounts tbody tr:not([aria-hidden])")) == [
+    "Storm 1 16 in 64 0 4 60 1",
+    "Thaw 1 −50% 0 30 0 30 0",
+    "Storm 2 12 in 48 0 18 60 2",
+    "Thaw 2 −10% 0 6 0 54 0",
+  ]
+}
+
+test "the contractor gets each cell's first choice, whichever storm was on show" {
+  tab = open_lane()
+  tab.click("Show Storm 2")
+  tab.type("Neighborhood", "Elm Row")
+  tab.click("Contractor’s map")
+  expect tab.is_visible("Elm Row: where the snow goes")
+  expect text_of(tab, ".estimate")
+    == "400 sq ft to clear. For 24 in of snow, expect 2 truckloads of 1 yd³."
+  expect path_of(tab, "[data-pile=A] .zone") == "M10 0h20v10h-20z"
+  expect path_of(tab, "[data-pile=B] .zone") == "M30 0h20v10h-20z"
+  expect tab.has_text(css("ol"), "no more than 150 ft") and tab.has_text(css("ol"), "up to 1 ft")
+  expect tab.texts(css(".orders tbody tr:not([aria-hidden])")) == [
+    "A 200 sq ft 2 yd³ Overflows at inch 11 of “Storm 1” Use B",
+    "B 200 sq ft 4 yd³ Overflows at inch 10 of “Storm 2” Use A",
+  ]
+}
+
+test "a printout has every row of a long winter, and no controls" {
+  tab = open_plan(small_plan(["o="], List.filled(50, Weather.storm(1))))
+  tab.click("Contractor’s map")
+  expect tab.is_visible("Print or save as PDF") and tab.is_visible("Undo")
+  tab.set_printing(true)
+  expect not tab.is_visible("Print or save as PDF") and not tab.is_visible("Undo")
+  expect tab.count(css(".accounts tbody tr"), showing: "Storm") == 50
+}
