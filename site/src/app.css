@@ -2,6 +2,7 @@
 .top { display: flex; flex-wrap: wrap; align-items: center; gap: 0.25rem 1.5rem; padding-block: 0.6rem; }
 h1 { display: flex; align-items: center; gap: 0.45rem; font-size: 1.25rem; color: var(--primary-text); }
 .screens, .screen { margin: 0; padding: 0; }
+.alert { margin-bottom: 0.75rem; }
 .actions { display: flex; gap: 2px; margin-inline-start: auto; }
 
 .planner { display: grid; grid-template-columns: minmax(0, 1fr) 21.5rem; gap: 1.25rem; align-items: start; }

@@ -1,12 +1,16 @@
 import icons { Icon }
+import widgets/dialog
 import widgets/shortcuts
 import widgets/tabs
+import widgets/toasts
 import widgets/tooltips
 import ./commands
 import ./state/desk
 import ./state/playback
 import ./views/accounts { Accounts }
 import ./views/editor { Editor }
+import ./views/help { Help }
+import ./views/plan_menu { PlanMenu }
 import ./views/settings { Settings }
 import ./views/sheet { ContractorSheet }
 import ./views/summary { Summary }
@@ -41,9 +45,16 @@ view Page() {
       </tabs.Tabs>
       <div class="actions">
         <HistoryButtons/>
+        <PlanMenu/>
+        <Help/>
       </div>
     </header>
     <main>
+      if desk.is_unreadable {
+        <p class="alert warning" role="alert">
+          "The plan that this browser saved can’t be read, so this is the example."
+        </p>
+      }
       <tabs.Panel id="screens" class="screen">
         match @screen {
           :planner => <Planner/>
@@ -52,6 +63,8 @@ view Page() {
       </tabs.Panel>
     </main>
     <tooltips.Tooltips/>
+    <toasts.ToastList/>
+    <dialog.ConfirmDialog/>
   </div>
 }
 

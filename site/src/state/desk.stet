@@ -19,6 +19,7 @@ var draft: Plan? = none
 
 pub live saved = @slot.value
 pub live forecast = Forecast(@draft else @saved)
+pub live is_unreadable = @slot.is_unreadable
 pub live can_undo = @history.can_undo()
 pub live can_redo = @history.can_redo()
 

@@ -34,3 +34,8 @@ pub fn show(number: Int) {
   play.stop()
   @chosen = number.clamp(0, desk.forecast.last_stage())
 }
+
+pub fn reset() {
+  play.stop()
+  @chosen = none
+}

@@ -1,0 +1,71 @@
+import json
+import test_tabs { css, open_blank_tab, open_tab, role }
+import ./example
+import ./helpers { drawn }
+import ./page_helpers { drag_cells, open_lane, saved_plan, text_of }
+
+with test_tabs
+
+test "a saved file opens on a neighbor's computer" {
+  mine = open_lane()
+  mine.click("Plan")
+  mine.click("Save as a file")
+  file = mine.downloads()[0]
+  expect file.name == "Test Lane snow plan.json"
+
+  theirs = open_tab("/", browser: "neighbor")
+  theirs.add_file(file.name, "application/json", file.body)
+  theirs.click("Plan")
+  theirs.click("Open a file…")
+  theirs.type("Choose a file", file.name)
+  expect saved_plan(theirs) == saved_plan(mine)
+}
+
+test "a file that isn't a plan changes nothing" {
+  tab = open_lane()
+  tab.add_file("dues.json", "application/json", `{"name": "Dues"}`.bytes)
+  tab.click("Plan")
+  tab.click("Open a file…")
+  tab.drop_files(css(".drop-zone"), ["dues.json"])
+  expect tab.is_visible("That file isn’t a snow plan. Yours hasn’t changed.")
+  expect saved_plan(tab).name == "Test Lane"
+}
+
+test "a file replaces someone's own plan only once they agree" {
+  tab = open_lane()
+  tab.add_file("alder.json", "application/json", json.encode(example.alder_court()).bytes)
+  for (answer, name) in [("Cancel", "Test Lane"), ("Replace", "Alder Court")] {
+    tab.click("Plan")
+    tab.click("Open a file…")
+    tab.type("Choose a file", "alder.json")
+    tab.click(answer)
+    expect tab.value("Neighborhood") == name
+  }
+}
+
+test "a blank map keeps the winter, is ready to paint, and can be undone" {
+  tab = open_lane()
+  tab.click("Plan")
+  tab.click("Start a blank map")
+  tab.click("Replace")
+  expect text_of(tab, ".totals dd") == "0 | $0 | 24 in"
+  drag_cells(tab, (0, 0), (1, 0))
+  expect tab.is_visible("The snow has nowhere to go")
+  for _ in 0..2 { tab.click("Undo") }
+  expect saved_plan(tab).map == drawn(["o====oo"])
+}
+
+test "a damaged save is reported" {
+  tab = open_blank_tab()
+  tab.store(:local, "plan", "nonsense")
+  tab.visit("/")
+  expect tab.is_visible("The plan that this browser saved can’t be read, so this is the example.")
+}
+
+test "the help lists the shortcuts" {
+  tab = open_lane()
+  tab.click("How it works")
+  expect tab.has_text(role(:dialog), "Paint freehand")
+  tab.press("escape")
+  expect not tab.is_visible(role(:dialog))
+}

@@ -1,0 +1,37 @@
+import icons { Icon }
+import widgets/dialog
+import widgets/shortcuts
+import ../commands
+
+pub view Help() {
+  var is_open = false
+
+  <button
+    class="ghost icon"
+    aria-label="How it works"
+    data-tip="How it works"
+    on.click={@is_open = true}
+  >
+    <Icon name={icons.info}/>
+  </button>
+  if @is_open {
+    <dialog.Dialog aria-labelledby="help-title" on.close={@is_open = false}>
+      <div class="stack">
+        <header class="row">
+          <h2 id="help-title">"How it works"</h2>
+          <button class="end" on.click={@is_open = false}>"Close"</button>
+        </header>
+        <p>
+          "Paint the pavement to clear and the lawn that can take piles. Each connected patch of that lawn is one pile, apart from any corners and the cells around hydrants."
+        </p>
+        <p>
+          "A storm is plowed an inch at a time. Each cell’s snow goes along the pavement to the nearest pile that has room. A pile overflows when it first has to turn snow away. If no pile in reach has room, the snow is hauled."
+        </p>
+        <p>
+          "To paint with the keyboard, go to the map and use the arrow keys. Space starts a stroke, and ends it."
+        </p>
+        <shortcuts.Sheet commands={commands.all()}/>
+      </div>
+    </dialog.Dialog>
+  }
+}
