@@ -16,6 +16,10 @@
   html, body { background: light-dark(#f1f5fa, #0e141e); }
 }
 
+@media print {
+  html, body { background: #fff; }
+}
+
 h1, h2, h3, p { margin: 0; }
 
 .panel { min-width: 0; overflow: hidden; border: 1px solid var(--border); border-radius: 14px; background: var(--card); }

@@ -1,4 +1,5 @@
-.app { max-width: 96rem; margin-inline: auto; padding: 0 1.25rem 3rem; }
+/* The map grows with the width, so a short window gets a narrower page, to keep the timeline in sight. */
+.app { max-width: clamp(72rem, 184vh - 11rem, 110rem); margin-inline: auto; padding: 0 1.25rem 3rem; }
 .top { display: flex; flex-wrap: wrap; align-items: center; gap: 0.25rem 1.5rem; padding-block: 0.6rem; }
 h1 { display: flex; align-items: center; gap: 0.45rem; font-size: 1.25rem; color: var(--primary-text); }
 .screens, .screen { margin: 0; padding: 0; }

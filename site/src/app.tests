@@ -81,3 +81,17 @@ test "pointing at the pavement traces its snow" {
     == "From here: 5 in to pile A (20 ft), then 4 in to pile B (30 ft), then 3 in hauled away."
   expect path_of(tab, ".route") == "M25 5L15 5L5 5M25 5L35 5L45 5L55 5"
 }
+
+test "both screens fit a phone" {
+  tab = open_tab("/")
+  tab.resize(360, 740)
+  for screen in ["Contractor’s map", "Planner"] {
+    tab.click(screen)
+    expect not tab.overflows_horizontally(css("html, .panel"))
+  }
+}
+
+test "random use breaks nothing" {
+  set_time_limit(120s)
+  open_lane().run_random_steps(80)
+}

@@ -51,7 +51,6 @@ pub view Accounts(forecast: Forecast) {
     label="Storm by storm"
     empty="There are no storms yet."
     class="accounts"
-    cards={false}
   />
   <small class="muted">
     "Snow is in units, and a truck takes {forecast.plan.equipment.truck_units()}. "

@@ -36,3 +36,7 @@ text { text-anchor: middle; font-size: 6.4px; font-weight: 700; }
 
 /* Shapes come and go under the brush, so the events belong to the map itself. */
 .map :global(*) { pointer-events: none; }
+
+@media screen and (max-width: 40rem) {
+  .label > * { scale: 1.5; }
+}

@@ -9,8 +9,8 @@ header { display: flex; flex-wrap: wrap; align-items: center; justify-content: s
 .melted { background: light-dark(#b5d6ea, #44647c); }
 .hauled { background: light-dark(#b3202a, #f0636b); }
 
-.stages { display: flex; gap: 2px; margin-top: 0.4rem; overflow-x: auto; }
-.stage { display: grid; flex: 1 0 4.6rem; justify-items: center; gap: 0; min-width: 0; max-width: 9rem; padding: 1.2rem 0.15rem 0.25rem; border-radius: 10px; outline-offset: -2px; cursor: pointer; }
+.stages { display: grid; grid-template-columns: repeat(auto-fit, minmax(4.1rem, 1fr)); gap: 2px; margin-top: 0.4rem; }
+.stage { display: grid; grid-template-columns: minmax(0, 1fr); justify-items: center; gap: 0; min-width: 0; max-width: 9rem; padding: 1.2rem 0.15rem 0.25rem; border-radius: 10px; outline-offset: -2px; cursor: pointer; }
 .stage:hover { background: var(--muted); }
 .stage[aria-pressed="true"] { background: var(--muted); box-shadow: inset 0 0 0 2px var(--primary-text); }
 .bar { display: flex; flex-direction: column; justify-content: flex-end; width: 70%; height: 2.4rem; border-bottom: 1px solid var(--border); }
