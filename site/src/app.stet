@@ -96,7 +96,13 @@ view Planner() {
       <Editor/>
       <Timeline/>
     </div>
-    <div class="results"><Summary forecast={desk.forecast} stage={playback.stage}/></div>
+    <div class="results">
+      <Summary
+        forecast={desk.forecast}
+        stage={playback.stage}
+        truckloads_added={desk.truckloads_added}
+      />
+    </div>
     <div class="details">
       <Winter/>
       <Settings/>

@@ -127,3 +127,17 @@ test "painting goes on when the browser can't save" {
   drag_cells(tab, (1, 1), (1, 1))
   expect path_of(tab, ".building") == "M0 10h20v10h-20z"
 }
+
+test "a change says how many truckloads it saves or adds, until it's undone" {
+  tab = open_lane()
+  tab.click("Pile lawn")
+  point_at_cell(tab, 5, 1)
+  tab.pointer_down()
+  expect text_of(tab, ".effect") == "Your last change saves 2 truckloads."
+  tab.pointer_up()
+  expect text_of(tab, ".effect") == "Your last change saves 2 truckloads."
+  tab.click("Add a storm")
+  expect text_of(tab, ".effect") == "Your last change adds 2 truckloads."
+  tab.click("Undo")
+  expect text_of(tab, ".effect") == "These totals are for the whole winter."
+}

@@ -49,6 +49,12 @@ pub fn verdict(forecast: Forecast) -> Verdict {
   }
 }
 
+pub fn effect(truckloads_added: Int) -> Text {
+  if truckloads_added == 0 { return "These totals are for the whole winter." }
+  verb = if truckloads_added < 0 { "saves" } else { "adds" }
+  "Your last change {verb} {truckloads_added.abs().with_noun("truckload", "truckloads")}."
+}
+
 pub fn pile_fate(forecast: Forecast, pile: Int) -> Text {
   if forecast.overflow_of(pile) is some(overflow) {
     "Overflows at {moment(forecast, overflow)}"

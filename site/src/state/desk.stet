@@ -17,8 +17,19 @@ var history = History<Plan>.new(max_steps: 200)
 // A change that's still being made, such as a stroke. It's on show, but isn't saved.
 var draft: Plan? = none
 
+// How many truckloads the latest change added. It's negative if that saved some.
+var latest_effect = 0
+
 pub live saved = @slot.value
-pub live forecast = Forecast(@draft else @saved)
+live saved_forecast = Forecast(@saved)
+pub live forecast = @draft.map(plan => Forecast(plan)) else @saved_forecast
+
+pub live truckloads_added = if @draft is none {
+  @latest_effect
+} else {
+  @forecast.truckloads() - @saved_forecast.truckloads()
+}
+
 pub live is_unreadable = @slot.is_unreadable
 pub live can_undo = @history.can_undo()
 pub live can_redo = @history.can_redo()
@@ -34,8 +45,16 @@ pub fn drop_preview() { @draft = none }
 // Saves a change, as one step of the history.
 pub fn change(make_change: fn(edit Plan)) {
   var plan = latest()
+  truckloads_before = @saved_forecast.truckloads()
   @history.change(edit plan, make_change)
   save(plan)
+  @latest_effect = @saved_forecast.truckloads() - truckloads_before
+}
+
+// This can be undone too, but another neighborhood's truckloads aren't worth comparing.
+pub fn open(newcomer: Plan) {
+  change(plan => plan = newcomer)
+  @latest_effect = 0
 }
 
 pub fn undo_change() {
@@ -56,11 +75,13 @@ fn latest() -> Plan {
 
 fn save(plan: Plan) {
   @draft = none
+  @latest_effect = 0
   @slot.set(plan)
 }
 
 // Another tab has changed the plan, and Undo here would erase its work.
 fn forget_history() {
   @history.clear()
+  @latest_effect = 0
   @draft = none
 }

@@ -94,6 +94,6 @@ fn may_replace(newcomer: Str) -> Bool {
 }
 
 fn replace_plan(newcomer: Plan) {
-  desk.change(plan => plan = newcomer)
+  desk.open(newcomer)
   playback.reset()
 }

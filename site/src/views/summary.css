@@ -10,6 +10,10 @@ h3 { font-size: 0.95rem; margin-top: 0.25rem; }
 .totals dt { font-size: 0.78rem; color: #dbe8fa; }
 .totals dd { margin: 0; font-size: 1.55rem; font-weight: 700; line-height: 1.2; }
 
+.verdict .effect { font-size: 0.82rem; }
+.verdict .better { font-weight: 600; color: #9df2c9; }
+.verdict .worse { font-weight: 600; color: #ffd0b0; }
+
 .gauges { display: grid; gap: 0.6rem; max-height: 27rem; margin: 0; padding: 0; overflow-y: auto; list-style: none; }
 .gauges li { display: grid; grid-template-columns: auto 1fr auto; gap: 0.1rem 0.7rem; align-items: center; }
 .letter { grid-row: span 3; }

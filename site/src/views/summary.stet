@@ -5,7 +5,7 @@ import ../piles
 import ../wording
 import ./map { tints }
 
-pub view Summary(forecast: Forecast, stage: Int) {
+pub view Summary(forecast: Forecast, stage: Int, truckloads_added: Int) {
   live verdict = wording.verdict(forecast)
 
   <aside aria-label="Results">
@@ -17,6 +17,9 @@ pub view Summary(forecast: Forecast, stage: Int) {
         <div><dt>"Hauling cost"</dt><dd>"${forecast.dollars().with_commas()}"</dd></div>
         <div><dt>"Snowfall"</dt><dd>"{forecast.inches().with_commas()} in"</dd></div>
       </dl>
+      <p class="effect" class.better={truckloads_added < 0} class.worse={truckloads_added > 0}>
+        {wording.effect(truckloads_added)}
+      </p>
     </div>
     if not forecast.layout.piles.is_empty() {
       <h3>
