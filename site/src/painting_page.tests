@@ -1,6 +1,9 @@
 import test_tabs { open_tab, wait }
-import ./helpers { drawn }
-import ./page_helpers { drag_cells, open_lane, path_of, point_at_cell, saved_plan, text_of }
+import ./helpers { drawn, small_plan }
+import ./page_helpers {
+  drag_cells, open_lane, open_plan, path_of, point_at_cell, saved_plan, text_of,
+}
+import ./weather { Weather }
 
 with test_tabs
 
@@ -140,4 +143,17 @@ test "a change says how many truckloads it saves or adds, until it's undone" {
   expect text_of(tab, ".effect") == "Your last change adds 2 truckloads."
   tab.click("Undo")
   expect text_of(tab, ".effect") == "These totals are for the whole winter."
+}
+
+test "hundreds of piles in the longest, deepest winter can still be painted" {
+  set_time_limit(120s)
+  lines: List<Text> = List.filled_by(26, row => (if row % 2 == 0 { "o=" } else { "==" }).repeat(24))
+  var plan = small_plan(lines, List.filled(50, Weather.storm(60)))
+  plan.equipment.push_feet = 300
+  tab = open_plan(plan)
+  tab.click("Pavement")
+  drag_cells(tab, (0, 0), (0, 0))
+
+  // 3,000 inches fall on 937 cells, and 311 piles take 20 units each.
+  expect text_of(tab, ".totals dd") == "280,478 | $28,047,800 | 3,000 in"
 }

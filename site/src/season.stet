@@ -2,7 +2,7 @@
 import ./equipment { Equipment }
 import ./layout { Layout }
 import ./ledger { Ledger }
-import ./weather { Weather }
+import ./weather { Inches, Weather }
 
 // Some of one cell's snow, and the pile that took it, or none if it was hauled.
 pub data Delivery { pile: Size?, units: Int }
@@ -67,13 +67,7 @@ fn next_stage(before: Ledger, layout: Layout, weather: Weather, equipment: Equip
 
   var after = before, traffic = Traffic(layout)
   match weather {
-    // A storm is plowed an inch at a time, so every pile fills at its own true rate.
-    :storm(inches) => for inch in 1..=inches {
-      invariant after.has_same_piles_as(before)
-      invariant after.cleared == before.cleared + layout.sources.size * (inch - 1)
-
-      plow_inch(edit after, edit traffic, layout, inch)
-    }
+    :storm(inches) => plow_storm(edit after, edit traffic, layout, inches)
     :thaw(percent) => after.thaw(percent)
   }
 
@@ -85,19 +79,28 @@ fn next_stage(before: Ledger, layout: Layout, weather: Weather, equipment: Equip
   }
 }
 
-fn plow_inch(edit account: Ledger, edit traffic: Traffic, layout: Layout, inch: Int) {
+// A storm is plowed an inch at a time, so that the piles fill side by side, each at its own rate.
+fn plow_storm(edit account: Ledger, edit traffic: Traffic, layout: Layout, inches: Inches) {
   proved require account.piles.size == layout.piles.size
   claim account.has_same_piles_as(old account)
-  claim account.cleared == old account.cleared + layout.sources.size
+  claim account.cleared == old account.cleared + layout.sources.size * inches
 
-  for index, source in layout.sources {
-    invariant account.cleared == old account.cleared + index
+  // Nothing melts during a storm, so a cell needn't ask again at the piles that it has found full.
+  var found_full = List.filled(layout.sources.size, 0)
+  for inch in 1..=inches {
+    invariant account.cleared == old account.cleared + layout.sources.size * (inch - 1)
 
-    pile = account.clear_unit(source.choices)
-    traffic.note_delivery(index, pile)
-    for choice in source.choices {
-      if choice.pile == pile { break }
-      traffic.note_overflow(choice.pile, inch)
+    for index, source in layout.sources {
+      invariant account.cleared == old account.cleared + layout.sources.size * (inch - 1) + index
+
+      edit passed = found_full[index]
+      while source.choices.get(passed) is some(choice)
+          and not account.piles[choice.pile].has_room() {
+        traffic.note_overflow(choice.pile, inch)
+        passed += 1
+      }
+
+      traffic.note_delivery(index, account.clear_unit(source.choices[passed..]))
     }
   }
 }
