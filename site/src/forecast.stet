@@ -29,6 +29,10 @@ pub fn Forecast.inches(self) -> Int { @plan.winter.sum(event => event.weather.in
 // A moment of the winter: a storm, and the inch of it that was being plowed.
 pub data Overflow { stage: Int, inch: Int }
 
+pub spec fn Overflow.is_no_later_than(self, other: Overflow) -> Bool {
+  @stage < other.stage or (@stage == other.stage and @inch <= other.inch)
+}
+
 // When a pile first has to turn snow away, or none if it lasts the winter.
 pub fn Forecast.overflow_of(self, pile: Int) -> Overflow? {
   stage = try @stages.find_where(stage => stage.traffic.overflow_inches[pile] is not none)
@@ -37,6 +41,18 @@ pub fn Forecast.overflow_of(self, pile: Int) -> Overflow? {
 
 // The winter's first overflow, and all the piles that overflow in that same inch.
 pub fn Forecast.first_overflow(self) -> (Overflow, List<Int>)? {
+  claim every pile in 0..@layout.piles.size {
+    if @overflow_of(pile) is some(own) {
+      result is some((moment, named))
+        and moment.is_no_later_than(own)
+        and named.has(pile) == (own == moment)
+    }
+  }
+
+  claim if result is some((moment, named)) {
+    not named.is_empty() and every pile in named { @overflow_of(pile) == moment }
+  }
+
   piles = List.filled_by(@layout.piles.size, pile => Int(pile))
   overflows = piles.filter_map(pile => @overflow_of(pile))
   first = try overflows.min_by(overflow => (overflow.stage, overflow.inch))

@@ -40,6 +40,10 @@ pub spec fn Ledger.has_same_piles_as(self, other: Ledger) -> Bool {
     and every i in 0..@piles.size { @piles[i].capacity == other.piles[i].capacity }
 }
 
+pub spec fn Ledger.are_full(self, choices: [Choice]) -> Bool {
+  every choice in choices { @piles[choice.pile].load == @piles[choice.pile].capacity }
+}
+
 pub fn Ledger.piled(self) -> Int {
   claim result + @melted + @hauled == @cleared
 
@@ -61,8 +65,7 @@ pub fn Ledger.clear_unit(edit self, choices: [Choice]) -> Size? {
   }
 
   // Nobody pays to haul snow that a pile in reach had room for.
-  claim @hauled == old @hauled
-    or every choice in choices { @piles[choice.pile].load == @piles[choice.pile].capacity }
+  claim @hauled == old @hauled or @are_full(choices)
 
   chosen = @first_with_room(choices)
   if chosen is some(pile) { @piles[pile].load += 1 } else { @hauled += 1 }

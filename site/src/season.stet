@@ -45,9 +45,15 @@ pub fn play(layout: Layout, winter: [Weather], equipment: Equipment) -> List<Sta
   claim every stage in result { stage.truckloads == equipment.truckloads_for(stage.hauled()) }
   claim every n in 1..result.size { result[n].before == result[n - 1].after }
 
+  // The association never orders too few trucks for the winter's hauling.
+  claim result.sum(stage => stage.truckloads) * equipment.truck_units()
+    >= result[winter.size].after.hauled
+
   var stages: List<Stage> = [bare_ground(layout, equipment)]
   for done, weather in winter {
     invariant stages.size == done + 1
+    invariant stages.sum(stage => stage.truckloads) * equipment.truck_units()
+      >= stages[done].after.hauled
 
     stages.push(next_stage(stages[done].after, layout, weather, equipment))
   }
@@ -85,12 +91,25 @@ fn plow_storm(edit account: Ledger, edit traffic: Traffic, layout: Layout, inche
   claim account.has_same_piles_as(old account)
   claim account.cleared == old account.cleared + layout.sources.size * inches
 
+  // Nothing is hauled while every cell still has a pile with room.
+  claim account.hauled == old account.hauled
+    or any source in layout.sources { account.are_full(source.choices) }
+
   // Nothing melts during a storm, so a cell needn't ask again at the piles that it has found full.
   var found_full = List.filled(layout.sources.size, 0)
   for inch in 1..=inches {
+    invariant found_full.size == layout.sources.size and every i, n in found_full {
+      0 <= n <= layout.sources[i].choices.size and account.are_full(layout.sources[i].choices[..n])
+    }
+
     invariant account.cleared == old account.cleared + layout.sources.size * (inch - 1)
 
     for index, source in layout.sources {
+      invariant found_full.size == layout.sources.size and every i, n in found_full {
+        0 <= n <= layout.sources[i].choices.size
+          and account.are_full(layout.sources[i].choices[..n])
+      }
+
       invariant account.cleared == old account.cleared + layout.sources.size * (inch - 1) + index
 
       edit passed = found_full[index]
