@@ -157,3 +157,18 @@ test "hundreds of piles in the longest, deepest winter can still be painted" {
   // 3,000 inches fall on 937 cells, and 311 piles take 20 units each.
   expect text_of(tab, ".totals dd") == "280,478 | $28,047,800 | 3,000 in"
 }
+
+test "Look pans a map that's zoomed in, and a double click with a tool doesn't zoom" {
+  tab = open_lane()
+  tab.click("Zoom in")
+  wait(1s)
+  before = tab.bounding_box(map)
+  drag_cells(tab, (20, 10), (24, 10))
+  wait(2s)
+  expect tab.bounding_box(map).x > before.x
+  tab.click("Hydrant")
+  point_at_cell(tab, 20, 10)
+  tab.double_click(map)
+  wait(1s)
+  expect tab.bounding_box(map).width == before.width
+}

@@ -1,6 +1,6 @@
 import test_tabs
 import ./helpers { small_plan }
-import ./page_helpers { open_lane, open_plan, text_of }
+import ./page_helpers { drag_cells, open_lane, open_plan, path_of, saved_plan, text_of }
 import ./weather { Weather }
 
 with test_tabs
@@ -75,4 +75,25 @@ test "each setting changes the forecast, at both of its ends" {
 
   tab.reload()
   expect text_of(tab, "label b") == "1 ft | 300 ft | 1 yd³ | $1,000"
+}
+
+test "a slider's drag is saved when it ends, as one step" {
+  tab = open_lane()
+  tab.point_at("Pile height", 8, 10)
+  tab.pointer_down()
+  for x in [100.0, 200.0, 500.0] { tab.point_at("Pile height", x, 10) }
+  expect text_of(tab, ".totals dd") == "0 | $0 | 24 in"
+  tab.pointer_up()
+  expect saved_plan(tab).equipment.pile_feet == 12
+  tab.click("Undo")
+  expect tab.value("Pile height") == "1" and tab.is_disabled("Undo")
+}
+
+test "a depth that's still being typed isn't lost to a stroke" {
+  tab = open_lane()
+  tab.click("Building")
+  tab.type("Inches in Storm 2", "20")
+  drag_cells(tab, (9, 9), (10, 9))
+  expect text_of(tab, ".totals dd") == "5 | $500 | 32 in"
+  expect path_of(tab, ".building") == "M90 90h20v10h-20z"
 }

@@ -44,7 +44,7 @@ pub fn verdict(forecast: Forecast) -> Verdict {
     Verdict {
       headline: "No pile overflows",
       detail: "Every pile lasts the whole winter.",
-      is_good: true,
+      is_good: forecast.truckloads() == 0,
     }
   }
 }

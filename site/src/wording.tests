@@ -28,3 +28,8 @@ test "stranded pavement and blocked lawn get a warning" {
     "200 sq ft of pile lawn stays empty for a hydrant or a corner.",
   ]
 }
+
+test "it isn't good news if stranded pavement still needs trucks" {
+  expect verdict(Forecast(small_plan(["o="], [:storm(1)]))).is_good
+  expect not verdict(Forecast(small_plan(["o=#="], [:storm(1)]))).is_good
+}

@@ -75,7 +75,7 @@ pub view Editor() {
     </Map>
   </Zoomable>
   <div class="caption">
-    <p class="hint">
+    <p class="hint" aria-live="polite">
       if @inspection is some(found) { {found.sentence} } else { {painting.tool.hint} }
     </p>
     <Legend/>
