@@ -22,12 +22,26 @@
 
 h1, h2, h3, p { margin: 0; }
 
-.panel { min-width: 0; overflow: hidden; border: 1px solid var(--border); border-radius: 14px; background: var(--card); }
+.panel {
+  min-width: 0;
+  overflow: hidden;
+  border: 1px solid var(--border);
+  border-radius: 14px;
+  background: var(--card);
+}
 
 .panel.padded { display: flex; flex-direction: column; gap: 0.8rem; padding: 1rem 1.1rem; }
 
 /* A pile's letter, on its color. */
-.letter { display: inline-grid; place-items: center; min-width: 1.9rem; height: 1.9rem; border-radius: 1rem; color: #fff; background: var(--tint); }
+.letter {
+  display: inline-grid;
+  place-items: center;
+  min-width: 1.9rem;
+  height: 1.9rem;
+  border-radius: 1rem;
+  color: #fff;
+  background: var(--tint);
+}
 
 /* A data table would cut long text short, and a printout has no way to show the rest. */
 .panel tr { --row-background: var(--card); }

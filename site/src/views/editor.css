@@ -17,7 +17,18 @@
 }
 
 .hint { flex: 1 1 18rem; }
-.caption { display: flex; flex-wrap: wrap; align-items: center; gap: 0.2rem 1rem; min-height: 2.6rem; padding: 0.3rem 8rem 0.3rem 0.85rem; border-block: 1px solid var(--border); font-size: 0.85rem; background: var(--muted); }
+
+.caption {
+  display: flex;
+  flex-wrap: wrap;
+  align-items: center;
+  gap: 0.2rem 1rem;
+  min-height: 2.6rem;
+  padding: 0.3rem 8rem 0.3rem 0.85rem;
+  border-block: 1px solid var(--border);
+  font-size: 0.85rem;
+  background: var(--muted);
+}
 
 /* The zoom buttons sit in the caption, where they hide no cells. */
 .frame { overflow: visible; }

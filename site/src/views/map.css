@@ -3,10 +3,25 @@ text { text-anchor: middle; font-size: 6.4px; font-weight: 700; }
 
 .lawn { fill: light-dark(#edf3f8, #1b2738); }
 .grid-line { fill: none; stroke: light-dark(#d5e0ea, #28374c); stroke-width: 0.6; }
-.pavement { fill: #3b4656; stroke: light-dark(#3b4656, #0b111b); stroke-width: 1.6; stroke-linejoin: round; }
+
+.pavement {
+  fill: #3b4656;
+  stroke: light-dark(#3b4656, #0b111b);
+  stroke-width: 1.6;
+  stroke-linejoin: round;
+}
+
 .hauled { fill: url(#haul); }
 .zone { fill: color-mix(in oklab, var(--tint) 62%, #737d8b); }
-.arrows { fill: none; stroke: #fff; stroke-width: 0.8; stroke-linecap: round; stroke-linejoin: round; opacity: 0.8; }
+
+.arrows {
+  fill: none;
+  stroke: #fff;
+  stroke-width: 0.8;
+  stroke-linecap: round;
+  stroke-linejoin: round;
+  opacity: 0.8;
+}
 
 .pile-edge { fill: none; stroke: var(--tint); stroke-width: 2.4; stroke-linejoin: round; }
 .pile-lawn { fill: color-mix(in oklab, var(--tint) 38%, light-dark(#fff, #1b2738)); }
@@ -14,7 +29,13 @@ text { text-anchor: middle; font-size: 6.4px; font-weight: 700; }
 .lump { fill: url(#snow); }
 
 .building-shadow { fill: #16263d; opacity: 0.2; }
-.building { fill: light-dark(#dccfc2, #7d736c); stroke: light-dark(#8b7a6b, #3f3935); stroke-width: 0.6; }
+
+.building {
+  fill: light-dark(#dccfc2, #7d736c);
+  stroke: light-dark(#8b7a6b, #3f3935);
+  stroke-width: 0.6;
+}
+
 .roof-south { fill: #4a3320; opacity: 0.3; }
 .roof-east { fill: #4a3320; opacity: 0.16; }
 

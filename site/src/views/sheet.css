@@ -1,5 +1,19 @@
-.panel.sheet { max-width: 60rem; margin-inline: auto; padding: clamp(0.75rem, 3vw, 2rem); color: var(--foreground); print-color-adjust: exact; }
-header { display: flex; flex-wrap: wrap; align-items: center; justify-content: space-between; gap: 0.75rem; }
+.panel.sheet {
+  max-width: 60rem;
+  margin-inline: auto;
+  padding: clamp(0.75rem, 3vw, 2rem);
+  color: var(--foreground);
+  print-color-adjust: exact;
+}
+
+header {
+  display: flex;
+  flex-wrap: wrap;
+  align-items: center;
+  justify-content: space-between;
+  gap: 0.75rem;
+}
+
 h2 { font-size: 1.5rem; overflow-wrap: anywhere; }
 ol, li { margin-block: 0; }
 .drawing { border: 1px solid var(--border); border-radius: 6px; }

@@ -1,9 +1,22 @@
 .toolbar, .tools { display: flex; flex-wrap: wrap; align-items: center; gap: 2px; }
-.toolbar { justify-content: space-between; padding: 0.4rem 0.5rem; border-bottom: 1px solid var(--border); }
+
+.toolbar {
+  justify-content: space-between;
+  padding: 0.4rem 0.5rem;
+  border-bottom: 1px solid var(--border);
+}
+
 .tools button { gap: 0.4rem; padding-inline: 0.4rem 0.6rem; }
 .tools button[aria-pressed="true"] { box-shadow: inset 0 0 0 2px var(--primary-text); }
 
-.swatch { display: inline-grid; place-items: center; width: 1.5rem; height: 1.5rem; border-radius: 6px; }
+.swatch {
+  display: inline-grid;
+  place-items: center;
+  width: 1.5rem;
+  height: 1.5rem;
+  border-radius: 6px;
+}
+
 [data-tool="pavement"] { color: #fff; background: #4b586b; }
 [data-tool="pile_lawn"] { color: #fff; background: #0b8168; }
 [data-tool="building"] { color: #4a3320; background: #dccfc2; }
@@ -13,5 +26,13 @@
 @media (max-width: 40rem) {
   .toolbar { display: grid; grid-template-columns: repeat(4, 1fr); justify-items: center; }
   .tools { display: contents; }
-  .tools button { flex-direction: column; gap: 0; width: 100%; height: auto; padding: 0.3rem 0; font-size: 0.78rem; }
+
+  .tools button {
+    flex-direction: column;
+    gap: 0;
+    width: 100%;
+    height: auto;
+    padding: 0.3rem 0;
+    font-size: 0.78rem;
+  }
 }
