@@ -43,6 +43,7 @@ pub spec fn are_choices_for(cell: Cell, choices: [Choice], among: [Pile]) -> Boo
 
 pub fn Layout.new(map: Neighborhood, max_steps: Size) -> Layout {
   claim result.map == map
+  claim result.piles.map(pile => pile.cells) == piles.find(map)
   claim every pile in result.piles {
     pile.routes.end_within(max_steps) and pile.routes.are_shortest(pile.cells, map, max_steps)
   }

@@ -32,10 +32,6 @@ pub fn find(map: Neighborhood) -> List<List<Cell>> {
 
   var piles = List<List<Cell>>()
   for start in 0..cell_count {
-    invariant every pile in piles {
-      every cell in pile { may_pile_on(map, cell) }
-    }
-
     invariant every cell: Cell {
       if is_free[cell] { cell >= start and may_pile_on(map, cell) }
     }

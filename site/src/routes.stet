@@ -71,13 +71,7 @@ fn starting_at(pile: [Cell]) -> Routes {
   }
 
   var ways: List<Way?> = List.filled(cell_count, none)
-  for done, next in pile {
-    invariant every cell: Cell {
-      if pile[..done].has(cell) { ways[cell]?.steps == 0 } else { ways[cell] is none }
-    }
-
-    ways[next] = Way { steps: 0, next }
-  }
+  for next in pile { ways[next] = Way { steps: 0, next } }
 
   Routes { ways }
 }
@@ -96,16 +90,8 @@ fn Routes.spread(edit self, map: Neighborhood, edge: [Cell], steps: Int) -> List
   claim @surround(edge, map)
 
   var reached = List<Cell>()
-  for done, next in edge {
-    invariant @surround(edge[..done], map)
-
-    neighbors = grid.neighbors(next)
-    for seen, cell in neighbors {
-      invariant @surround(edge[..done], map)
-      invariant every other in neighbors[..seen] {
-        if map.is_paved(other) { @ways[other] is not none }
-      }
-
+  for next in edge {
+    for cell in grid.neighbors(next) {
       if map.is_paved(cell) and @ways[cell] is none {
         @ways[cell] = Way { steps, next }
         reached.push(cell)

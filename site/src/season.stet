@@ -102,16 +102,7 @@ fn plow_storm(edit account: Ledger, edit traffic: Traffic, layout: Layout, inche
       0 <= n <= layout.sources[i].choices.size and account.are_full(layout.sources[i].choices[..n])
     }
 
-    invariant account.cleared == old account.cleared + layout.sources.size * (inch - 1)
-
     for index, source in layout.sources {
-      invariant found_full.size == layout.sources.size and every i, n in found_full {
-        0 <= n <= layout.sources[i].choices.size
-          and account.are_full(layout.sources[i].choices[..n])
-      }
-
-      invariant account.cleared == old account.cleared + layout.sources.size * (inch - 1) + index
-
       edit passed = found_full[index]
       while source.choices.get(passed) is some(choice)
           and not account.piles[choice.pile].has_room() {
