@@ -46,6 +46,23 @@ test "the balance and the bars follow the stage" {
   }
 }
 
+test "the gauges and the mounds are as large as their loads" {
+  tab = open_lane()
+  tab.click("Show Thaw 1")
+  expect tab.attribute(css(".gauges li:last-child .track span"), "style") == "width: 35%;"
+  expect tab.count(css(`[data-pile=B] .lump[r="0"]`)) == 1
+  tab.click("Show Storm 2")
+  expect tab.count(css(`[data-pile=B] .lump[r="0"]`)) == 0
+}
+
+test "keys step through the winter, and stop at its ends" {
+  tab = open_lane()
+  for _ in 0..4 { tab.press(".") }
+  expect tab.is_visible("Piles after “Storm 2”")
+  for _ in 0..4 { tab.press(",") }
+  expect tab.is_visible("Piles before the snow")
+}
+
 test "playing runs from bare ground to the end, and stops" {
   tab = open_lane()
   tab.click("Play the winter")

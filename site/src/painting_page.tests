@@ -1,4 +1,4 @@
-import test_tabs { open_tab, wait }
+import test_tabs { css, open_tab, wait }
 import ./helpers { drawn, small_plan }
 import ./page_helpers {
   drag_cells, open_lane, open_plan, path_of, point_at_cell, saved_plan, text_of,
@@ -22,6 +22,7 @@ test "a hydrant takes its surroundings out of a pile" {
   tab = open_lane()
   tab.press("5")
   drag_cells(tab, (7, 1), (7, 1))
+  expect tab.attribute(css(".map .hydrant"), "transform") == "translate(75 15)"
   expect path_of(tab, ".keep-clear") == "M60 0h30v30h-30z"
   expect path_of(tab, "[data-pile=B] .pile-lawn") == "M50 0h10v10h-10z"
   expect text_of(tab, ".caution") == "100 sq ft of pile lawn stays empty for a hydrant or a corner."

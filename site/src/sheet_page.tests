@@ -32,6 +32,14 @@ test "the contractor gets each cell's first choice, whichever storm was on show"
   ]
 }
 
+test "the contractor is told the size of the trucks" {
+  tab = open_lane()
+  tab.type("Truck size", "7")
+  tab.click("Contractor’s map")
+  expect tab.has_text(css(".estimate"), "expect 1 truckload of 7 yd³.")
+  expect tab.has_text(css(".sheet"), "a truck takes 70.") and tab.has_text(css("ol"), "up to 1 ft")
+}
+
 test "a printout has every row of a long winter, and no controls" {
   tab = open_plan(small_plan(["o="], List.filled(50, Weather.storm(1))))
   tab.click("Contractor’s map")
