@@ -1,4 +1,5 @@
 .looking, .painting { outline-offset: -3px; }
+:is(.looking, .painting):not(:focus-visible) { outline: none; }
 .painting { cursor: crosshair; touch-action: none; }
 
 .stroke { fill: #fff; opacity: 0.25; }

@@ -127,8 +127,13 @@ view Label(index: Int, at: shapes.Point, stock: Stock) {
     class.full={not stock.has_room()}
     transform="translate({@x} {at.y})"
   >
-    <rect x={-@half_width} y="-5" width={2 * @half_width} height="10" rx="5"/>
-    <text y="2.3">{@words}</text>
+    // A phone enlarges the label. It grows toward the map's middle, so that no edge cuts it off.
+    anchor_x = F64(@half_width) * (2.0 * @x / F64(shapes.width) - 1.0)
+    anchor_y = 5.0 * (2.0 * at.y / F64(shapes.height) - 1.0)
+    <g style.transform-origin="{anchor_x}px {anchor_y}px">
+      <rect x={-@half_width} y="-5" width={2 * @half_width} height="10" rx="5"/>
+      <text y="2.3">{@words}</text>
+    </g>
   </g>
 }
 
