@@ -34,3 +34,8 @@
 /* The zoom buttons sit in the caption, where they hide no cells. */
 .frame { overflow: visible; }
 .frame :global(.zoomable-buttons) { inset: calc(100% + 0.3rem) 0.5rem auto auto; }
+
+/* On a phone, the legend has to clear those buttons even when the hint is one line. */
+@media (max-width: 40rem) {
+  .hint { min-height: 2.6rem; }
+}
