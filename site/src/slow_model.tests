@@ -1,17 +1,36 @@
 // A plain version of the whole forecast, which shares none of its code, for tests to compare with.
-import ./forecast { Overflow }
 import ./neighborhood { Square }
 import ./plan { Plan }
 
-pub data Outcome {
+// How things stand after one storm or thaw. Cleared, melted and hauled count the winter so far.
+pub data Snapshot {
   loads: List<Int>,
-  overflows: List<Overflow?>,
+  overflow_inches: List<Int?>,
+  // For each paved cell, the pile that took each inch of this storm, or none if it was hauled.
+  inches: List<List<Int?>>,
+  // For each paved cell, the pile whose color it has on the map.
+  colors: List<Int?>,
+  cleared: Int = 0,
   melted: Int = 0,
   hauled: Int = 0,
   truckloads: Int = 0,
 }
 
+// A paved cell, with the distance and number of each pile in its reach, nearest first.
+pub data Paved { cell: Int, wanted: List<(Int, Int)> }
+
+pub data Outcome {
+  piles: List<List<Int>>,
+  capacities: List<Int>,
+  // In the order of plowing.
+  pavement: List<Paved>,
+  // The first is the bare ground.
+  snapshots: List<Snapshot>,
+}
+
 data Spot { x: Int, y: Int }
+
+fn Spot.cell(self) -> Int { @y * 48 + @x }
 
 const unreachable = 9999
 
@@ -61,62 +80,91 @@ fn distances(paved: [Spot], patch: [Spot]) -> List<Int> {
   }
 }
 
-// For each paved spot in the order of plowing, the distance and number of each pile in its reach.
-fn preferences(plan: Plan, piles: [List<Spot>]) -> List<List<(Int, Int)>> {
+fn preferences(plan: Plan, piles: [List<Spot>]) -> List<Paved> {
   paved = spots(plan, square => square.ground == :pavement)
-  var lists: List<List<(Int, Int)>> = List.filled(paved.size, [])
+  var found = paved.map(spot => Paved { cell: spot.cell(), wanted: [] })
   for pile, patch in piles {
     for spot, steps in distances(paved, patch) {
-      if steps * 10 <= plan.equipment.push_feet { lists[spot].push((steps, pile)) }
+      if steps * 10 <= plan.equipment.push_feet { found[spot].wanted.push((steps, pile)) }
     }
   }
 
-  lists
-    .map(list => list.sorted())
-    .sorted_by(list => if list.is_empty() { unreachable } else { list[0].0 })
+  for edit spot in found { spot.wanted.sort() }
+  found.sorted_by(spot => if spot.wanted.is_empty() { unreachable } else { spot.wanted[0].0 })
 }
 
-// Returns false if no pile has room.
-fn Outcome.pile_unit(edit self, wanted: [(Int, Int)], capacities: [Int], now: Overflow) -> Bool {
-  for (_, pile) in wanted {
+// Returns the pile that takes the unit, or none if no pile has room.
+fn Snapshot.pile_unit(edit self, spot: Paved, capacities: [Int], inch: Int) -> Int? {
+  for (_, pile) in spot.wanted {
     if @loads[pile] < capacities[pile] {
       @loads[pile] += 1
-      return true
+      return pile
     }
 
-    @overflows[pile] = @overflows[pile] else now
+    @overflow_inches[pile] = @overflow_inches[pile] else inch
   }
 
-  false
+  none
+}
+
+fn Snapshot.plow(edit self, depth: Int, pavement: [Paved], capacities: [Int], truck_yards: Int) {
+  var room_in_truck = 0
+  for inch in 1..=depth {
+    for index, spot in pavement {
+      pile = @pile_unit(spot, capacities, inch)
+      @cleared += 1
+      @inches[index].push(pile)
+      @colors[index] = pile
+      if pile is not none { continue }
+      if room_in_truck == 0 {
+        @truckloads += 1
+        room_in_truck = truck_yards * 10
+      }
+
+      room_in_truck -= 1
+      @hauled += 1
+    }
+  }
+}
+
+fn next_piles(pavement: [Paved], loads: [Int], capacities: [Int]) -> List<Int?> {
+  pavement.map(spot => {
+    spot.wanted.map(((_, pile)) => pile).first_where(pile => loads[pile] < capacities[pile])
+  })
 }
 
 pub fn outcome(plan: Plan) -> Outcome {
   piles = patches(plan)
   capacities = piles.map(patch => patch.size * 20 * plan.equipment.pile_feet)
-  lists = preferences(plan, piles)
-  var result = Outcome {
-    loads: List.filled(piles.size, 0),
-    overflows: List.filled(piles.size, none),
+  pavement = preferences(plan, piles)
+  empty = List.filled(piles.size, 0)
+  var now = Snapshot {
+    loads: empty,
+    overflow_inches: List.filled(piles.size, none),
+    inches: List.filled(pavement.size, []),
+    colors: next_piles(pavement, empty, capacities),
   }
 
-  for index, event in plan.winter {
-    var hauled = 0
+  var snapshots: List<Snapshot> = [now]
+  for event in plan.winter {
+    now.overflow_inches.fill(none)
+    now.inches.fill([])
+    now.truckloads = 0
     match event.weather {
-      :storm(inches) => for inch in 1..=inches {
-        for wanted in lists {
-          if result.pile_unit(wanted, capacities, Overflow { stage: index + 1, inch }) { continue }
-          if hauled % (plan.equipment.truck_yards * 10) == 0 { result.truckloads += 1 }
-          hauled += 1
+      :storm(depth) => now.plow(depth, pavement, capacities, plan.equipment.truck_yards)
+      :thaw(percent) => {
+        for edit load in now.loads {
+          now.melted += load * percent / 100
+          load -= load * percent / 100
         }
-      }
-      :thaw(percent) => for edit load in result.loads {
-        result.melted += load * percent / 100
-        load -= load * percent / 100
+
+        now.colors = next_piles(pavement, now.loads, capacities)
       }
     }
 
-    result.hauled += hauled
+    snapshots.push(now)
   }
 
-  result
+  cells = piles.map(patch => patch.map(spot => spot.cell()).sorted())
+  Outcome { piles: cells, capacities, pavement, snapshots }
 }

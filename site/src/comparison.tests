@@ -1,0 +1,117 @@
+// Compares whole forecasts with the slow model's, at every stage and for every cell.
+import random
+import ./example
+import ./forecast { Forecast, Overflow }
+import ./grid { Cell }
+import ./helpers { small_plan }
+import ./layout { Layout }
+import ./plan { Plan, max_events }
+import ./season { Stage }
+import ./slow_model { Outcome, Snapshot }
+import ./weather { Weather }
+import ./zones { Zones }
+
+fn expect_same_as_slow_model(plan: Plan) {
+  forecast = Forecast(plan)
+  expected = slow_model.outcome(plan)
+  expect_same_layout(forecast.layout, expected)
+  expect forecast.stages.size == expected.snapshots.size
+  for number, snapshot in expected.snapshots {
+    stage = forecast.stages[number]
+    expect stage.after.piles.map(pile => pile.capacity) == expected.capacities
+    expect_same_accounts(stage, expected.snapshots[max(number - 1, 0)], snapshot)
+    expect_same_deliveries(forecast.layout, stage, expected, snapshot)
+    expect_same_colors(Zones(forecast.layout, stage), expected, snapshot)
+  }
+
+  expect_same_verdict(forecast, expected)
+}
+
+fn expect_same_layout(layout: Layout, expected: Outcome) {
+  expect layout.piles.map(pile => in_order(pile.cells)) == expected.piles
+  expect layout.sources.size == expected.pavement.size
+  wanted = Map.of(expected.pavement, spot => (spot.cell, spot.wanted))
+  for source in layout.sources {
+    expect wanted.get(source.cell) == source.choices.map(it => (it.steps, Int(it.pile)))
+  }
+}
+
+fn expect_same_accounts(stage: Stage, before: Snapshot, after: Snapshot) {
+  expect stage.after.piles.map(pile => pile.load) == after.loads
+  expect stage.cleared() == after.cleared - before.cleared
+  expect stage.melted() == after.melted - before.melted
+  expect stage.hauled() == after.hauled - before.hauled
+  expect stage.truckloads == after.truckloads
+  expect stage.traffic.overflow_inches == after.overflow_inches
+}
+
+fn expect_same_deliveries(layout: Layout, stage: Stage, expected: Outcome, snapshot: Snapshot) {
+  var made: List<List<(Int?, Int)>> = List.filled(grid.cell_count, [])
+  for index, deliveries in stage.traffic.deliveries {
+    made[layout.sources[index].cell] =
+      deliveries.map(it => (it.pile.map(pile => Int(pile)), it.units))
+  }
+
+  for index, spot in expected.pavement { expect made[spot.cell] == runs(snapshot.inches[index]) }
+}
+
+// Each run of inches that went to one place, and its length.
+fn runs(inches: [Int?]) -> List<(Int?, Int)> {
+  first = inches.first() else return []
+  length = inches.find_where(pile => pile != first) else inches.size
+  var found = runs(inches[length..])
+  found.insert(0, (first, length))
+  found
+}
+
+fn expect_same_colors(zones: Zones, expected: Outcome, snapshot: Snapshot) {
+  var by_pile: List<List<Int>> = List.filled(expected.piles.size, []), hauled = List<Int>()
+  for index, spot in expected.pavement {
+    edit zone = if snapshot.colors[index] is some(pile) { by_pile[pile] } else { hauled }
+    zone.push(spot.cell)
+  }
+
+  expect zones.by_pile.map(cells => in_order(cells)) == by_pile.map(cells => cells.sorted())
+  expect in_order(zones.hauled) == hauled.sorted()
+}
+
+fn expect_same_verdict(forecast: Forecast, expected: Outcome) {
+  (totals, last) = (forecast.totals(), expected.snapshots[expected.snapshots.size - 1])
+  expect totals.piles.map(pile => pile.load) == last.loads
+  expect (totals.cleared, totals.melted, totals.hauled) == (last.cleared, last.melted, last.hauled)
+  expect forecast.truckloads() == expected.snapshots.sum(snapshot => snapshot.truckloads)
+  for pile in 0..expected.piles.size {
+    var first: Overflow? = none
+    for stage, snapshot in reverse expected.snapshots {
+      if snapshot.overflow_inches[pile] is some(inch) { first = Overflow { stage, inch } }
+    }
+
+    expect forecast.overflow_of(pile) == first
+  }
+}
+
+fn in_order(cells: [Cell]) -> List<Int> { cells.map(cell => Int(cell)).sorted() }
+
+test "the example agrees with the slow model" { expect_same_as_slow_model(example.alder_court()) }
+
+type Steps = Int where 1 <= it <= 12
+
+// Pavement is the likeliest, so that it joins up into streets.
+const likely_squares = "==========oooo##.x+"
+
+test "a scrambled neighborhood agrees with the slow model" (
+  seed: u32,
+  winter: [Weather],
+  steps: Steps,
+) {
+  var dice = random.new(seed)
+  var lines: List<Text> = List.filled(6, "")
+  for edit line in lines {
+    for _ in 0..8 { line.push(likely_squares[dice.below(likely_squares.size)]) }
+  }
+
+  var plan = small_plan(lines, winter[..min(winter.size, max_events)])
+  plan.map.squares[grid.cell_at(dice.below(8), dice.below(6))].mark = :hydrant
+  plan.equipment.push_feet = steps * 10
+  expect_same_as_slow_model(plan)
+}
