@@ -6,6 +6,7 @@ import ./grid { Cell }
 import ./helpers { small_plan }
 import ./layout { Layout }
 import ./plan { Plan, max_events }
+import ./scramble { scrambled_plan }
 import ./season { Stage }
 import ./slow_model { Outcome, Snapshot }
 import ./weather { Weather }
@@ -79,7 +80,9 @@ fn expect_same_verdict(forecast: Forecast, expected: Outcome) {
   (totals, last) = (forecast.totals(), expected.snapshots[expected.snapshots.size - 1])
   expect totals.piles.map(pile => pile.load) == last.loads
   expect (totals.cleared, totals.melted, totals.hauled) == (last.cleared, last.melted, last.hauled)
-  expect forecast.truckloads() == expected.snapshots.sum(snapshot => snapshot.truckloads)
+  truckloads = expected.snapshots.sum(snapshot => snapshot.truckloads)
+  expect forecast.truckloads() == truckloads
+  expect forecast.dollars() == truckloads * forecast.plan.equipment.load_dollars
   for pile in 0..expected.piles.size {
     var first: Overflow? = none
     for stage, snapshot in reverse expected.snapshots {
@@ -113,5 +116,29 @@ test "a scrambled neighborhood agrees with the slow model" (
   var plan = small_plan(lines, winter[..min(winter.size, max_events)])
   plan.map.squares[grid.cell_at(dice.below(8), dice.below(6))].mark = :hydrant
   plan.equipment.push_feet = steps * 10
+  expect_same_as_slow_model(plan)
+}
+
+test "a scrambled plan of any size, with any equipment, agrees with the slow model" (seed: u32) {
+  set_time_limit(120s)
+  expect_same_as_slow_model(scrambled_plan(seed))
+}
+
+test "the longest winter agrees with the slow model, at both ends of the equipment" {
+  street = "o" + "=".repeat(46) + "o"
+  winter =
+    List.filled_by(max_events, n => if n % 7 == 6 { Weather.thaw(2 * n + 4) } else { :storm(60) })
+  var plan = small_plan([street, street], winter)
+  plan.equipment.pile_feet = each(1, 12)
+  plan.equipment.push_feet = each(10, 300)
+  plan.equipment.truck_yards = each(1, 40)
+  expect_same_as_slow_model(plan)
+}
+
+test "a whole map with 312 piles agrees with the slow model" {
+  set_time_limit(120s)
+  lines = List.filled_by(grid.rows, row => (if row % 2 == 0 { "o=" } else { "==" }).repeat(24))
+  var plan = small_plan(lines, [:storm(6), :thaw(1), :storm(1), :thaw(100), :storm(60)])
+  plan.equipment.push_feet = 300
   expect_same_as_slow_model(plan)
 }

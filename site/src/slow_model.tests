@@ -64,17 +64,25 @@ fn patches(plan: Plan) -> List<List<Spot>> {
   found
 }
 
+// The positions of each two spots that share a side.
+fn pairs_beside(paved: [Spot]) -> List<(Int, Int)> {
+  var pairs = List<(Int, Int)>()
+  for i, a in paved {
+    for j, b in paved {
+      if are_beside(a, b) { pairs.push((i, j)) }
+    }
+  }
+
+  pairs
+}
+
 // Shortens the distances until none can be shortened.
-fn distances(paved: [Spot], patch: [Spot]) -> List<Int> {
+fn distances(paved: [Spot], pairs: [(Int, Int)], patch: [Spot]) -> List<Int> {
   var steps =
     paved.map(spot => if patch.any(other => are_beside(spot, other)) { 1 } else { unreachable })
   loop {
     before = copy steps
-    for i, a in paved {
-      for j, b in paved {
-        if are_beside(a, b) { steps[i] = min(steps[i], steps[j] + 1) }
-      }
-    }
+    for (i, j) in pairs { steps[i] = min(steps[i], steps[j] + 1) }
 
     if steps == before { return steps }
   }
@@ -82,9 +90,10 @@ fn distances(paved: [Spot], patch: [Spot]) -> List<Int> {
 
 fn preferences(plan: Plan, piles: [List<Spot>]) -> List<Paved> {
   paved = spots(plan, square => square.ground == :pavement)
+  pairs = pairs_beside(paved)
   var found = paved.map(spot => Paved { cell: spot.cell(), wanted: [] })
   for pile, patch in piles {
-    for spot, steps in distances(paved, patch) {
+    for spot, steps in distances(paved, pairs, patch) {
       if steps * 10 <= plan.equipment.push_feet { found[spot].wanted.push((steps, pile)) }
     }
   }

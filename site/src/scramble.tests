@@ -1,0 +1,88 @@
+// Makes plans at random, of any size, anywhere on the map and with any equipment.
+import random { Rng }
+import ./equipment { Equipment }
+import ./forecast { Forecast }
+import ./grid { cell_at }
+import ./neighborhood { Ground, Mark, Neighborhood }
+import ./plan { Plan, max_events }
+
+// Pavement is the likeliest, so that it joins up into streets.
+const grounds: List<Ground> = [
+  :pavement, :pavement, :pavement, :pavement, :pavement, :pile_lawn, :building, :lawn,
+]
+
+pub fn scrambled_plan(seed: u32) -> Plan {
+  var dice = random.new(seed)
+  equipment = Equipment {
+    pile_feet: mostly_small(edit dice, 12),
+    push_feet: 10 + 10 * dice.below(30),
+    truck_yards: 1 + dice.below(40),
+    load_dollars: dice.below(1001),
+  }
+
+  var plan = Plan { name: "", map: scrambled_map(edit dice), winter: [], equipment }
+  for _ in 0..mostly_small(edit dice, max_events) {
+    is_thaw = dice.below(3) == 0
+    plan.add_event(if is_thaw { :thaw(1 + dice.below(100)) } else { :storm(1 + dice.below(60)) })
+  }
+
+  plan
+}
+
+// A number from 1 to the limit.
+fn mostly_small(edit dice: Rng, limit: Int) -> Int {
+  1 + min(dice.below(limit), dice.below(2 * limit))
+}
+
+// Part of a side of the map, which often reaches one end or both.
+fn span(edit dice: Rng, length: Int) -> (Int, Int) {
+  a = (dice.below(length * 3 / 2) - length / 4).clamp(0, length - 1)
+  b = (dice.below(length * 3 / 2) - length / 4).clamp(0, length - 1)
+  (min(a, b), max(a, b))
+}
+
+fn scrambled_map(edit dice: Rng) -> Neighborhood {
+  (left, right) = span(edit dice, grid.columns)
+  (top, bottom) = span(edit dice, grid.rows)
+
+  // Cells that copy a neighbor make large piles and long streets.
+  copies_in_ten = dice.below(9)
+  var map = Neighborhood()
+  for row in top..=bottom {
+    for column in left..=right {
+      ground = if row > top and column > left and dice.below(10) < copies_in_ten {
+        up = dice.below(2)
+        map.squares[cell_at(column - 1 + up, row - up)].ground
+      } else {
+        grounds[dice.below(grounds.size)]
+      }
+
+      edit square = map.squares[cell_at(column, row)]
+      square.ground = ground
+      if dice.below(25) == 0 { square.mark = Mark.all[dice.below(Mark.all.size)] }
+    }
+  }
+
+  map
+}
+
+// A comparison on dull plans would pass, and show nothing.
+test "scrambled plans reach the cases that matter" {
+  forecasts = List.filled_by(30, seed => Forecast(scrambled_plan(u32(seed))))
+  for corner in [cell_at(0, 0), cell_at(47, 0), cell_at(0, 25), cell_at(47, 25)] {
+    expect forecasts.any(it => it.plan.map.squares[corner].ground != :lawn)
+  }
+
+  expect forecasts.any(it => it.layout.piles.size > 26)
+  expect forecasts.any(it => it.layout.piles.any(pile => pile.cells.size >= 10))
+  expect forecasts.count(it => it.layout.cells_served_by(none) > 0) >= 10
+
+  overflowing = forecasts.filter(it => it.first_overflow() is not none and it.totals().melted > 0)
+  expect overflowing.size >= 15
+  expect overflowing.any(it => it.plan.equipment.pile_feet >= 10)
+  expect overflowing.any(it => it.plan.equipment.truck_yards >= 30)
+  expect overflowing.any(it => it.plan.equipment.push_feet >= 250)
+  expect overflowing.count(it => {
+    it.stages.any(stage => stage.traffic.deliveries.any(made => made.size >= 3))
+  }) >= 10
+}
