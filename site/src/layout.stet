@@ -23,6 +23,8 @@ pub type Layout {
     every cell in pile.cells { piles.may_pile_on(@map, cell) }
   }
   claim every pile in @piles { pile.routes.lead_to(pile.cells, @map) }
+  // A pile in two parts would carry snow across whatever lies between them.
+  claim every pile in @piles { piles.is_connected(pile.cells) }
   // Each paved cell is plowed once, and only toward piles that it has a route to.
   claim @sources.size == @map.squares.count(square => square.ground == :pavement)
   claim every cell: Cell {

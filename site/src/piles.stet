@@ -6,6 +6,23 @@ pub spec fn may_pile_on(map: Neighborhood, cell: Cell) -> Bool {
   map.squares[cell].ground == :pile_lawn and not map.must_stay_clear(cell)
 }
 
+// Each cell after the first shares a side with an earlier one, so snow that's left on any cell can
+// spread to all the rest without leaving the pile.
+pub spec fn is_connected(pile: [Cell]) -> Bool {
+  pile.size > 0 and every later in 1..pile.size {
+    any earlier in 0..later { grid.share_side(pile[earlier], pile[later]) }
+  }
+}
+
+// The pile takes in all the lawn beside it that may have snow, so no patch is split in two.
+pub spec fn is_whole(pile: [Cell], map: Neighborhood) -> Bool {
+  every cell in pile {
+    every other: Cell {
+      if grid.share_side(cell, other) and may_pile_on(map, other) { pile.has(other) }
+    }
+  }
+}
+
 spec fn one_if(condition: Bool) -> Int {
   if condition { 1 } else { 0 }
 }
@@ -21,6 +38,8 @@ pub fn find(map: Neighborhood) -> List<List<Cell>> {
   claim every pile in result {
     every cell in pile { may_pile_on(map, cell) }
   }
+
+  claim every pile in result { is_connected(pile) and is_whole(pile, map) }
 
   // No cell is left out, and none counts twice toward a capacity.
   claim every cell: Cell { piles_with(result, cell) == one_if(may_pile_on(map, cell)) }
@@ -40,6 +59,15 @@ pub fn find(map: Neighborhood) -> List<List<Cell>> {
       piles_with(piles, cell) + one_if(is_free[cell]) == one_if(may_pile_on(map, cell))
     }
 
+    // What's still free doesn't border any pile that has been found.
+    invariant every cell: Cell {
+      every other: Cell {
+        if is_free[cell] and grid.share_side(cell, other) and may_pile_on(map, other) {
+          is_free[other]
+        }
+      }
+    }
+
     if is_free[start] { piles.push(take_patch(edit is_free, start)) }
   }
 
@@ -52,6 +80,17 @@ fn take_patch(edit is_free: List<Bool>, start: Cell) -> List<Cell> {
   claim is_free.size == cell_count and not is_free[start]
   claim every cell: Cell {
     times_in(result, cell) + one_if(is_free[cell]) == one_if((old is_free)[cell])
+  }
+
+  claim is_connected(result)
+  claim every cell in result {
+    every other: Cell {
+      if grid.share_side(cell, other) { not is_free[other] }
+    }
+  }
+
+  claim every cell: Cell {
+    result.has(cell) == ((old is_free)[cell] and not is_free[cell])
   }
 
   claim every cell in result { (old is_free)[cell] }

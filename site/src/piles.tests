@@ -15,3 +15,7 @@ test "a hydrant or a corner cuts a patch in two" {
 }
 
 expect [0, 25, 26, 27, 701, 702].map(pile => letter(pile)) == ["A", "Z", "AA", "AB", "ZZ", "AAA"]
+
+test "a patch doesn't wrap around the map's edge" {
+  expect sizes([".".repeat(47) + "o", "o"]) == [1, 1]
+}
