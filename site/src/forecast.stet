@@ -1,4 +1,5 @@
 // What becomes of a plan's winter: the answers that the page shows.
+import ./grid
 import ./layout { Layout }
 import ./ledger { Ledger }
 import ./plan { Plan }
@@ -8,7 +9,8 @@ import ./season { Stage }
 pub data Forecast { plan: Plan, layout: Layout, stages: List<Stage> }
 
 pub fn Forecast.new(plan: Plan) -> Forecast {
-  claim result.layout.map == plan.map and result.stages.size == plan.winter.size + 1
+  claim result.layout.is_for(plan.map, plan.equipment.push_feet / grid.cell_feet)
+  claim result.stages.size == plan.winter.size + 1
   claim every stage in result.stages { stage.fits(result.layout, plan.equipment) }
 
   layout = Layout(plan.map, plan.equipment.max_steps())

@@ -25,6 +25,7 @@ pub type Layout {
   claim every pile in @piles { pile.routes.lead_to(pile.cells, @map) }
   // A pile in two parts would carry snow across whatever lies between them.
   claim every pile in @piles { piles.is_connected(pile.cells) }
+  claim piles.cover_lawn(@piles.map(pile => pile.cells), @map)
   // Each paved cell is plowed once, and only toward piles that it has a route to.
   claim @sources.size == @map.squares.count(square => square.ground == :pavement)
   claim every cell: Cell {
@@ -32,7 +33,7 @@ pub type Layout {
   }
   claim every source in @sources { are_choices_for(source.cell, source.choices, @piles) }
 
-// The choices are just the piles that the cell has a route to, nearest first.
+// The choices are just the piles that the cell has a route to, nearest first, and then by letter.
 pub spec fn are_choices_for(cell: Cell, choices: [Choice], among: [Pile]) -> Bool {
   (every choice in choices {
     choice.pile < among.size and among[choice.pile].routes.ways[cell]?.steps == choice.steps
@@ -40,15 +41,25 @@ pub spec fn are_choices_for(cell: Cell, choices: [Choice], among: [Pile]) -> Boo
     and (every pile in 0..among.size {
       among[pile].routes.ways[cell] is none or any choice in choices { choice.pile == pile }
     })
-    and every i in 1..choices.size { choices[i - 1].steps <= choices[i].steps }
+    and every later in 0..choices.size {
+      every earlier in 0..later { choices[earlier].comes_before(choices[later]) }
+    }
+}
+
+pub spec fn Choice.comes_before(self, other: Choice) -> Bool {
+  @steps < other.steps or (@steps == other.steps and @pile < other.pile)
+}
+
+// The layout is of this map, and has just those routes that are within the limit.
+pub spec fn Layout.is_for(self, map: Neighborhood, max_steps: Int) -> Bool {
+  @map == map and every pile in @piles {
+    pile.routes.end_within(max_steps) and pile.routes.are_shortest(pile.cells, map, max_steps)
+  }
 }
 
 pub fn Layout.new(map: Neighborhood, max_steps: Size) -> Layout {
-  claim result.map == map
+  claim result.is_for(map, max_steps)
   claim result.piles.map(pile => pile.cells) == piles.find(map)
-  claim every pile in result.piles {
-    pile.routes.end_within(max_steps) and pile.routes.are_shortest(pile.cells, map, max_steps)
-  }
 
   found = piles.find(map).map(cells => Pile { cells, routes: routes.find(map, cells, max_steps) })
   paved = map.cells_where(square => square.ground == :pavement)
@@ -63,6 +74,11 @@ fn choices_for(cell: Cell, among: [Pile]) -> List<Choice> {
 
   var choices = List<Choice>()
   for pile in 0..among.size {
+    invariant every later in 0..choices.size {
+      choices[later].pile < pile
+        and every earlier in 0..later { choices[earlier].pile < choices[later].pile }
+    }
+
     if among[pile].routes.ways[cell] is some(way) {
       choices.push(Choice { pile, steps: way.steps })
     }

@@ -33,6 +33,11 @@ spec fn piles_with(piles: [List<Cell>], cell: Cell) -> Int {
   piles.sum(pile => times_in(pile, cell))
 }
 
+// No cell is left out, and none counts twice toward a capacity.
+pub spec fn cover_lawn(piles: [List<Cell>], map: Neighborhood) -> Bool {
+  every cell: Cell { piles_with(piles, cell) == one_if(may_pile_on(map, cell)) }
+}
+
 // The cells of each pile. The piles are in the reading order of their first cells.
 pub fn find(map: Neighborhood) -> List<List<Cell>> {
   claim every pile in result {
@@ -40,9 +45,7 @@ pub fn find(map: Neighborhood) -> List<List<Cell>> {
   }
 
   claim every pile in result { is_connected(pile) and is_whole(pile, map) }
-
-  // No cell is left out, and none counts twice toward a capacity.
-  claim every cell: Cell { piles_with(result, cell) == one_if(may_pile_on(map, cell)) }
+  claim cover_lawn(result, map)
 
   keep_clear = map.keep_clear()
   var is_free = List.filled_by(cell_count, cell => {

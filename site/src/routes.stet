@@ -149,3 +149,35 @@ pub proof fn paths_stay_on_pavement(routes: Routes, pile: [Cell], map: Neighborh
   claim is_plowable(routes.path_from(start), map)
   claim routes.path_from(start).last() is some(end) and pile.has(end)
 }
+
+// A route is as long as its first way says, so the limit on steps is a limit on the real push.
+pub proof fn paths_are_as_long_as_ways(
+  routes: Routes,
+  pile: [Cell],
+  map: Neighborhood,
+  start: Cell,
+) {
+  require routes.lead_to(pile, map) and routes.ways[start] is not none
+  claim routes.ways[start]?.steps == routes.path_from(start).size - 1
+
+  path = routes.path_from(start)
+  steps = routes.ways[start]?.steps else 0
+  prove every i in 0..path.size { routes.ways[path[i]]?.steps == steps - i }
+}
+
+// However a plow could get to the pile within the limit, there's a route that's no longer.
+pub proof fn no_path_is_missed(
+  routes: Routes,
+  pile: [Cell],
+  map: Neighborhood,
+  max_steps: Int,
+  path: [Cell],
+) {
+  require routes.are_shortest(pile, map, max_steps)
+  require 1 <= path.size <= max_steps + 1
+    and is_plowable(path, map)
+    and pile.has(path[path.size - 1])
+  claim routes.is_within(path[0], path.size - 1)
+
+  if path.size > 1 { no_path_is_missed(routes, pile, map, max_steps, path[1..]) }
+}
