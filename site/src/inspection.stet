@@ -3,7 +3,7 @@ import ./forecast { Forecast }
 import ./grid { Cell }
 import ./layout { Source }
 import ./piles
-import ./season { Delivery }
+import ./traffic { Delivery }
 
 // Each path is a route that the cell's snow takes.
 pub data Inspection { sentence: Text, paths: List<List<Cell>> = [] }

@@ -64,6 +64,8 @@ pub fn Ledger.clear_unit(edit self, choices: [Choice]) -> Size? {
     @piles[i].load == (old @piles)[i].load + (if result == i { 1 } else { 0 })
   }
 
+  claim @hauled == old @hauled + (if result is none { 1 } else { 0 })
+
   // Nobody pays to haul snow that a pile in reach had room for.
   claim @hauled == old @hauled or @are_full(choices)
 

@@ -2,18 +2,8 @@
 import ./equipment { Equipment }
 import ./layout { Layout }
 import ./ledger { Ledger }
+import ./traffic { Traffic, units_in }
 import ./weather { Inches, Weather }
-
-// Some of one cell's snow, and the pile that took it, or none if it was hauled.
-pub data Delivery { pile: Size?, units: Int }
-
-// Where the snow of one storm went.
-pub data Traffic {
-  // For each of the layout's sources, its deliveries in the order that they were made.
-  deliveries: List<List<Delivery>>,
-  // For each pile, the inch of the storm in which it first had to turn snow away.
-  overflow_inches: List<Int?>,
-}
 
 // One storm or thaw, and the ledger on each side of it.
 pub data Stage { before: Ledger, after: Ledger, traffic: Traffic, truckloads: Int }
@@ -88,7 +78,10 @@ fn next_stage(before: Ledger, layout: Layout, weather: Weather, equipment: Equip
 // A storm is plowed an inch at a time, so that the piles fill side by side, each at its own rate.
 fn plow_storm(edit account: Ledger, edit traffic: Traffic, layout: Layout, inches: Inches) {
   proved require account.piles.size == layout.piles.size
-  claim account.has_same_piles_as(old account)
+  proved require traffic.is_sized_for(layout) and traffic.is_empty()
+  claim traffic.is_sized_for(layout) and traffic.accounts_for(old account, account)
+  claim every made in traffic.deliveries { units_in(made) == inches }
+  claim account.melted == old account.melted
   claim account.cleared == old account.cleared + layout.sources.size * inches
 
   // Nothing is hauled while every cell still has a pile with room.
@@ -102,7 +95,13 @@ fn plow_storm(edit account: Ledger, edit traffic: Traffic, layout: Layout, inche
       0 <= n <= layout.sources[i].choices.size and account.are_full(layout.sources[i].choices[..n])
     }
 
+    invariant every made in traffic.deliveries { units_in(made) == inch - 1 }
+
     for index, source in layout.sources {
+      invariant every i, made in traffic.deliveries {
+        units_in(made) == if i < index { inch } else { inch - 1 }
+      }
+
       edit passed = found_full[index]
       while source.choices.get(passed) is some(choice)
           and not account.piles[choice.pile].has_room() {
@@ -113,24 +112,4 @@ fn plow_storm(edit account: Ledger, edit traffic: Traffic, layout: Layout, inche
       traffic.note_delivery(index, account.clear_unit(source.choices[passed..]))
     }
   }
-}
-
-fn Traffic.new(layout: Layout) -> Traffic {
-  Traffic {
-    deliveries: List.filled(layout.sources.size, []),
-    overflow_inches: List.filled(layout.piles.size, none),
-  }
-}
-
-fn Traffic.note_delivery(edit self, source: Size, pile: Size?) {
-  edit made = @deliveries[source]
-  if edit made.last() is some(latest) and latest.pile == pile {
-    latest.units += 1
-  } else {
-    made.push(Delivery { pile, units: 1 })
-  }
-}
-
-fn Traffic.note_overflow(edit self, pile: Size, inch: Int) {
-  if @overflow_inches[pile] is none { @overflow_inches[pile] = inch }
 }

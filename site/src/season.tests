@@ -1,4 +1,5 @@
 import ./helpers { drawn }
+import ./traffic { Delivery }
 
 // Each cell of a pile holds 20 units, and a truck holds 10.
 const small = Equipment { pile_feet: 1, truck_yards: 1 }
