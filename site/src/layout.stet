@@ -57,6 +57,19 @@ pub spec fn Layout.is_for(self, map: Neighborhood, max_steps: Int) -> Bool {
   }
 }
 
+pub spec fn Layout.has_route(self, cell: Cell, pile: Int) -> Bool {
+  0 <= pile < @piles.size and @piles[pile].routes.ways[cell] is not none
+}
+
+// Whether a cell's snow should try this pile before that destination. Any pile in reach comes
+// before the trucks.
+pub spec fn Layout.prefers(self, cell: Cell, pile: Int, destination: Size?) -> Bool {
+  way = @piles.get(pile)?.routes.ways[cell] else return false
+  other = destination else return true
+  other_way = @piles.get(other)?.routes.ways[cell] else return true
+  way.steps < other_way.steps or (way.steps == other_way.steps and pile < other)
+}
+
 pub fn Layout.new(map: Neighborhood, max_steps: Size) -> Layout {
   claim result.is_for(map, max_steps)
   claim result.piles.map(pile => pile.cells) == piles.find(map)

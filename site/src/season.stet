@@ -79,7 +79,8 @@ fn next_stage(before: Ledger, layout: Layout, weather: Weather, equipment: Equip
 fn plow_storm(edit account: Ledger, edit traffic: Traffic, layout: Layout, inches: Inches) {
   proved require account.piles.size == layout.piles.size
   proved require traffic.is_sized_for(layout) and traffic.is_empty()
-  claim traffic.is_sized_for(layout) and traffic.accounts_for(old account, account)
+  claim traffic.accounts_for(old account, account)
+  claim traffic.keeps_to_routes(layout) and traffic.passes_only_full_piles(layout, account)
   claim every made in traffic.deliveries { units_in(made) == inches }
   claim account.melted == old account.melted
   claim account.cleared == old account.cleared + layout.sources.size * inches
@@ -98,18 +99,50 @@ fn plow_storm(edit account: Ledger, edit traffic: Traffic, layout: Layout, inche
     invariant every made in traffic.deliveries { units_in(made) == inch - 1 }
 
     for index, source in layout.sources {
-      invariant every i, made in traffic.deliveries {
-        units_in(made) == if i < index { inch } else { inch - 1 }
-      }
+      invariant traffic.has_reached(index, inch)
 
-      edit passed = found_full[index]
-      while source.choices.get(passed) is some(choice)
-          and not account.piles[choice.pile].has_room() {
-        traffic.note_overflow(choice.pile, inch)
-        passed += 1
-      }
-
-      traffic.note_delivery(index, account.clear_unit(source.choices[passed..]))
+      found_full[index] =
+        plow_cell(edit account, edit traffic, layout, index, inch, found_full[index])
     }
   }
+}
+
+// Clears one inch from one cell, whose first `known_full` choices are full. Returns how many of its
+// choices that inch went past.
+fn plow_cell(
+  edit account: Ledger,
+  edit traffic: Traffic,
+  layout: Layout,
+  source: Size,
+  inch: Int,
+  known_full: Int,
+) -> Int {
+  proved require account.piles.size == layout.piles.size and source < layout.sources.size
+  proved require 0 <= known_full <= layout.sources[source].choices.size
+  proved require account.are_full(layout.sources[source].choices[..known_full])
+  proved require inch >= 1 and traffic.has_reached(source, inch)
+  proved require traffic.keeps_to_routes(layout) and traffic.passes_only_full_piles(layout, account)
+  claim 0 <= result <= layout.sources[source].choices.size
+    and account.are_full(layout.sources[source].choices[..result])
+  claim traffic.has_reached(source + 1, inch)
+  claim traffic.keeps_to_routes(layout) and traffic.passes_only_full_piles(layout, account)
+  claim account.has_same_piles_as(old account)
+  claim account.cleared == old account.cleared + 1 and account.melted == old account.melted
+  claim account.hauled == old account.hauled or account.are_full(layout.sources[source].choices)
+  claim account.hauled - old account.hauled == traffic.total_to(none) - (old traffic).total_to(none)
+  claim every pile, stock in account.piles {
+    0
+      <= stock.load - (old account).piles[pile].load
+      == traffic.total_to(pile) - (old traffic).total_to(pile)
+  }
+
+  choices = layout.sources[source].choices
+  var passed = known_full
+  while choices.get(passed) is some(choice) and not account.piles[choice.pile].has_room() {
+    traffic.note_overflow(choice.pile, inch)
+    passed += 1
+  }
+
+  traffic.note_delivery(source, account.clear_unit(choices[passed..]))
+  passed
 }

@@ -32,8 +32,64 @@ pub spec fn Traffic.accounts_for(self, before: Ledger, after: Ledger) -> Bool {
     }
 }
 
+// Where one inch of a cell's snow went. The first inch is 1.
+pub spec fn destination_of(made: [Delivery], inch: Int) -> Size? {
+  latest = made.last() else return none
+  earlier = made[..made.size - 1]
+  if inch > units_in(earlier) { latest.pile } else { destination_of(earlier, inch) }
+}
+
+// Every delivery has some snow in it, and goes to the trucks or to a pile that its own cell has a
+// route to.
+pub spec fn Traffic.keeps_to_routes(self, layout: Layout) -> Bool {
+  @is_sized_for(layout) and every source, made in @deliveries {
+    every delivery in made {
+      delivery.units > 0
+        and if delivery.pile is some(pile) { layout.has_route(layout.sources[source].cell, pile) }
+    }
+  }
+}
+
+// Whether this inch of a cell's snow went past a pile in its reach, to a worse one or to the
+// trucks.
+pub spec fn Traffic.went_past(self, layout: Layout, pile: Int, source: Int, inch: Int) -> Bool {
+  0 <= source < min(@deliveries.size, layout.sources.size)
+    and 1 <= inch <= units_in(@deliveries[source])
+    and layout.prefers(layout.sources[source].cell, pile, destination_of(@deliveries[source], inch))
+}
+
+// Whether a pile took any snow once the plows had got to this inch of this cell.
+pub spec fn Traffic.took_more(self, pile: Int, source: Int, inch: Int) -> Bool {
+  any other, made in @deliveries {
+    any later in inch..=units_in(made) {
+      (later > inch or other >= source) and destination_of(made, later) == pile
+    }
+  }
+}
+
+// Snow goes past a pile only if that's full by then: it ends the storm full, without taking any
+// more.
+pub spec fn Traffic.passes_only_full_piles(self, layout: Layout, after: Ledger) -> Bool {
+  every pile, stock in after.piles {
+    every source, made in @deliveries {
+      every inch in 1..=units_in(made) {
+        if @went_past(layout, pile, source, inch) {
+          stock.load == stock.capacity and not @took_more(pile, source, inch)
+        }
+      }
+    }
+  }
+}
+
 pub spec fn Traffic.is_sized_for(self, layout: Layout) -> Bool {
   @deliveries.size == layout.sources.size and @overflow_inches.size == layout.piles.size
+}
+
+// The plows have cleared this inch from the cells before `source`, and not yet from the rest.
+pub spec fn Traffic.has_reached(self, source: Int, inch: Int) -> Bool {
+  every i, made in @deliveries {
+    units_in(made) == if i < source { inch } else { inch - 1 }
+  }
 }
 
 pub spec fn Traffic.is_empty(self) -> Bool {
@@ -50,11 +106,25 @@ pub fn Traffic.new(layout: Layout) -> Traffic {
   }
 }
 
+// The deliveries are as they were, with one more inch that went to this pile.
+pub spec fn adds_unit(before: [Delivery], after: [Delivery], pile: Size?) -> Bool {
+  units_in(after) == units_in(before) + 1
+    and destination_of(after, units_in(after)) == pile
+    and (every inch in 1..=units_in(before) {
+      destination_of(after, inch) == destination_of(before, inch)
+    })
+    and every delivery in after {
+      delivery.units > 0
+        and (delivery.pile == pile or any earlier in before { earlier.pile == delivery.pile })
+    }
+}
+
 pub fn Traffic.note_delivery(edit self, source: Size, pile: Size?) {
   proved require source < @deliveries.size
+  proved require every delivery in @deliveries[source] { delivery.units > 0 }
   claim @overflow_inches == old @overflow_inches and @deliveries.size == old @deliveries.size
   claim every other, made in @deliveries { other == source or made == (old @deliveries)[other] }
-  claim units_in(@deliveries[source]) == units_in(old @deliveries[source]) + 1
+  claim adds_unit(old @deliveries[source], @deliveries[source], pile)
   claim every place: Size? {
     @total_to(place) == (old self).total_to(place) + (if place == pile { 1 } else { 0 })
   }
