@@ -1,6 +1,6 @@
 // Plays a winter out on a layout, one storm or thaw at a time.
 import ./equipment { Equipment }
-import ./layout { Layout }
+import ./layout { Layout, Source }
 import ./ledger { Ledger }
 import ./traffic { Traffic, units_in }
 import ./weather { Inches, Weather }
@@ -79,26 +79,19 @@ fn next_stage(before: Ledger, layout: Layout, weather: Weather, equipment: Equip
 fn plow_storm(edit account: Ledger, edit traffic: Traffic, layout: Layout, inches: Inches) {
   proved require account.piles.size == layout.piles.size
   proved require traffic.is_sized_for(layout) and traffic.is_empty()
-  claim traffic.accounts_for(old account, account)
-  claim traffic.keeps_to_routes(layout) and traffic.passes_only_full_piles(layout, account)
+  claim traffic.keeps_the_rules(layout, account) and traffic.accounts_for(old account, account)
   claim every made in traffic.deliveries { units_in(made) == inches }
   claim account.melted == old account.melted
   claim account.cleared == old account.cleared + layout.sources.size * inches
 
-  // Nothing is hauled while every cell still has a pile with room.
-  claim account.hauled == old account.hauled
-    or any source in layout.sources { account.are_full(source.choices) }
-
   // Nothing melts during a storm, so a cell needn't ask again at the piles that it has found full.
   var found_full = List.filled(layout.sources.size, 0)
   for inch in 1..=inches {
-    invariant found_full.size == layout.sources.size and every i, n in found_full {
-      0 <= n <= layout.sources[i].choices.size and account.are_full(layout.sources[i].choices[..n])
-    }
+    invariant traffic.has_reached(0, inch) and traffic.keeps_the_rules(layout, account)
+    invariant found_full.size == layout.sources.size
+      and every i, n in found_full { has_passed(layout.sources[i], n, account, traffic) }
 
-    invariant every made in traffic.deliveries { units_in(made) == inch - 1 }
-
-    for index, source in layout.sources {
+    for index in 0..layout.sources.size {
       invariant traffic.has_reached(index, inch)
 
       found_full[index] =
@@ -107,42 +100,80 @@ fn plow_storm(edit account: Ledger, edit traffic: Traffic, layout: Layout, inche
   }
 }
 
-// Clears one inch from one cell, whose first `known_full` choices are full. Returns how many of its
-// choices that inch went past.
+// The cell's first few choices are full, and their overflows have been noted.
+spec fn has_passed(source: Source, count: Int, account: Ledger, traffic: Traffic) -> Bool {
+  0 <= count <= source.choices.size
+    and account.are_full(source.choices[..count])
+    and traffic.have_overflowed(source.choices[..count])
+}
+
+// Clears one inch from one cell, and returns how many of the cell's choices it went past.
 fn plow_cell(
   edit account: Ledger,
   edit traffic: Traffic,
   layout: Layout,
-  source: Size,
+  index: Size,
   inch: Int,
   known_full: Int,
 ) -> Int {
-  proved require account.piles.size == layout.piles.size and source < layout.sources.size
-  proved require 0 <= known_full <= layout.sources[source].choices.size
-  proved require account.are_full(layout.sources[source].choices[..known_full])
-  proved require inch >= 1 and traffic.has_reached(source, inch)
-  proved require traffic.keeps_to_routes(layout) and traffic.passes_only_full_piles(layout, account)
-  claim 0 <= result <= layout.sources[source].choices.size
-    and account.are_full(layout.sources[source].choices[..result])
-  claim traffic.has_reached(source + 1, inch)
-  claim traffic.keeps_to_routes(layout) and traffic.passes_only_full_piles(layout, account)
+  proved require index < layout.sources.size and inch >= 1
+  proved require traffic.has_reached(index, inch) and traffic.keeps_the_rules(layout, account)
+  proved require has_passed(layout.sources[index], known_full, account, traffic)
+  claim traffic.has_reached(index + 1, inch) and traffic.keeps_the_rules(layout, account)
+  claim has_passed(layout.sources[index], result, account, traffic)
   claim account.has_same_piles_as(old account)
   claim account.cleared == old account.cleared + 1 and account.melted == old account.melted
-  claim account.hauled == old account.hauled or account.are_full(layout.sources[source].choices)
-  claim account.hauled - old account.hauled == traffic.total_to(none) - (old traffic).total_to(none)
-  claim every pile, stock in account.piles {
-    0
-      <= stock.load - (old account).piles[pile].load
-      == traffic.total_to(pile) - (old traffic).total_to(pile)
+
+  // The ledger and the record change by the same amounts.
+  claim account.hauled - traffic.total_to(none) == old (account.hauled - traffic.total_to(none))
+  claim every pile, stock in old account.piles {
+    account.piles[pile].load - traffic.total_to(pile) == stock.load - (old traffic).total_to(pile)
   }
 
-  choices = layout.sources[source].choices
+  // What the other cells have found stays true.
+  claim every pile, stock in old account.piles { account.piles[pile].load >= stock.load }
+  claim every pile, noted in old traffic.overflow_inches {
+    noted is none or traffic.overflow_inches[pile] == noted
+  }
+
+  source = layout.sources[index]
   var passed = known_full
-  while choices.get(passed) is some(choice) and not account.piles[choice.pile].has_room() {
+  while source.choices.get(passed) is some(choice) and not account.piles[choice.pile].has_room() {
+    invariant identical(traffic.deliveries, old traffic.deliveries) and traffic.is_sized_for(layout)
+    invariant has_passed(source, passed, account, traffic)
+    invariant every pile, noted in old traffic.overflow_inches {
+      traffic.overflow_inches[pile] == noted
+        or (noted is none
+          and traffic.overflow_inches[pile] == inch
+          and any i in 0..passed { source.choices[i].pile == pile })
+    }
+
     traffic.note_overflow(choice.pile, inch)
     passed += 1
   }
 
-  traffic.note_delivery(source, account.clear_unit(choices[passed..]))
+  destination = account.clear_unit(source.choices[passed..])
+  prove destination == source.choices.get(passed)?.pile
+  prove every pile in 0..layout.piles.size {
+    layout.prefers(source.cell, pile, destination)
+      == any i in 0..passed { source.choices[i].pile == pile }
+  }
+
+  traffic.note_delivery(index, destination)
+  prove every pile in 0..layout.piles.size {
+    traffic.went_past(layout, pile, index, inch) == layout.prefers(source.cell, pile, destination)
+  }
+
+  prove every pile in 0..layout.piles.size {
+    every other in 0..layout.sources.size {
+      every n in 1..=inch {
+        if other != index or n != inch {
+          traffic.went_past(layout, pile, other, n)
+            == (old traffic).went_past(layout, pile, other, n)
+        }
+      }
+    }
+  }
+
   passed
 }

@@ -1,5 +1,5 @@
 // The record of where one storm's snow went. The map's colors, its arrows and Look come from this.
-import ./layout { Layout }
+import ./layout { Choice, Layout }
 import ./ledger { Ledger }
 
 // Some of one cell's snow, and the pile that took it, or none if it was hauled.
@@ -79,6 +79,62 @@ pub spec fn Traffic.passes_only_full_piles(self, layout: Layout, after: Ledger) 
       }
     }
   }
+}
+
+// A pile's overflow is the first inch in which any snow went past it, or none if no snow did.
+pub spec fn Traffic.has_right_overflows(self, layout: Layout) -> Bool {
+  every pile, noted in @overflow_inches {
+    (if noted is some(first) {
+      any source in 0..@deliveries.size { @went_past(layout, pile, source, first) }
+    })
+      and every source, made in @deliveries {
+        every inch in 1..=units_in(made) {
+          if @went_past(layout, pile, source, inch) { noted is some(first) and first <= inch }
+        }
+      }
+  }
+}
+
+pub spec fn Traffic.keeps_the_rules(self, layout: Layout, after: Ledger) -> Bool {
+  after.piles.size == layout.piles.size
+    and @keeps_to_routes(layout)
+    and @passes_only_full_piles(layout, after)
+    and @has_right_overflows(layout)
+}
+
+// Nobody pays to haul a cell's snow if a pile in that cell's reach had room for it.
+pub proof fn hauling_is_a_last_resort(
+  traffic: Traffic,
+  layout: Layout,
+  after: Ledger,
+  source: Size,
+  delivery: Size,
+) {
+  require traffic.keeps_the_rules(layout, after) and source < layout.sources.size
+  require traffic.deliveries[source].get(delivery) is some(made) and made.pile is none
+  claim every pile, stock in after.piles {
+    if layout.has_route(layout.sources[source].cell, pile) { stock.load == stock.capacity }
+  }
+
+  made = traffic.deliveries[source]
+  delivery_has_an_inch(made, delivery)
+  prove every pile in 0..after.piles.size {
+    if layout.has_route(layout.sources[source].cell, pile) {
+      traffic.went_past(layout, pile, source, units_in(made[..delivery]) + 1)
+    }
+  }
+}
+
+proof fn delivery_has_an_inch(made: [Delivery], at: Size) {
+  require at < made.size and every delivery in made { delivery.units > 0 }
+  claim 0 <= units_in(made[..at]) < units_in(made)
+  claim destination_of(made, units_in(made[..at]) + 1) == made[at].pile
+
+  if at < made.size - 1 { delivery_has_an_inch(made[..made.size - 1], at) }
+}
+
+pub spec fn Traffic.have_overflowed(self, choices: [Choice]) -> Bool {
+  every choice in choices { @overflow_inches[choice.pile] is not none }
 }
 
 pub spec fn Traffic.is_sized_for(self, layout: Layout) -> Bool {
