@@ -6,12 +6,26 @@ import ./plan { Plan }
 import ./season { Stage }
 
 // The plan is kept beside its results, so that a view can't mix one plan's with another's.
-pub data Forecast { plan: Plan, layout: Layout, stages: List<Stage> }
+pub type Forecast {
+  pub readonly plan: Plan,
+  pub readonly layout: Layout,
+  pub readonly stages: List<Stage>,
+}
+  // It has the plan's map and longest push.
+  claim @layout.is_for(@plan.map, @plan.equipment.push_feet / grid.cell_feet)
+  // It starts on bare ground, and takes the plan's storms and thaws in order.
+  claim @stages.size == @plan.winter.size + 1 and @stages[0].is_bare()
+  claim every n, event in @plan.winter {
+    @stages[n + 1].before == @stages[n].after and @stages[n + 1].follows(event.weather)
+  }
+  // Its piles and trucks are of the plan's sizes.
+  claim every stage in @stages {
+    stage.fits(@layout, @plan.equipment) and stage.has_just_enough_trucks(@plan.equipment)
+  }
+  claim every stage in @stages { stage.traffic.keeps_the_rules(@layout, stage.after) }
 
 pub fn Forecast.new(plan: Plan) -> Forecast {
-  claim result.layout.is_for(plan.map, plan.equipment.push_feet / grid.cell_feet)
-  claim result.stages.size == plan.winter.size + 1
-  claim every stage in result.stages { stage.fits(result.layout, plan.equipment) }
+  claim result.plan == plan
 
   layout = Layout(plan.map, plan.equipment.max_steps())
   stages = season.play(layout, plan.winter.map(event => event.weather), plan.equipment)
@@ -37,6 +51,16 @@ pub spec fn Overflow.is_no_later_than(self, other: Overflow) -> Bool {
 
 // When a pile first has to turn snow away, or none if it lasts the winter.
 pub fn Forecast.overflow_of(self, pile: Int) -> Overflow? {
+  claim if result is some(first) {
+    @stages[first.stage].traffic.overflow_inches[pile] == first.inch
+  }
+
+  claim every n, stage in @stages {
+    if stage.traffic.overflow_inches[pile] is not none {
+      result is some(first) and first.stage <= n
+    }
+  }
+
   stage = try @stages.find_where(stage => stage.traffic.overflow_inches[pile] is not none)
   Overflow { stage, inch: try @stages[stage].traffic.overflow_inches[pile] }
 }

@@ -76,11 +76,15 @@ pub fn Ledger.clear_unit(edit self, choices: [Choice]) -> Size? {
 }
 
 // Each pile loses its share, rounded down so that a thaw never promises room that isn't there.
+pub spec fn Ledger.is_thaw_of(self, before: Ledger, percent: Percent) -> Bool {
+  @cleared == before.cleared
+    and @hauled == before.hauled
+    and @has_same_piles_as(before)
+    and every i, pile in before.piles { @piles[i].load == pile.load - pile.load * percent / 100 }
+}
+
 pub fn Ledger.thaw(edit self, percent: Percent) {
-  claim @cleared == old @cleared and @hauled == old @hauled and @has_same_piles_as(old self)
-  claim every i in 0..@piles.size {
-    @piles[i].load == (old @piles)[i].load - (old @piles)[i].load * percent / 100
-  }
+  claim @is_thaw_of(old self, percent)
 
   for i in 0..@piles.size {
     loss = @piles[i].load * percent / 100

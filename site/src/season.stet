@@ -1,5 +1,5 @@
 // Plays a winter out on a layout, one storm or thaw at a time.
-import ./equipment { Equipment }
+import ./equipment { Equipment, units_per_foot, units_per_yard }
 import ./layout { Layout, Source }
 import ./ledger { Ledger }
 import ./traffic { Traffic, units_in }
@@ -17,14 +17,39 @@ pub fn Stage.hauled(self) -> Int { @after.hauled - @before.hauled }
 pub spec fn Stage.fits(self, layout: Layout, equipment: Equipment) -> Bool {
   @after.piles.size == layout.piles.size and every i in 0..layout.piles.size {
     @after.piles[i].load <= @after.piles[i].capacity
-      and @after.piles[i].capacity == equipment.capacity_of(layout.piles[i].cells.size)
+      and @after.piles[i].capacity
+        == layout.piles[i].cells.size * equipment.pile_feet * units_per_foot
+  }
+}
+
+// The trucks can hold what this stage hauled, and one fewer couldn't.
+pub spec fn Stage.has_just_enough_trucks(self, equipment: Equipment) -> Bool {
+  truck = equipment.truck_yards * units_per_yard
+  (@truckloads - 1) * truck < @after.hauled - @before.hauled <= @truckloads * truck
+}
+
+// No snow has fallen yet.
+pub spec fn Stage.is_bare(self) -> Bool {
+  @before == @after and @after.cleared == 0 and @traffic.is_empty()
+}
+
+// What a storm or a thaw does to the ledger.
+pub spec fn Stage.follows(self, weather: Weather) -> Bool {
+  match weather {
+    :storm(inches) => (every made in @traffic.deliveries { units_in(made) == inches })
+      and @traffic.accounts_for(@before, @after)
+      and @after.cleared == @before.cleared + @traffic.deliveries.size * inches
+      and @after.melted == @before.melted
+    :thaw(percent) => @traffic.is_empty() and @after.is_thaw_of(@before, percent)
   }
 }
 
 // Stage 0 is the bare ground before the winter, and stage n follows its nth storm or thaw.
 pub fn play(layout: Layout, winter: [Weather], equipment: Equipment) -> List<Stage> {
   claim result.size == winter.size + 1
+  claim result[0].is_bare() and every n, weather in winter { result[n + 1].follows(weather) }
   claim every stage in result { stage.fits(layout, equipment) }
+  claim every stage in result { stage.traffic.keeps_the_rules(layout, stage.after) }
 
   // Every inch that has fallen on the pavement has been cleared.
   claim every n in 0..result.size {
@@ -33,6 +58,7 @@ pub fn play(layout: Layout, winter: [Weather], equipment: Equipment) -> List<Sta
 
   // Trucks don't wait for the next storm, so each storm's last load counts even if it isn't full.
   claim every stage in result { stage.truckloads == equipment.truckloads_for(stage.hauled()) }
+  claim every stage in result { stage.has_just_enough_trucks(equipment) }
   claim every n in 1..result.size { result[n].before == result[n - 1].after }
 
   // The association never orders too few trucks for the winter's hauling.
@@ -60,6 +86,8 @@ fn next_stage(before: Ledger, layout: Layout, weather: Weather, equipment: Equip
   proved require before.piles.size == layout.piles.size
   claim result.before == before and result.after.has_same_piles_as(before)
   claim result.cleared() == layout.sources.size * weather.inches()
+  claim result.follows(weather) and result.traffic.keeps_the_rules(layout, result.after)
+  claim result.has_just_enough_trucks(equipment)
 
   var after = before, traffic = Traffic(layout)
   match weather {
