@@ -1,6 +1,8 @@
-import test_tabs { css, open_tab, wait }
+import test_tabs { BrowserTab, css, open_tab, wait }
+import ./grid { cell_at }
 import ./helpers { small_plan }
 import ./page_helpers { open_lane, open_plan, path_of, point_at_cell, text_of }
+import ./shapes
 
 with test_tabs
 
@@ -32,6 +34,29 @@ test "the map shows where each cell's snow is going" {
   expect path_of(tab, ".hauled") == ""
   tab.click("Show Storm 2")
   expect path_of(tab, ".hauled") == "M10 0h40v10h-40z"
+}
+
+fn arrow(from: (Int, Int), to: (Int, Int)) -> Text {
+  shapes.arrow(cell_at(from.0, from.1), cell_at(to.0, to.1))
+}
+
+fn arrows_to(tab: BrowserTab, pile: Str) -> List<Text> {
+  path = path_of(tab, "[data-pile={pile}] .arrows") else panic("there's no such pile")
+  path.split('M').list()[1..].map(part => "M{part}").sorted()
+}
+
+// Pile A is nearest for four cells, so the winter's fifth inch fills it.
+test "arrows go around a building, and turn when their pile is full" {
+  tab = open_plan(small_plan(["o#=", "======oo"], [:storm(2), :storm(4)]))
+  down = arrow((2, 0), (2, 1))
+  east = List.filled_by(6, column => arrow((column, 1), (column + 1, 1)))
+  tab.click("Show Storm 1")
+  expect arrows_to(tab, "A")
+    == [down, arrow((2, 1), (1, 1)), arrow((1, 1), (0, 1)), arrow((0, 1), (0, 0))].sorted()
+  expect arrows_to(tab, "B") == east[3..]
+  tab.click("Show Storm 2")
+  expect arrows_to(tab, "A") == []
+  expect arrows_to(tab, "B") == (east + [down]).sorted()
 }
 
 test "the balance and the bars follow the stage" {

@@ -22,7 +22,7 @@ fn expect_same_as_slow_model(plan: Plan) {
     expect stage.after.piles.map(pile => pile.capacity) == expected.capacities
     expect_same_accounts(stage, expected.snapshots[max(number - 1, 0)], snapshot)
     expect_same_deliveries(forecast.layout, stage, expected, snapshot)
-    expect_same_colors(Zones(forecast.layout, stage), expected, snapshot)
+    expect_same_colors(Zones(forecast, number), expected, snapshot)
   }
 
   expect_same_verdict(forecast, expected)

@@ -1,5 +1,6 @@
 // The account of a winter's snow. A unit is what one inch of snowfall leaves on one cell.
-import ./layout { Choice }
+import ./grid { Cell }
+import ./layout { Choice, Layout }
 
 pub type Percent = Int where 1 <= it <= 100, "Enter a whole percentage from 1 to 100."
 
@@ -42,6 +43,18 @@ pub spec fn Ledger.has_same_piles_as(self, other: Ledger) -> Bool {
 
 pub spec fn Ledger.are_full(self, choices: [Choice]) -> Bool {
   every choice in choices { @piles[choice.pile].load == @piles[choice.pile].capacity }
+}
+
+// Whether a cell's next unit should go here: to the nearest pile with room, or if there's none in
+// reach, to the trucks.
+pub spec fn Ledger.is_next_for(self, cell: Cell, place: Size?, layout: Layout) -> Bool {
+  (if place is some(pile) { layout.has_route(cell, pile) }) and every pile, stock in @piles {
+    if place == pile {
+      stock.load < stock.capacity
+    } else if layout.prefers(cell, pile, place) {
+      stock.load == stock.capacity
+    }
+  }
 }
 
 pub fn Ledger.piled(self) -> Int {

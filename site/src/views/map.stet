@@ -14,7 +14,7 @@ pub const tints = 8
 pub view Map(forecast: Forecast, stage: Int, children: view(), ...svg) {
   live map = forecast.layout.map
   live stocks = forecast.stages[stage].after.piles
-  live zones = Zones(forecast.layout, forecast.stages[stage])
+  live zones = Zones(forecast, stage)
 
   <svg class="map" viewBox="0 0 {shapes.width} {shapes.height}" ...>
     <Patterns/>
