@@ -4,7 +4,9 @@ import ./example
 import ./forecast { Forecast, Overflow }
 import ./grid { Cell }
 import ./helpers { small_plan }
+import ./inspection { inspect }
 import ./layout { Layout }
+import ./piles { letter }
 import ./plan { Plan, max_events }
 import ./scramble { scrambled_plan }
 import ./season { Stage }
@@ -23,6 +25,12 @@ fn expect_same_as_slow_model(plan: Plan) {
     expect_same_accounts(stage, expected.snapshots[max(number - 1, 0)], snapshot)
     expect_same_deliveries(forecast.layout, stage, expected, snapshot)
     expect_same_colors(Zones(forecast, number), expected, snapshot)
+
+    // On a large map, each stage looks at a different few of the cells.
+    stride = 1 + expected.pavement.size / 50
+    for index in number % stride..expected.pavement.size by stride {
+      expect_same_look(forecast, number, expected, index)
+    }
   }
 
   expect_same_verdict(forecast, expected)
@@ -75,6 +83,36 @@ fn expect_same_colors(zones: Zones, expected: Outcome, snapshot: Snapshot) {
   expect zones.by_pile.map(cells => in_order(cells)) == by_pile.map(cells => cells.sorted())
   expect in_order(zones.hauled) == hauled.sorted()
 }
+
+fn expect_same_look(forecast: Forecast, stage: Int, expected: Outcome, index: Int) {
+  spot = expected.pavement[index]
+  snapshot = expected.snapshots[stage]
+  steps = Map.of(spot.wanted, ((distance, pile)) => (pile, distance))
+  made = runs(snapshot.inches[index])
+  look = inspect(forecast, stage, spot.cell)
+  expect look.sentence == sentence(made, snapshot.colors[index], steps)
+
+  var places = made.map(((place, _)) => place)
+  if made.is_empty() { places.push(snapshot.colors[index]) }
+  ends = places.filter_map(place => place)
+  expect look.paths.map(path => path.size - 1) == ends.map(pile => steps[pile])
+  for at, path in look.paths { expect expected.piles[ends[at]].has(path[path.size - 1]) }
+}
+
+fn sentence(made: [(Int?, Int)], next: Int?, steps: Map<Int, Int>) -> Text {
+  if made.is_empty() {
+    pile = next else return "No pile in reach has room, so the next snow here is hauled."
+    return "The next snow here goes {to_pile(pile, steps)}."
+  }
+
+  parts = made.map(((place, inches)) => {
+    "{inches} in {place.map(pile => to_pile(pile, steps)) else "hauled away"}"
+  })
+
+  "From here: {parts.join(", then ")}."
+}
+
+fn to_pile(pile: Int, steps: Map<Int, Int>) -> Text { "to pile {letter(pile)} ({steps[pile]}0 ft)" }
 
 fn expect_same_verdict(forecast: Forecast, expected: Outcome) {
   (totals, last) = (forecast.totals(), expected.snapshots[expected.snapshots.size - 1])

@@ -1,14 +1,30 @@
 // What to tell someone who points at a cell.
 import ./forecast { Forecast }
 import ./grid { Cell }
-import ./layout { Source }
+import ./layout { Source, are_choices_for }
 import ./piles
+import ./plan { Plan }
+import ./routes
 import ./traffic { Delivery }
 
 // Each path is a route that the cell's snow takes.
 pub data Inspection { sentence: Text, paths: List<List<Cell>> = [] }
 
+// A push from this cell that stays on the pavement, is within the limit, and ends where snow may
+// lie.
+spec fn is_allowed_push(path: [Cell], start: Cell, plan: Plan) -> Bool {
+  path.first() == start
+    and routes.is_plowable(path, plan.map)
+    and (path.size - 1) * grid.cell_feet <= plan.equipment.push_feet
+    and piles.may_pile_on(plan.map, path[path.size - 1])
+}
+
 pub fn inspect(forecast: Forecast, stage: Int, cell: Cell) -> Inspection {
+  claim every path in result.paths { is_allowed_push(path, cell, forecast.plan) }
+  claim every path in result.paths {
+    every passed in path { forecast.plan.map.squares[passed].ground != :building }
+  }
+
   match forecast.layout.sources.find_where(source => source.cell == cell) {
     some(index) => follow_snow(forecast, stage, index)
     none => Inspection { sentence: describe_unpaved(forecast, stage, cell) }
@@ -28,6 +44,8 @@ fn follow_snow(forecast: Forecast, stage: Int, index: Int) -> Inspection {
 }
 
 fn look_ahead(forecast: Forecast, stage: Int, source: Source) -> Inspection {
+  proved require are_choices_for(source.cell, source.choices, forecast.layout.piles)
+
   match forecast.stages[stage].after.first_with_room(source.choices) {
     some(pile) => Inspection {
       sentence: "The next snow here goes to {destination(source, pile)}.",
@@ -38,7 +56,16 @@ fn look_ahead(forecast: Forecast, stage: Int, source: Source) -> Inspection {
 }
 
 fn path_to(forecast: Forecast, source: Source, pile: Int) -> List<Cell> {
-  forecast.layout.piles[pile].routes.path_from(source.cell)
+  proved require forecast.layout.has_route(source.cell, pile)
+  claim is_allowed_push(result, source.cell, forecast.plan)
+  claim forecast.layout.piles[pile].cells.has(result[result.size - 1])
+
+  target = forecast.layout.piles[pile]
+  proof routes.paths_stay_on_pavement(target.routes, target.cells, forecast.layout.map, source.cell)
+  proof routes.paths_are_as_long_as_ways(
+    target.routes, target.cells, forecast.layout.map, source.cell,
+  )
+  target.routes.path_from(source.cell)
 }
 
 fn describe_delivery(source: Source, delivery: Delivery) -> Text {
