@@ -1,7 +1,13 @@
 import ./example
+import ./scramble { scrambled_plan }
 
 test "a plan reads back as it was saved" {
   expect Plan.parse(json.encode(example.alder_court())) == example.alder_court()
+}
+
+test "a scrambled plan reads back as it was saved" (seed: u32) {
+  plan = scrambled_plan(seed)
+  expect Plan.parse(json.encode(plan)) == plan
 }
 
 test "a damaged plan is refused" {
