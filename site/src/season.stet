@@ -115,13 +115,12 @@ fn plow_storm(edit account: Ledger, edit traffic: Traffic, layout: Layout, inche
   // Nothing melts during a storm, so a cell needn't ask again at the piles that it has found full.
   var found_full = List.filled(layout.sources.size, 0)
   for inch in 1..=inches {
+    // The rules hold of the inches so far, and the piles that were found full still are.
     invariant traffic.has_reached(0, inch) and traffic.keeps_the_rules(layout, account)
     invariant found_full.size == layout.sources.size
       and every i, n in found_full { has_passed(layout.sources[i], n, account, traffic) }
 
     for index in 0..layout.sources.size {
-      invariant traffic.has_reached(index, inch)
-
       found_full[index] =
         plow_cell(edit account, edit traffic, layout, index, inch, found_full[index])
     }
@@ -181,6 +180,8 @@ fn plow_cell(
   }
 
   destination = account.clear_unit(source.choices[passed..])
+
+  // The piles that were skipped are just those that the cell would have preferred.
   prove destination == source.choices.get(passed)?.pile
   prove every pile in 0..layout.piles.size {
     layout.prefers(source.cell, pile, destination)
@@ -188,20 +189,5 @@ fn plow_cell(
   }
 
   traffic.note_delivery(index, destination)
-  prove every pile in 0..layout.piles.size {
-    traffic.went_past(layout, pile, index, inch) == layout.prefers(source.cell, pile, destination)
-  }
-
-  prove every pile in 0..layout.piles.size {
-    every other in 0..layout.sources.size {
-      every n in 1..=inch {
-        if other != index or n != inch {
-          traffic.went_past(layout, pile, other, n)
-            == (old traffic).went_past(layout, pile, other, n)
-        }
-      }
-    }
-  }
-
   passed
 }

@@ -118,11 +118,6 @@ pub proof fn hauling_is_a_last_resort(
 
   made = traffic.deliveries[source]
   delivery_has_an_inch(made, delivery)
-  prove every pile in 0..after.piles.size {
-    if layout.has_route(layout.sources[source].cell, pile) {
-      traffic.went_past(layout, pile, source, units_in(made[..delivery]) + 1)
-    }
-  }
 }
 
 proof fn delivery_has_an_inch(made: [Delivery], at: Size) {
