@@ -24,7 +24,9 @@ pub type Layout {
   }
   claim every pile in @piles { pile.routes.lead_to(pile.cells, @map) }
   // A pile in two parts would carry snow across whatever lies between them.
-  claim every pile in @piles { piles.is_connected(pile.cells) }
+  claim every pile in @piles {
+    piles.is_connected(pile.cells) and piles.is_whole(pile.cells, @map)
+  }
   claim piles.cover_lawn(@piles.map(pile => pile.cells), @map)
   // Each paved cell is plowed once, and only toward piles that it has a route to.
   claim @sources.size == @map.squares.count(square => square.ground == :pavement)
