@@ -43,27 +43,44 @@ comparing plans, and haven't been checked against real piles.
 
 ## The rules, and what's proved
 
-These are proved for every map and winter. The proofs don't say that the code never panics or always
-finishes.
+These are proved for every plan. The page shows only a `Forecast`, and the type's claims tie each one
+to its plan's map, longest push, pile height, trucks, storms and thaws. The proofs don't say that the
+code never panics or always finishes.
 
 | Rule | What's proved | In site/src |
 |-|-|-|
-| Snow is never pushed through a building | A cell's choices are just the piles that it has a route to. A route moves side to side over pavement until it's on its pile. | routes, layout |
+| Snow is never pushed through a building | A storm puts a cell's snow only on a pile that the cell has a route to. A route moves side to side over pavement until it's on its pile. A pile is one whole connected patch. | routes, piles, layout, traffic |
 | Snow is never piled on a keep-clear cell | No pile has such a cell, and every other cell of pile lawn is in exactly one pile. | neighborhood, piles, layout |
-| A pile never exceeds its capacity | It holds after every unit and every thaw, and capacities never change. | ledger, season |
+| A pile never exceeds its capacity | It holds after every unit and every thaw. A capacity comes from the pile's cells and the plan's height, and never changes. | ledger, season |
 | Cleared = piled + melted + hauled | It holds after every unit and every thaw. What's cleared is the paved cells times the inches that have fallen. | ledger, season |
-| Snow goes to a nearby pile with room | Routes are the shortest there are, and within the limit. A cell's choices are nearest first, and the ledger takes the first one with room among those that it's given. A storm hauls nothing unless some cell runs out of piles. | routes, layout, ledger, season |
+| The winter is the plan's | It starts on bare ground, and takes the plan's storms and thaws in order. A storm melts nothing. A thaw melts its percentage of each pile, rounded down, and moves no snow. | season, forecast |
+| Snow goes to a nearby pile with room | Routes are the shortest there are, none is over the longest push, and none within it is missed. Each inch of each cell goes to the nearest pile that has room at that moment, and a tie goes to the earlier letter. It's hauled only if every pile in that cell's own reach is full. | routes, layout, traffic, season |
+| A storm's deliveries match its totals | Each cell's deliveries add up to the storm's depth. Each pile gains just what's delivered to it, and the rest is what's hauled. | traffic, season |
+| The map follows the snow | Each paved cell is in one zone: where its last inch went, or between storms where its next would go. It has a route to that zone's pile. Each path that Look gives starts at its cell, stays on the pavement, is within the longest push, and ends on a pile. | zones, inspection |
 | There are enough trucks | Each storm's truckloads hold what it hauls, and one fewer wouldn't. | equipment, season |
-| The right pile is named | Of the piles' overflows, the page picks the earliest, with every pile that ties. | forecast |
+| The right pile is named | A pile's overflow is the first storm and inch in which snow went past it. The page picks the earliest, with every pile that ties. | traffic, forecast |
 
-**Only tested:**
+**Only tested, against a separate slow model:**
 
-- That a storm gives the ledger each cell's own choices, and notes the right storm and inch for each
-  overflow. Whole forecasts are compared with a separate slow model, on scrambled neighborhoods.
-- That a pile is one connected patch, and the figures for the size of a pile and a truck.
-- All that's drawn or worded: the map and its arrows, the gauges, the tables, the cost and the
-  contractor's sheet. Page tests read them back against answers that were worked out by hand.
-- Painting by mouse, finger and keys, interrupted strokes, undo, files, and two tabs at once.
+- The order in which the cells are plowed within an inch, and the order of the piles' letters.
+- Which cells are side by side or touch, and the figures for the size of a cell, a pile and a truck.
+  The claims share these with the code.
+- Look's sentences, and which piles its paths lead to.
+- The sums that the page takes from the stages, such as the winter's truckloads and their cost.
+
+comparison.tests checks each stage's loads, totals and overflows, and each cell's deliveries and
+zone. On a large map it asks Look about some 50 cells a stage. Its plans are scrambled, of any size,
+anywhere on the map and with any equipment, and the extreme ones are written by hand.
+
+**Only tested, on the page:**
+
+- All that's drawn or worded: the map and its arrows, the gauges, the tables and the contractor's
+  sheet. Page tests read them back against answers that were worked out by hand.
+- That the forecast is of the plan that you've made: painting by mouse, finger and keys, interrupted
+  strokes, the settings, undo, files, and two tabs at once.
+
+**Checked as it runs:** a plan that's read from a file or from the browser is refused if its map, its
+winter or its equipment is out of range.
 
 ## The code
 
