@@ -97,3 +97,20 @@ test "a depth that's still being typed isn't lost to a stroke" {
   expect text_of(tab, ".totals dd") == "5 | $500 | 32 in"
   expect path_of(tab, ".building") == "M90 90h20v10h-20z"
 }
+
+test "a slider takes the first press after a stroke" {
+  tab = open_lane()
+  tab.click("Building")
+  drag_cells(tab, (9, 9), (10, 9))
+  tab.click("Pile height")
+  expect saved_plan(tab).equipment.pile_feet == 7
+}
+
+test "a shortcut during a slider's drag doesn't take the drag back" {
+  tab = open_lane()
+  tab.hover("Pile height")
+  tab.pointer_down()
+  tab.press(".")
+  tab.pointer_up()
+  expect saved_plan(tab).equipment.pile_feet == 7
+}
