@@ -47,9 +47,9 @@ pub fn finish() {
   desk.change(plan => finished.paint(edit plan.map))
 }
 
+// If there's no stroke, any preview is a slider's.
 pub fn cancel() {
-  @stroke = none
-  desk.drop_preview()
+  if @stroke.take() is not none { desk.drop_preview() }
 }
 
 fn preview() {
