@@ -114,3 +114,20 @@ test "a shortcut during a slider's drag doesn't take the drag back" {
   tab.pointer_up()
   expect saved_plan(tab).equipment.pile_feet == 7
 }
+
+test "a touch that's interrupted on a slider changes nothing" {
+  tab = open_lane()
+  tab.finger_down("Pile height", 8, 10)
+  tab.finger_move("Pile height", 200, 10)
+  expect text_of(tab, ".totals dd") == "0 | $0 | 24 in"
+  tab.cancel_touch()
+  expect text_of(tab, ".totals dd") == "2 | $200 | 24 in"
+}
+
+test "scrolling with a finger that lands on a slider changes nothing" {
+  tab = open_lane()
+  tab.finger_down("Pile height", 200, 10)
+  tab.finger_move("Pile height", 200, -150)
+  tab.finger_up()
+  expect tab.value("Pile height") == "1" and saved_plan(tab).equipment.pile_feet == 1
+}
