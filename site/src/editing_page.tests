@@ -14,7 +14,9 @@ type Edit =
   | mouse_stroke
   | finger_stroke
   | key_stroke
+  | interrupted_stroke
   | slider_press
+  | interrupted_slide
   | typed_title
   | typed_name
   | typed_depth
@@ -33,6 +35,10 @@ fn make(kind: Edit, turn: Int, tab: BrowserTab, edit expected: Plan) {
       point_at_cell(tab, turn, 20)
       for _ in 0..2 { tab.press_in(map, "space") }
     }
+    :interrupted_stroke => {
+      tab.finger_down(map, F64(turn * 10 + 5), 205)
+      tab.cancel_touch()
+    }
     :slider_press => {
       is_low = expected.equipment.pile_feet == 1
       width = tab.bounding_box("Pile height").width
@@ -40,6 +46,11 @@ fn make(kind: Edit, turn: Int, tab: BrowserTab, edit expected: Plan) {
       tab.pointer_down()
       tab.pointer_up()
       expected.equipment.pile_feet = if is_low { 12 } else { 1 }
+    }
+    :interrupted_slide => {
+      tab.finger_down("Pile height", 150, 10)
+      tab.finger_move("Pile height", 250, 10)
+      tab.cancel_touch()
     }
     :typed_title => {
       tab.type("Neighborhood", "Lane {turn}")
