@@ -56,7 +56,8 @@ pub view Settings() {
   </section>
 }
 
-// The forecast follows the thumb, and the whole drag is one step to undo.
+// The forecast follows the thumb, and the whole drag is one step to undo. A touch that the browser
+// takes over, as it does to scroll, changes nothing.
 view Slider(setting: Setting) {
   live amount = setting.read_from(desk.forecast.plan.equipment)
 
@@ -72,6 +73,7 @@ view Slider(setting: Setting) {
       value={@amount}
       on.input={desk.preview(plan => setting.write_to(edit plan.equipment, value))}
       on.change={desk.change(plan => setting.write_to(edit plan.equipment, value))}
+      on.pointercancel={desk.drop_preview()}
     />
   </label>
 }
