@@ -173,3 +173,38 @@ test "Look pans a map that's zoomed in, and a double click with a tool doesn't z
   wait(1s)
   expect tab.bounding_box(map).width == before.width
 }
+
+test "a hydrant that Space has put on the map stays there" {
+  tab = open_lane()
+  tab.focus(map)
+  for key in ["5", "left", "space"] { tab.press(key) }
+  expect tab.count(css(".map .hydrant")) == 1
+  tab.press(each("tab", "3", "f", "p"))
+  expect tab.count(css(".map .hydrant")) == 1
+}
+
+test "Escape or Undo takes back a stroke that the keys have begun, and nothing more" {
+  tab = open_lane()
+  tab.click("Building")
+  drag_cells(tab, (0, 1), (0, 1))
+  for key in ["right", "space", "right", each("escape", "ctrl+z"), "tab"] { tab.press(key) }
+  expect saved_plan(tab).map == drawn(["o====oo", "#"])
+}
+
+test "the mouse still paints after one press of Space" {
+  tab = open_lane()
+  tab.click("Building")
+  drag_cells(tab, (0, 1), (0, 1))
+  tab.press("space")
+  drag_cells(tab, (2, 1), (3, 1))
+  expect saved_plan(tab).map == drawn(["o====oo", "#.##"])
+}
+
+test "a stroke outlasts another pointer's being canceled, as a resting palm is" {
+  tab = open_lane()
+  tab.click("Building")
+  tab.finger_down(map, 5, 15)
+  tab.fire_event(map, "pointercancel")
+  tab.finger_up()
+  expect saved_plan(tab).map == drawn(["o====oo", "#"])
+}
