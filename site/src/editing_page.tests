@@ -14,6 +14,7 @@ type Edit =
   | mouse_stroke
   | finger_stroke
   | key_stroke
+  | open_key_stroke
   | interrupted_stroke
   | slider_press
   | interrupted_slide
@@ -31,9 +32,11 @@ fn make(kind: Edit, turn: Int, tab: BrowserTab, edit expected: Plan) {
       tab.finger_down(map, F64(turn * 10 + 5), 205)
       tab.finger_up()
     }
-    :key_stroke => {
+    :key_stroke | :open_key_stroke => {
+      tab.press_in(map, "4")
       point_at_cell(tab, turn, 20)
-      for _ in 0..2 { tab.press_in(map, "space") }
+      tab.press("space")
+      if kind == :key_stroke { tab.press("space") }
     }
     :interrupted_stroke => {
       tab.finger_down(map, F64(turn * 10 + 5), 205)
@@ -67,7 +70,7 @@ fn make(kind: Edit, turn: Int, tab: BrowserTab, edit expected: Plan) {
     :shortcut => tab.press_in(map, ".")
   }
 
-  if kind is :mouse_stroke | :finger_stroke | :key_stroke {
+  if kind is :mouse_stroke | :finger_stroke | :key_stroke | :open_key_stroke {
     expected.map.squares[cell_at(turn, 20)].ground = :building
   }
 }
