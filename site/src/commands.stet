@@ -26,13 +26,13 @@ pub fn all() -> List<Command<Action>> {
   ]
 }
 
-// A stroke that's under way is dropped first, whatever the command is.
+// A stroke that's under way ends first, whatever the command is.
 pub fn run(command: Action) {
-  painting.cancel()
+  if command is not :cancel { painting.interrupt() }
   match command {
     :pick_tool(tool) => painting.choose_tool(tool)
     :pick_shape(shape) => painting.choose_shape(shape)
-    :cancel => {}
+    :cancel => painting.cancel()
     :undo => desk.undo_change()
     :redo => desk.redo_change()
     :play => playback.toggle()

@@ -8,16 +8,19 @@ pub var tool = Tool.look
 pub var shape = Shape.box
 pub var stroke: Stroke? = none
 
+// The pointer that began the stroke, or none if the keys did.
+pub var pointer: Int? = none
+
 // The cell that the pointer or the arrow keys are on.
 pub var cursor: Cell? = none
 
 pub fn choose_tool(choice: Tool) {
-  cancel()
+  interrupt()
   @tool = choice
 }
 
 pub fn choose_shape(choice: Shape) {
-  cancel()
+  interrupt()
   @shape = choice
 }
 
@@ -32,13 +35,14 @@ pub fn leave() {
   if @stroke is none { @cursor = none }
 }
 
-pub fn begin() {
+pub fn begin(by_pointer: Int?) {
   start = @cursor else return
   if @tool == :look { return }
 
   // Painting can move the first overflow, and the map shouldn't jump to it under the brush.
   playback.show(playback.stage)
   @stroke = Stroke(@tool, @shape, start)
+  @pointer = by_pointer
   preview()
 }
 
@@ -50,6 +54,12 @@ pub fn finish() {
 // If there's no stroke, any preview is a slider's.
 pub fn cancel() {
   if @stroke.take() is not none { desk.drop_preview() }
+}
+
+// Someone has turned to something else. A pointer that's still held hasn't finished its stroke, but
+// one that the keys began looks as if it's painted, and so it's kept.
+pub fn interrupt() {
+  if @pointer is none { finish() } else { cancel() }
 }
 
 fn preview() {

@@ -11,24 +11,22 @@ import ./map { Map }
 import ./snowfall { Snowfall }
 
 pub view Editor() {
-  // The pointer that's making the stroke. A second finger is ignored.
-  var pointer: Int? = none
-
   live inspected = if painting.tool == :look { painting.cursor } else { none }
   live inspection = @inspected.map(cell => inspect(desk.forecast, playback.stage, cell))
 
   fn press(event: PointerEvent) {
     if event.button != 0 { return }
     if painting.tool != :look { event.stop_propagation() }
-    if is_intruder(event) { return }
-    painting.cancel()
+
+    // A pointer takes over from the keys, but a second finger is ignored.
+    if painting.pointer is not none and is_intruder(event) { return }
+    painting.interrupt()
     painting.move_to(cell_under(event))
-    painting.begin()
-    @pointer = event.id
+    painting.begin(event.id)
   }
 
   fn is_intruder(event: PointerEvent) -> Bool {
-    painting.stroke is not none and @pointer != event.id
+    painting.stroke is not none and painting.pointer != event.id
   }
 
   fn press_key(event: KeyEvent) {
@@ -39,10 +37,7 @@ pub view Editor() {
       "ArrowUp" => step_cursor(0, -1)
       "ArrowDown" => step_cursor(0, 1)
       " " | "Enter" if event.repeat => {}
-      " " | "Enter" => {
-        @pointer = none
-        if painting.stroke is none { painting.begin() } else { painting.finish() }
-      }
+      " " | "Enter" => if painting.stroke is none { painting.begin(none) } else { painting.finish() }
       else => return
     }
 
@@ -63,11 +58,11 @@ pub view Editor() {
       on.pointerdown={press(event)}
       on.pointermove={if not is_intruder(event) { painting.move_to(cell_under(event)) }}
       on.pointerup={if not is_intruder(event) { painting.finish() }}
-      on.pointercancel={painting.cancel()}
+      on.pointercancel={if not is_intruder(event) { painting.cancel() }}
       on.pointerleave={if not event.touch { painting.leave() }}
       on.dblclick={if painting.tool != :look { event.stop_propagation() }}
       on.keydown={press_key(event)}
-      on.blur={painting.cancel()}
+      on.blur={painting.interrupt()}
     >
       if @inspection is some(found) { <Routes paths={found.paths}/> }
       if playback.is_snowing { <Snowfall/> }

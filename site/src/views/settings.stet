@@ -2,6 +2,7 @@
 import ../equipment { Equipment, units_per_foot, units_per_yard }
 import ../grid { cell_feet }
 import ../state/desk
+import ../state/painting
 
 table Setting  | label: Str             | low: Int | high: Int | step: Int {
   pile_feet    | "Pile height"          | 1        | 12        | 1
@@ -61,6 +62,12 @@ pub view Settings() {
 view Slider(setting: Setting) {
   live amount = setting.read_from(desk.forecast.plan.equipment)
 
+  // There's only one preview at a time, so a stroke has to end first.
+  fn preview(chosen: Int) {
+    painting.interrupt()
+    desk.preview(plan => setting.write_to(edit plan.equipment, chosen))
+  }
+
   <label>
     <span class="row">{setting.label} <b class="end">{setting.with_unit(@amount)}</b></span>
     <input
@@ -71,7 +78,7 @@ view Slider(setting: Setting) {
       max={setting.high}
       step={setting.step}
       value={@amount}
-      on.input={desk.preview(plan => setting.write_to(edit plan.equipment, value))}
+      on.input={preview(value)}
       on.change={desk.change(plan => setting.write_to(edit plan.equipment, value))}
       on.pointercancel={desk.drop_preview()}
     />
