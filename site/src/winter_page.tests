@@ -131,3 +131,10 @@ test "scrolling with a finger that lands on a slider changes nothing" {
   tab.finger_up()
   expect tab.value("Pile height") == "1" and saved_plan(tab).equipment.pile_feet == 1
 }
+
+test "a depth that's still being typed isn't lost to a reload" {
+  tab = open_lane()
+  tab.type("Inches in Storm 2", "20")
+  tab.reload()
+  expect text_of(tab, ".totals dd") == "5 | $500 | 32 in"
+}
