@@ -1,5 +1,5 @@
 // Follows each kind of edit with each other kind, and expects the page to keep just those edits.
-import test_tabs { BrowserTab }
+import test_tabs { BrowserTab, open_tab }
 import ./grid { cell_at }
 import ./helpers { small_plan }
 import ./page_helpers { drag_cells, open_plan, point_at_cell, saved_plan }
@@ -89,4 +89,14 @@ test "each kind of edit is kept, whichever kind comes before or after it" {
 
   tab.click("Contractor’s map")
   expect saved_plan(tab) == expected
+}
+
+test "each kind of edit is kept if the tab is closed at once" {
+  set_time_limit(5m)
+  var expected = small_plan(["o====oo"], [:storm(1)])
+  tab = open_plan(expected)
+  tab.click("Building")
+  make(each(Edit.all), 0, tab, edit expected)
+  tab.close()
+  expect saved_plan(open_tab("/")) == expected
 }
