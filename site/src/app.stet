@@ -1,3 +1,4 @@
+import browser
 import icons { Icon }
 import widgets/dialog
 import widgets/shortcuts
@@ -21,6 +22,14 @@ import ./views/winter { Winter }
 table Screen | label: Str {
   planner    | "Planner"
   sheet      | "Contractor’s map"
+}
+
+// A field or a stroke is saved when it loses the focus, and a page that's closing wouldn't see that.
+task save_before_leaving {
+  loop {
+    await Window.wait_for(["beforeunload", "pagehide"])
+    if document.active_element is some(control) { control.blur() }
+  }
 }
 
 view Page() {
