@@ -1,8 +1,8 @@
 import json
 import test_tabs { css, open_blank_tab, open_tab, role }
 import ./example
-import ./helpers { drawn }
-import ./page_helpers { drag_cells, open_lane, saved_plan, text_of }
+import ./helpers { drawn, small_plan }
+import ./page_helpers { drag_cells, open_lane, save_elsewhere, saved_plan, text_of }
 
 with test_tabs
 
@@ -68,4 +68,15 @@ test "the help lists the shortcuts" {
   expect tab.has_text(role(:dialog), "Paint freehand")
   tab.press("escape")
   expect not tab.is_visible(role(:dialog))
+}
+
+test "a tab that missed another's save asks before it replaces that" {
+  tab = open_tab("/")
+  theirs = small_plan(["o=#"], [:storm(3)])
+  save_elsewhere(tab, theirs, is_heard: false)
+  tab.click("Plan")
+  tab.click("Start a blank map")
+  expect saved_plan(tab).name == theirs.name
+  tab.click("Replace")
+  expect saved_plan(tab).winter == theirs.winter
 }

@@ -3,9 +3,14 @@ import test_tabs { BrowserTab, css, open_blank_tab }
 import ./helpers { small_plan }
 import ./plan { Plan }
 
+// Saves a plan as another tab would. A tab that's asleep may not hear of it.
+pub fn save_elsewhere(tab: BrowserTab, plan: Plan, is_heard: Bool = true) {
+  tab.store(:local, "plan", json.encode(plan), is_heard: is_heard)
+}
+
 pub fn open_plan(plan: Plan) -> BrowserTab {
   tab = open_blank_tab()
-  tab.store(:local, "plan", json.encode(plan))
+  save_elsewhere(tab, plan)
   tab.visit("/")
   tab
 }
