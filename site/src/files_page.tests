@@ -80,3 +80,39 @@ test "a tab that missed another's save asks before it replaces that" {
   tab.click("Replace")
   expect saved_plan(tab).winter == theirs.winter
 }
+
+test "each command does the same, whether or not the tab heard of another's save" {
+  set_time_limit(5m)
+  commands: List<List<Text>> = [
+    ["Undo"],
+    ["Redo"],
+    ["Add a thaw"],
+    ["Plan", "Save as a file"],
+    ["Plan", "Start a blank map", "Replace"],
+    ["Plan", "Load the example", "Cancel"],
+  ]
+  clicks = each(commands)
+  outcomes = [true, false].map(is_heard => {
+    tab = open_tab("/", browser: "heard: {is_heard}")
+
+    // This leaves the example, with a step to undo and one to redo.
+    for step in ["Add a storm", "Remove Storm 7", "Add a storm", "Undo"] { tab.click(step) }
+    save_elsewhere(tab, small_plan(["o=#"], [:storm(3)]), is_heard: is_heard)
+    for target in clicks {
+      if tab.is_enabled(target) { tab.click(target) }
+    }
+
+    (text_of(tab, ".totals"), saved_plan(tab), tab.downloads())
+  })
+
+  expect outcomes[1] == outcomes[0]
+}
+
+test "a tab that wakes shows the latest plan, so that an old one isn't printed" {
+  tab = open_tab("/")
+  tab.click("Contractor’s map")
+  tab.hide()
+  save_elsewhere(tab, small_plan(["o=#"], [:storm(3)]), is_heard: false)
+  tab.show()
+  expect text_of(tab, ".sheet h2") == "Test Lane: where the snow goes"
+}
