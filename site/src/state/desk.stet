@@ -68,9 +68,16 @@ pub fn redo_change() {
 }
 
 // A tab that was asleep may not have heard of another tab's save.
-fn latest() -> Plan {
+pub fn latest() -> Plan {
   @slot.read_again()
   @saved
+}
+
+task catch_up_on_waking {
+  loop {
+    await Window.wait_for(["visibilitychange", "focus"])
+    @slot.read_again()
+  }
 }
 
 fn save(plan: Plan) {

@@ -62,16 +62,15 @@ view OpenDialog(on.close) {
 }
 
 fn download() {
-  Files.download(
-    File([json.pretty(json.encode(desk.saved))], "{desk.saved.title()} snow plan.json")
-  )
+  plan = desk.latest()
+  Files.download(File([json.pretty(json.encode(plan))], "{plan.title()} snow plan.json"))
 }
 
 action start_blank() {
   skip if running
 
   if not await may_replace("a blank map") { return }
-  replace_plan(Plan { ..desk.saved, name: "", map: Neighborhood() })
+  replace_plan(Plan { ..desk.latest(), name: "", map: Neighborhood() })
   painting.choose_tool(:pavement)
 }
 
@@ -85,7 +84,7 @@ action load(plan: Plan) {
 
 // Undo doesn't outlast a reload, so ask before putting away anyone's own work.
 fn may_replace(newcomer: Str) -> Bool {
-  if desk.saved == example.alder_court() { return true }
+  if desk.latest() == example.alder_court() { return true }
   await dialog.confirm(
     "Replace your plan with {newcomer}?",
     detail: "To keep both, save yours as a file first.",
