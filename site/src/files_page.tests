@@ -116,3 +116,24 @@ test "a tab that wakes shows the latest plan, so that an old one isn't printed" 
   tab.show()
   expect text_of(tab, ".sheet h2") == "Test Lane: where the snow goes"
 }
+
+// A test can't kill its browser, but :unsent is the one area that outlasts that.
+test "the plan is saved where a crash can't take it" {
+  tab = open_tab("/")
+  tab.click("Add a storm")
+  expect tab.stored(:unsent, "plan") is not none
+}
+
+test "the browser asks before it closes a plan that couldn't be saved" {
+  tab = open_lane()
+  tab.click("Add a storm")
+  tab.reload()
+  expect tab.browser_messages() == []
+  tab.set_storage_full(true)
+  tab.click("Add a storm")
+  tab.hide()
+  tab.show()
+  expect tab.is_visible("Show Storm 4")
+  tab.reload()
+  expect tab.browser_messages() == ["Leave site?"]
+}
