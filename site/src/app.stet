@@ -24,7 +24,8 @@ table Screen | label: Str {
   sheet      | "Contractor’s map"
 }
 
-// A field or a stroke is saved when it loses the focus, and a page that's closing wouldn't see that.
+// A field or a stroke is saved when it loses the focus, and a page that's closing wouldn't see
+// that.
 task save_before_leaving {
   loop {
     await Window.wait_for(["beforeunload", "pagehide"])

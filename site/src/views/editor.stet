@@ -37,7 +37,11 @@ pub view Editor() {
       "ArrowUp" => step_cursor(0, -1)
       "ArrowDown" => step_cursor(0, 1)
       " " | "Enter" if event.repeat => {}
-      " " | "Enter" => if painting.stroke is none { painting.begin(none) } else { painting.finish() }
+      " " | "Enter" => if painting.stroke is none {
+        painting.begin(none)
+      } else {
+        painting.finish()
+      }
       else => return
     }
 
