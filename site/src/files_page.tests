@@ -1,5 +1,5 @@
 import json
-import test_tabs { css, open_blank_tab, open_tab, role }
+import test_tabs { TabStorageArea, css, open_blank_tab, open_tab, role }
 import ./example
 import ./helpers { drawn, small_plan }
 import ./page_helpers { drag_cells, open_lane, save_elsewhere, saved_plan, text_of }
@@ -56,9 +56,9 @@ test "a blank map keeps the winter, is ready to paint, and can be undone" {
 }
 
 test "a damaged save is reported" {
-  tab = open_blank_tab()
-  tab.store(:local, "plan", "nonsense")
-  tab.visit("/")
+  tab = open_tab("/")
+  tab.store(each(TabStorageArea.unsent, TabStorageArea.local), "plan", "nonsense")
+  tab.reload()
   expect tab.is_visible("The plan that this browser saved can’t be read, so this is the example.")
 }
 
@@ -136,4 +136,17 @@ test "the browser asks before it closes a plan that couldn't be saved" {
   expect tab.is_visible("Show Storm 4")
   tab.reload()
   expect tab.browser_messages() == ["Leave site?"]
+}
+
+test "a plan that an earlier version saved is carried on" {
+  tab = open_blank_tab()
+  tab.store(:local, "plan", json.encode(small_plan(["o="], [:storm(3)])))
+  tab.visit("/")
+  tab.set_storage_full(each(false, true))
+  tab.click("Add a storm")
+  tab.set_storage_full(false)
+  tab.click("Add a thaw")
+  tab.reload()
+  expect text_of(tab, ".stage .amount") == "Start | 3 in | 6 in | −25%"
+  expect tab.browser_messages() == []
 }

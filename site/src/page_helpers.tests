@@ -1,17 +1,17 @@
 import json
-import test_tabs { BrowserTab, css, open_blank_tab }
+import test_tabs { BrowserTab, css, open_tab }
 import ./helpers { small_plan }
 import ./plan { Plan }
 
 // Saves a plan as another tab would. A tab that's asleep may not hear of it.
 pub fn save_elsewhere(tab: BrowserTab, plan: Plan, is_heard: Bool = true) {
-  tab.store(:local, "plan", json.encode(plan), is_heard: is_heard)
+  tab.store(:unsent, "plan", json.encode(plan), is_heard: is_heard)
 }
 
 pub fn open_plan(plan: Plan) -> BrowserTab {
-  tab = open_blank_tab()
+  tab = open_tab("/")
   save_elsewhere(tab, plan)
-  tab.visit("/")
+  tab.reload()
   tab
 }
 
@@ -29,7 +29,7 @@ pub fn path_of(tab: BrowserTab, selector: Str) -> Text? {
 }
 
 pub fn saved_plan(tab: BrowserTab) -> Plan {
-  Plan.parse(tab.stored(:local, "plan") else "") else panic("no plan is saved")
+  Plan.parse(tab.stored(:unsent, "plan") else "") else panic("no plan is saved")
 }
 
 pub fn point_at_cell(tab: BrowserTab, column: Int, row: Int) {

@@ -1,16 +1,23 @@
 // The plan that's being worked on, which is kept in the browser, and its history.
+import router
 import storage
 import extra/undo { History }
 import ../example
 import ../forecast { Forecast }
 import ../plan { Plan }
 
+// This area outlasts a crash of the browser.
 live slot = storage.slot(
   "plan",
   example.alder_court(),
   from_text: Plan.parse,
+  area: :unsent,
   on.outside_change: forget_history(),
 )
+
+// Earlier versions of the page saved here. Their plan is used until this one has saved its own.
+live earlier_slot = storage.slot("plan", example.alder_court(), from_text: Plan.parse)
+live has_saved = @slot.found is not none or @slot.is_unreadable
 
 var history = History<Plan>.new(max_steps: 200)
 
@@ -20,7 +27,7 @@ var draft: Plan? = none
 // How many truckloads the latest change added. It's negative if that saved some.
 var latest_effect = 0
 
-pub live saved = @slot.value
+pub live saved = if @has_saved { @slot.value } else { @earlier_slot.value }
 live saved_forecast = Forecast(@saved)
 pub live forecast = @draft.map(plan => Forecast(plan)) else @saved_forecast
 
@@ -30,7 +37,7 @@ pub live truckloads_added = if @draft is none {
   @forecast.truckloads() - @saved_forecast.truckloads()
 }
 
-pub live is_unreadable = @slot.is_unreadable
+pub live is_unreadable = if @has_saved { @slot.is_unreadable } else { @earlier_slot.is_unreadable }
 pub live can_undo = @history.can_undo()
 pub live can_redo = @history.can_redo()
 
@@ -78,6 +85,12 @@ task catch_up_on_waking {
     await Window.wait_for(["visibilitychange", "focus"])
     @slot.read_again()
   }
+}
+
+task guard_unsaved_work {
+  run while @slot.has_failed
+
+  await router.ask_before_leaving("Your plan couldn’t be saved. Leave anyway?")
 }
 
 fn save(plan: Plan) {
