@@ -6,6 +6,7 @@ import ./grid { Cell }
 import ./helpers { small_plan }
 import ./inspection { inspect }
 import ./layout { Layout }
+import ./orders
 import ./piles { letter }
 import ./plan { Plan, max_events }
 import ./scramble { scrambled_plan }
@@ -18,6 +19,7 @@ fn expect_same_as_slow_model(plan: Plan) {
   forecast = Forecast(plan)
   expected = slow_model.outcome(plan)
   expect_same_layout(forecast.layout, expected)
+  expect_same_orders(forecast, expected)
   expect forecast.stages.size == expected.snapshots.size
   for number, snapshot in expected.snapshots {
     stage = forecast.stages[number]
@@ -42,6 +44,21 @@ fn expect_same_layout(layout: Layout, expected: Outcome) {
   wanted = Map.of(expected.pavement, spot => (spot.cell, spot.wanted))
   for source in layout.sources {
     expect wanted.get(source.cell) == source.choices.map(it => (it.steps, Int(it.pile)))
+  }
+}
+
+// The contractor is told each pile's size, and every place that its pavement turns to next.
+fn expect_same_orders(forecast: Forecast, expected: Outcome) {
+  given = orders.for_piles(forecast)
+  expect given.size == expected.piles.size
+  for pile, order in given {
+    served = expected.pavement.filter(spot => spot.wanted.first()?.1 == pile)
+    next = served.map(spot => spot.wanted.get(1).map(it => letter(it.1)) else "haul")
+    words = order.when_full.replace(",", "").replace("Haul", "haul")
+    named = words.words().list().filter(word => word == "haul" or word[word.size - 1] is 'A'..='Z')
+    expect named.sorted().join(" ") == Set.of(next).keys().sorted().join(" ")
+    expect order.pavement == "{(served.size * 100).with_commas()} sq ft"
+    expect order.holds == "{(expected.capacities[pile] / 10).with_commas()} yd³"
   }
 }
 
