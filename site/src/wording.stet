@@ -3,14 +3,17 @@ import ./forecast { Forecast, Overflow }
 import ./grid
 import ./piles
 
-// As in "A", "A and B" or "A, B and C". A long list is cut short.
+// As in "A", "A and B" or "A, B and C".
 pub fn letters(numbers: [Int]) -> Text {
   names = numbers.map(pile => piles.letter(pile))
-  match names.size {
-    0 | 1 => names.join("")
-    2..=5 => "{names[..names.size - 1].join(", ")} and {names[names.size - 1]}"
-    else => "{names[..4].join(", ")} and {names.size - 4} more"
-  }
+  if names.size <= 1 { return names.join("") }
+  "{names[..names.size - 1].join(", ")} and {names[names.size - 1]}"
+}
+
+// A headline cuts a long list short, since the gauges under it tell the rest.
+fn few_letters(numbers: [Int]) -> Text {
+  if numbers.size <= 5 { return letters(numbers) }
+  "{numbers[..4].map(pile => piles.letter(pile)).join(", ")} and {numbers.size - 4} more"
 }
 
 fn moment(forecast: Forecast, overflow: Overflow) -> Text {
@@ -24,7 +27,7 @@ pub fn verdict(forecast: Forecast) -> Verdict {
     subject = if first.size == 1 {
       "Pile {letters(first)} overflows"
     } else {
-      "Piles {letters(first)} overflow"
+      "Piles {few_letters(first)} overflow"
     }
 
     Verdict { headline: "{subject} first", detail: "That happens at {moment(forecast, overflow)}." }

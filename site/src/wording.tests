@@ -12,7 +12,7 @@ expect headline("o=", [:storm(20)]) == "No pile overflows"
 expect headline("o=", [:storm(21)]) == "Pile A overflows first"
 expect headline("o=.o=.o=", [:storm(21)]) == "Piles A, B and C overflow first"
 
-expect letters([0, 1, 2, 3, 4, 5]) == "A, B, C, D and 2 more"
+expect few_letters([0, 1, 2, 3, 4, 5]) == "A, B, C, D and 2 more"
 
 test "each pile's fate is told" {
   forecast = Forecast(small_plan(["o==.o=.o"], [:storm(12)]))
