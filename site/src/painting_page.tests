@@ -208,3 +208,13 @@ test "a stroke outlasts another pointer's being canceled, as a resting palm is" 
   tab.finger_up()
   expect saved_plan(tab).map == drawn(["o====oo", "#"])
 }
+
+test "a map that's zoomed in follows the keys' cursor" {
+  tab = open_lane()
+  tab.click("Zoom in")
+  wait(1s)
+  tab.focus(map)
+  for _ in 0..10 { tab.press("up") }
+  wait(1s)
+  expect tab.bounding_box(css(".cursor")).overlaps(tab.bounding_box(css(".frame")))
+}
