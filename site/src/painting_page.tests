@@ -218,3 +218,22 @@ test "a map that's zoomed in follows the keys' cursor" {
   wait(1s)
   expect tab.bounding_box(css(".cursor")).overlaps(tab.bounding_box(css(".frame")))
 }
+
+test "the keys' cursor is in sight at every zoom, all the way to each edge" {
+  set_time_limit(5m)
+  tab = open_lane()
+  tab.set_frame_rate(4)
+  for _ in 0..each(0..=2) {
+    tab.click("Zoom in")
+    wait(1s)
+  }
+
+  tab.focus(map)
+  for (key, cells) in [("up", 13), ("left", 24), ("down", 25), ("right", 47), ("left", 15)] {
+    for _ in 0..cells { tab.press(key) }
+    wait(1s)
+    (cursor, frame) = (tab.bounding_box(css(".cursor")), tab.bounding_box(css(".frame")))
+    expect frame.x < cursor.x + cursor.width / 2.0 < frame.x + frame.width
+    expect frame.y < cursor.y + cursor.height / 2.0 < frame.y + frame.height
+  }
+}
