@@ -1,5 +1,5 @@
 // The map that's painted on, by a pointer or by the keys.
-import extra/zoomable { Zoomable }
+import extra/zoomable { Zoom, Zoomable }
 import ../grid { Cell }
 import ../inspection { inspect }
 import ../shapes
@@ -11,6 +11,8 @@ import ./map { Map }
 import ./snowfall { Snowfall }
 
 pub view Editor() {
+  var zoom = Zoom()
+
   live inspected = if painting.tool == :look { painting.cursor } else { none }
   live inspection = @inspected.map(cell => inspect(desk.forecast, playback.stage, cell))
 
@@ -45,12 +47,13 @@ pub view Editor() {
       else => return
     }
 
+    if painting.cursor is some(cell) { @zoom = panned_to_show(cell, @zoom) }
     event.prevent_default()
     event.stop_propagation()
   }
 
   // With a painting tool, the map keeps its presses from the frame, which would pan and zoom.
-  <Zoomable label="Map frame" most={4.0} class="frame">
+  <Zoomable label="Map frame" zoom={edit @zoom} most={4.0} class="frame">
     <Map
       forecast={desk.forecast}
       stage={playback.stage}
@@ -98,6 +101,21 @@ fn cell_under(event: PointerEvent) -> Cell {
   column = (event.x / event.width * F64(grid.columns)).floor().to_int_clamped(0, grid.columns - 1)
   row = (event.y / event.height * F64(grid.rows)).floor().to_int_clamped(0, grid.rows - 1)
   grid.cell_at(column, row)
+}
+
+// Pans no further than it takes to have the whole cell in the frame.
+fn panned_to_show(cell: Cell, zoom: Zoom) -> Zoom {
+  Zoom(
+    scale: zoom.scale,
+    x: middle_showing(grid.column_of(cell), grid.columns, zoom.x, zoom.scale),
+    y: middle_showing(grid.row_of(cell), grid.rows, zoom.y, zoom.scale),
+  )
+}
+
+// The frame's middle is measured from 0 to 1, along a side of the map that has `count` cells.
+fn middle_showing(index: Int, count: Int, middle: F64, scale: F64) -> F64 {
+  reach = 0.5 / scale
+  middle.clamp(F64(index + 1) / F64(count) - reach, F64(index) / F64(count) + reach)
 }
 
 fn step_cursor(across: Int, down: Int) {
