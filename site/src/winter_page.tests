@@ -138,3 +138,12 @@ test "a depth that's still being typed isn't lost to a reload" {
   tab.reload()
   expect text_of(tab, ".totals dd") == "5 | $500 | 32 in"
 }
+
+test "after the keys remove a storm or a thaw, Tab goes on within the winter" {
+  tab = open_plan(small_plan(["o="], List.filled(each(1, 3), Weather.storm(1))))
+  tab.press_in("Remove Storm 1", "enter")
+  tab.press("tab")
+  expect tab.is_focused(
+    if saved_plan(tab).winter.is_empty() { "Add a storm" } else { "Move Storm 1" }
+  )
+}
