@@ -20,6 +20,7 @@ pub view Winter() {
       name={entry => name_of(entry)}
       label="Storms and thaws"
       by_handle_only
+      tabindex="-1"
       class="events"
       on.move={desk.change(plan => value.apply(edit plan.winter, entry => entry.id))}
     >
