@@ -11,6 +11,26 @@ been tried only in Chromium.
     stet prove          # proves the claims
     stet release        # writes the site to site/dist
 
+## Open questions for the owner
+
+The brief doesn't settle these, and the proofs allow each one. Settle the first before a map goes to
+a contractor.
+
+1. **Should a hydrant block the plow?** A hydrant that stands on pavement is driven through, even if
+   there's a way around. Routes could avoid its cell, but it would then cut a one-cell street in two.
+   For now, put a hydrant on a cell of lawn.
+2. **Should piles that overflow in the same inch tie?** In a 2 in storm, one that fills at 1.4 in and
+   one that fills at 1.8 in both "overflow first". Ranking them would take fractions of a unit.
+3. **Should the page look for the least hauling?** A cell that can reach two piles may fill the one
+   that another cell depends on. In a row of pavement, pile, pavement, pile, with 1 ft piles and a
+   20 in storm, 10 units are hauled though all 40 would fit. Sharing better would save trucks, but
+   the contractor could no longer just use the nearest pile.
+4. **Should the longest push count the way across a pile?** It's measured to the pile's edge, so a
+   470 ft strip of lawn that touches the pavement at one end counts in full. That can promise too
+   few trucks. The alternative is to count only the lawn that's near the pavement.
+5. **Should a pile keep its letter and have its own color?** Painting can change the letters, so two
+   printouts may disagree, and the colors repeat after eight piles.
+
 ## Using it
 
 1. Start from the example, or choose **Plan → Start a blank map**. Paint pavement, pile lawn,
@@ -20,6 +40,13 @@ been tried only in Chromium.
 4. Open **Contractor's map**, and print it.
 
 The plan is kept in your browser, and can be saved as a file. The ⓘ button lists the keys.
+
+- What you're typing is saved when you leave its field or close the page. So is a stroke that the
+  keys have begun, unless Escape cancels it. A stroke by mouse or finger is dropped if it's
+  interrupted, and so is a touch on a slider.
+- If the browser can't save, the page says so, and asks before it's closed.
+- If the saved plan can't be read, the page says so and shows the example. The next change sets the
+  unread text aside in the browser's storage, and the page has no way to bring it back.
 
 ## The model
 
@@ -34,8 +61,7 @@ comparing plans, and haven't been checked against real piles.
   for each foot of height. Piles are lettered in reading order, so painting can change the letters.
 - A storm is plowed an inch at a time, beginning with the cells nearest to a pile. Each unit goes to
   the nearest pile with room that's within the longest push, measured along the pavement and never
-  diagonally. A tie goes to the earlier letter. If there's no such pile, the unit is hauled. A
-  cleverer sharing of the piles might haul less.
+  diagonally. A tie goes to the earlier letter. If there's no such pile, the unit is hauled.
 - A pile **overflows** when it first has to turn snow away. Piles that do so in the same inch tie.
 - A thaw melts a percentage of each pile, rounded down. Each storm's truckloads are rounded up.
 - After a storm, the map colors each paved cell by where its last inch went. At other times, and on
@@ -66,11 +92,15 @@ code never panics or always finishes.
 - Which cells are side by side or touch, and the figures for the size of a cell, a pile and a truck.
   The claims share these with the code.
 - Look's sentences, and which piles its paths lead to.
+- The contractor's orders for each pile: its pavement, its size, and where to turn when it's full.
 - The sums that the page takes from the stages, such as the winter's truckloads and their cost.
 
 comparison.tests checks each stage's loads, totals and overflows, and each cell's deliveries and
 zone. On a large map it asks Look about some 50 cells a stage. Its plans are scrambled, of any size,
 anywhere on the map and with any equipment, and the extreme ones are written by hand.
+
+**Only tested, on scrambled plans:** following the contractor's arrows from cell to cell leads to the
+pile of their color, within the longest push.
 
 **Only tested, on the page:**
 
@@ -78,9 +108,12 @@ anywhere on the map and with any equipment, and the extreme ones are written by 
   sheet. Page tests read them back against answers that were worked out by hand.
 - That the forecast is of the plan that you've made: painting by mouse, finger and keys, interrupted
   strokes, the settings, undo, files, and two tabs at once.
+- That no edit is lost, whichever kind comes next and even if the tab is closed, and that a tab which
+  slept through another's save catches up. That a save outlasts a killed browser was tried by hand.
 
 **Checked as it runs:** a plan that's read from a file or from the browser is refused if its map, its
-winter or its equipment is out of range.
+winter or its equipment is out of range. What a file leaves out isn't refused: missing cells are lawn,
+and a missing or misspelled setting gets its default.
 
 ## The code
 
