@@ -25,6 +25,10 @@ pub fn inspect(forecast: Forecast, stage: Int, cell: Cell) -> Inspection {
     every passed in path { forecast.plan.map.squares[passed].ground != :building }
   }
 
+  claim every path in result.paths {
+    every passed in path { forecast.plan.map.squares[passed].mark != :hydrant }
+  }
+
   match forecast.layout.sources.find_where(source => source.cell == cell) {
     some(index) => follow_snow(forecast, stage, index)
     none => Inspection { sentence: describe_unpaved(forecast, stage, cell) }

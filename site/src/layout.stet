@@ -1,6 +1,6 @@
 // Which piles each paved cell can send its snow to. This doesn't depend on the weather.
 import ./grid { Cell }
-import ./neighborhood { Neighborhood }
+import ./neighborhood { Neighborhood, Square }
 import ./piles
 import ./routes { Routes }
 
@@ -23,6 +23,16 @@ pub type Layout {
     every cell in pile.cells { piles.may_pile_on(@map, cell) }
   }
   claim every pile in @piles { pile.routes.lead_to(pile.cells, @map) }
+  // A hydrant or a building isn't plowed, and no route starts on one or steps onto one.
+  claim every source in @sources { not is_obstacle(@map.squares[source.cell]) }
+  claim every pile in @piles {
+    every cell: Cell {
+      if pile.routes.ways[cell] is some(way) {
+        not is_obstacle(@map.squares[cell])
+          and (way.steps == 0 or not is_obstacle(@map.squares[way.next]))
+      }
+    }
+  }
   // A pile in two parts would carry snow across whatever lies between them.
   claim every pile in @piles {
     piles.is_connected(pile.cells) and piles.is_whole(pile.cells, @map)
@@ -34,6 +44,9 @@ pub type Layout {
     @map.is_paved(cell) == any source in @sources { source.cell == cell }
   }
   claim every source in @sources { are_choices_for(source.cell, source.choices, @piles) }
+
+// What a plow must never hit. Only claims use this, so a slip in the code can't change it.
+spec fn is_obstacle(square: Square) -> Bool { square.mark == :hydrant or square.ground == :building }
 
 // The choices are just the piles that the cell has a route to, nearest first, and then by letter.
 pub spec fn are_choices_for(cell: Cell, choices: [Choice], among: [Pile]) -> Bool {

@@ -89,7 +89,7 @@ fn distances(paved: [Spot], pairs: [(Int, Int)], patch: [Spot]) -> List<Int> {
 }
 
 fn preferences(plan: Plan, piles: [List<Spot>]) -> List<Paved> {
-  paved = spots(plan, square => square.ground == :pavement)
+  paved = spots(plan, square => square.ground == :pavement and square.mark is :unmarked | :corner)
   pairs = pairs_beside(paved)
   var found = paved.map(spot => Paved { cell: spot.cell(), wanted: [] })
   for pile, patch in piles {

@@ -14,6 +14,7 @@ test "the contractor's arrows lead to the pile of their color, within the longes
       while not pile.cells.has(cell) {
         expect zone.has(cell) and plan.map.squares[cell].ground == :pavement
         cell = pile.routes.ways[cell]?.next else panic("a cell of the zone has no arrow")
+        expect plan.map.squares[cell].mark != :hydrant
         feet += 10
         expect feet <= plan.equipment.push_feet
       }
