@@ -13,22 +13,18 @@ been tried only in Chromium.
 
 ## Open questions for the owner
 
-The brief doesn't settle these, and the proofs allow each one. Settle the first before a map goes to
-a contractor.
+The brief doesn't settle these, and the proofs allow each one.
 
-1. **Should a hydrant block the plow?** A hydrant that stands on pavement is driven through, even if
-   there's a way around. Routes could avoid its cell, but it would then cut a one-cell street in two.
-   For now, put a hydrant on a cell of lawn.
-2. **Should piles that overflow in the same inch tie?** In a 2 in storm, one that fills at 1.4 in and
+1. **Should piles that overflow in the same inch tie?** In a 2 in storm, one that fills at 1.4 in and
    one that fills at 1.8 in both "overflow first". Ranking them would take fractions of a unit.
-3. **Should the page look for the least hauling?** A cell that can reach two piles may fill the one
+2. **Should the page look for the least hauling?** A cell that can reach two piles may fill the one
    that another cell depends on. In a row of pavement, pile, pavement, pile, with 1 ft piles and a
    20 in storm, 10 units are hauled though all 40 would fit. Sharing better would save trucks, but
    the contractor could no longer just use the nearest pile.
-4. **Should the longest push count the way across a pile?** It's measured to the pile's edge, so a
+3. **Should the longest push count the way across a pile?** It's measured to the pile's edge, so a
    470 ft strip of lawn that touches the pavement at one end counts in full. That can promise too
    few trucks. The alternative is to count only the lawn that's near the pavement.
-5. **Should a pile keep its letter and have its own color?** Painting can change the letters, so two
+4. **Should a pile keep its letter and have its own color?** Painting can change the letters, so two
    printouts may disagree, and the colors repeat after eight piles.
 
 ## Using it
@@ -56,7 +52,10 @@ comparing plans, and haven't been checked against real piles.
 - The map is 48 by 26 cells, each 10 ft square. A winter has up to 50 storms and thaws.
 - A **unit** is an inch of snow on one cell. Ten plowed units make a cubic yard.
 - A **keep-clear cell** is a corner, a hydrant, or one of the eight cells around a hydrant. Pavement
-  there is still plowed, and snow may pass over it.
+  on a corner or around a hydrant is still plowed and driven over.
+- A **hydrant's own cell** blocks the plow, whatever is painted under it. It isn't plowed, isn't in
+  any square feet of pavement, and has no zone or arrow. The way around counts toward the longest
+  push, and a one-cell street is cut in two. Erasing the hydrant gives the pavement back.
 - A **pile** is a connected patch of pile lawn, less its keep-clear cells. It holds 20 units a cell
   for each foot of height. Piles are lettered in reading order, so painting can change the letters.
 - A storm is plowed an inch at a time, beginning with the cells nearest to a pile. Each unit goes to
@@ -64,7 +63,7 @@ comparing plans, and haven't been checked against real piles.
   diagonally. A tie goes to the earlier letter. If there's no such pile, the unit is hauled.
 - A pile **overflows** when it first has to turn snow away. Piles that do so in the same inch tie.
 - A thaw melts a percentage of each pile, rounded down. Each storm's truckloads are rounded up.
-- After a storm, the map colors each paved cell by where its last inch went. At other times, and on
+- After a storm, the map colors each plowed cell by where its last inch went. At other times, and on
   the contractor's map, it shows where the next inch would go.
 
 ## The rules, and what's proved
@@ -75,14 +74,14 @@ code never panics or always finishes.
 
 | Rule | What's proved | In site/src |
 |-|-|-|
-| Snow is never pushed through a building | A storm puts a cell's snow only on a pile that the cell has a route to. A route moves side to side over pavement until it's on its pile. A pile is one whole connected patch. | routes, piles, layout, traffic |
+| Snow is never pushed through a building or a hydrant | A storm puts a cell's snow only on a pile that the cell has a route to. A route moves side to side over pavement until it's on its pile. No route, and no path that Look gives, has a building's cell or a hydrant's. A pile is one whole connected patch. | routes, piles, layout, traffic |
 | Snow is never piled on a keep-clear cell | No pile has such a cell, and every other cell of pile lawn is in exactly one pile. | neighborhood, piles, layout |
 | A pile never exceeds its capacity | It holds after every unit and every thaw. A capacity comes from the pile's cells and the plan's height, and never changes. | ledger, season |
-| Cleared = piled + melted + hauled | It holds after every unit and every thaw. What's cleared is the paved cells times the inches that have fallen. | ledger, season |
+| Cleared = piled + melted + hauled | It holds after every unit and every thaw. What's cleared is the plowed cells times the inches that have fallen. Those are just the paved cells that have no hydrant. | ledger, season |
 | The winter is the plan's | It starts on bare ground, and takes the plan's storms and thaws in order. A storm melts nothing. A thaw melts its percentage of each pile, rounded down, and moves no snow. | season, forecast |
 | Snow goes to a nearby pile with room | Routes are the shortest there are, none is over the longest push, and none within it is missed. Each inch of each cell goes to the nearest pile that has room at that moment, and a tie goes to the earlier letter. It's hauled only if every pile in that cell's own reach is full. | routes, layout, traffic, season |
 | A storm's deliveries match its totals | Each cell's deliveries add up to the storm's depth. Each pile gains just what's delivered to it, and the rest is what's hauled. | traffic, season |
-| The map follows the snow | Each paved cell is in one zone: where its last inch went, or between storms where its next would go. It has a route to that zone's pile. Each path that Look gives starts at its cell, stays on the pavement, is within the longest push, and ends on a pile. | zones, inspection |
+| The map follows the snow | Each plowed cell is in one zone: where its last inch went, or between storms where its next would go. It has a route to that zone's pile. Each path that Look gives starts at its cell, stays on the pavement, is within the longest push, and ends on a pile. | zones, inspection |
 | There are enough trucks | Each storm's truckloads hold what it hauls, and one fewer wouldn't. | equipment, season |
 | The right pile is named | A pile's overflow is the first storm and inch in which snow went past it. The page picks the earliest, with every pile that ties. | traffic, forecast |
 

@@ -31,7 +31,7 @@ pub fn inspect(forecast: Forecast, stage: Int, cell: Cell) -> Inspection {
 
   match forecast.layout.sources.find_where(source => source.cell == cell) {
     some(index) => follow_snow(forecast, stage, index)
-    none => Inspection { sentence: describe_unpaved(forecast, stage, cell) }
+    none => Inspection { sentence: describe_unplowed(forecast, stage, cell) }
   }
 }
 
@@ -84,7 +84,7 @@ fn destination(source: Source, pile: Int) -> Text {
   "pile {piles.letter(pile)} ({choice.steps * grid.cell_feet} ft)"
 }
 
-fn describe_unpaved(forecast: Forecast, stage: Int, cell: Cell) -> Text {
+fn describe_unplowed(forecast: Forecast, stage: Int, cell: Cell) -> Text {
   if forecast.layout.piles.find_where(pile => pile.cells.has(cell)) is some(pile) {
     stock = forecast.stages[stage].after.piles[pile]
     room = stock.capacity - stock.load

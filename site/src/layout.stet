@@ -9,7 +9,7 @@ pub data Pile { cells: List<Cell>, routes: Routes }
 // A pile, by its place in the layout's list, and how far away it is.
 pub data Choice { pile: Size, steps: Int }
 
-// A paved cell, and the piles that are in its reach, nearest first.
+// A plowed cell, and the piles that are in its reach, nearest first.
 pub data Source { cell: Cell, choices: List<Choice> }
 
 pub type Layout {
@@ -23,6 +23,11 @@ pub type Layout {
     every cell in pile.cells { piles.may_pile_on(@map, cell) }
   }
   claim every pile in @piles { pile.routes.lead_to(pile.cells, @map) }
+  // A pile in two parts would carry snow across whatever lies between them.
+  claim every pile in @piles {
+    piles.is_connected(pile.cells) and piles.is_whole(pile.cells, @map)
+  }
+  claim piles.cover_lawn(@piles.map(pile => pile.cells), @map)
   // A hydrant or a building isn't plowed, and no route starts on one or steps onto one.
   claim every source in @sources { not is_obstacle(@map.squares[source.cell]) }
   claim every pile in @piles {
@@ -33,20 +38,18 @@ pub type Layout {
       }
     }
   }
-  // A pile in two parts would carry snow across whatever lies between them.
-  claim every pile in @piles {
-    piles.is_connected(pile.cells) and piles.is_whole(pile.cells, @map)
-  }
-  claim piles.cover_lawn(@piles.map(pile => pile.cells), @map)
-  // Each paved cell is plowed once, and only toward piles that it has a route to.
-  claim @sources.size == @map.squares.count(square => square.ground == :pavement)
+  // All other pavement is plowed once, and only toward piles that it has a route to.
+  claim @sources.size == @map.squares.count(square => square.is_plowed())
   claim every cell: Cell {
-    @map.is_paved(cell) == any source in @sources { source.cell == cell }
+    (@map.squares[cell].ground == :pavement and not is_obstacle(@map.squares[cell]))
+      == any source in @sources { source.cell == cell }
   }
   claim every source in @sources { are_choices_for(source.cell, source.choices, @piles) }
 
 // What a plow must never hit. Only claims use this, so a slip in the code can't change it.
-spec fn is_obstacle(square: Square) -> Bool { square.mark == :hydrant or square.ground == :building }
+spec fn is_obstacle(square: Square) -> Bool {
+  square.mark == :hydrant or square.ground == :building
+}
 
 // The choices are just the piles that the cell has a route to, nearest first, and then by letter.
 pub spec fn are_choices_for(cell: Cell, choices: [Choice], among: [Pile]) -> Bool {
@@ -90,8 +93,8 @@ pub fn Layout.new(map: Neighborhood, max_steps: Size) -> Layout {
   claim result.piles.map(pile => pile.cells) == piles.find(map)
 
   found = piles.find(map).map(cells => Pile { cells, routes: routes.find(map, cells, max_steps) })
-  paved = map.cells_where(square => square.ground == :pavement)
-  var sources = paved.map(cell => Source { cell, choices: choices_for(cell, found) })
+  plowed = map.cells_where(square => square.is_plowed())
+  var sources = plowed.map(cell => Source { cell, choices: choices_for(cell, found) })
   sources.sort_by(source => source.choices.first()?.steps else 0)
   Layout { map, piles: found, sources }
 }

@@ -9,6 +9,9 @@ pub type Mark = unmarked | hydrant | corner
 
 pub data Square { ground: Ground = :lawn, mark: Mark = :unmarked }
 
+// A plow clears just the cells that it can drive over. A hydrant blocks it, but a corner doesn't.
+pub fn Square.is_plowed(self) -> Bool { @ground == :pavement and @mark != :hydrant }
+
 pub data Neighborhood { squares: List<Square> } where squares.size == cell_count
 
 pub Neighborhood is StandIn {
@@ -21,7 +24,7 @@ pub fn Neighborhood.new() -> Neighborhood {
   Neighborhood { squares: List.filled(cell_count, Square {}) }
 }
 
-pub fn Neighborhood.is_paved(self, cell: Cell) -> Bool { @squares[cell].ground == :pavement }
+pub fn Neighborhood.is_plowed(self, cell: Cell) -> Bool { @squares[cell].is_plowed() }
 
 // The cells whose squares pass a test, in reading order.
 pub fn Neighborhood.cells_where(self, is_wanted: pure fn(Square) -> Bool) -> List<Cell> {

@@ -1,4 +1,4 @@
-// The shortest ways along the pavement to one pile.
+// The shortest ways along the pavement to one pile. A hydrant's cell doesn't count as pavement.
 import ./grid { Cell, cell_count }
 import ./neighborhood { Neighborhood }
 
@@ -16,7 +16,7 @@ pub spec fn Routes.lead_to(self, pile: [Cell], map: Neighborhood) -> Bool {
         pile.has(cell)
       } else {
         way.steps > 0
-          and map.is_paved(cell)
+          and map.is_plowed(cell)
           and grid.share_side(cell, way.next)
           and @ways[way.next]?.steps == way.steps - 1
       }
@@ -39,7 +39,7 @@ pub spec fn Routes.are_shortest(self, pile: [Cell], map: Neighborhood, steps: In
     every far: Cell {
       if @ways[near] is some(way)
           and way.steps < steps
-          and map.is_paved(far)
+          and map.is_plowed(far)
           and grid.share_side(near, far) {
         @is_within(far, way.steps + 1)
       }
@@ -79,7 +79,7 @@ fn starting_at(pile: [Cell]) -> Routes {
 // Gives a way to the pavement beside `edge` that has none yet, and returns those cells.
 fn Routes.spread(edit self, map: Neighborhood, edge: [Cell], steps: Int) -> List<Cell> {
   claim every cell: Cell { result.has(cell) or @ways[cell] == old @ways[cell] }
-  claim every cell in result { old @ways[cell] is none and map.is_paved(cell) }
+  claim every cell in result { old @ways[cell] is none and map.is_plowed(cell) }
   claim every cell in result {
     @ways[cell] is some(way)
       and way.steps == steps
@@ -92,7 +92,7 @@ fn Routes.spread(edit self, map: Neighborhood, edge: [Cell], steps: Int) -> List
   var reached = List<Cell>()
   for next in edge {
     for cell in grid.neighbors(next) {
-      if map.is_paved(cell) and @ways[cell] is none {
+      if map.is_plowed(cell) and @ways[cell] is none {
         @ways[cell] = Way { steps, next }
         reached.push(cell)
       }
@@ -106,16 +106,16 @@ fn Routes.spread(edit self, map: Neighborhood, edge: [Cell], steps: Int) -> List
 spec fn Routes.surround(self, cells: [Cell], map: Neighborhood) -> Bool {
   every near in cells {
     every far: Cell {
-      if map.is_paved(far) and grid.share_side(near, far) { @ways[far] is not none }
+      if map.is_plowed(far) and grid.share_side(near, far) { @ways[far] is not none }
     }
   }
 }
 
 // Whether a plow could push snow along these cells: each is beside the one before, and all but the
-// last are paved.
+// last are plowed.
 pub spec fn is_plowable(path: [Cell], map: Neighborhood) -> Bool {
   every i in 1..path.size {
-    map.is_paved(path[i - 1]) and grid.share_side(path[i - 1], path[i])
+    map.is_plowed(path[i - 1]) and grid.share_side(path[i - 1], path[i])
   }
 }
 
@@ -143,7 +143,7 @@ pub fn Routes.path_from(self, start: Cell) -> List<Cell> {
 }
 
 // Snow that follows its route stays on the pavement until it's on the pile, so it never goes
-// through a building.
+// through a building or a hydrant.
 pub proof fn paths_stay_on_pavement(routes: Routes, pile: [Cell], map: Neighborhood, start: Cell) {
   require routes.lead_to(pile, map) and routes.ways[start] is not none
   claim is_plowable(routes.path_from(start), map)

@@ -10,8 +10,8 @@ test "snow goes around a building" {
     == [cell_at(2, 0), cell_at(2, 1), cell_at(1, 1), cell_at(0, 1), cell_at(0, 0)]
 }
 
-test "snow crosses nothing but pavement" {
-  between = each("#", ".", "o", "x", "H")
+test "snow crosses nothing but open pavement" {
+  between = each("#", ".", "o", "x", "H", "h", "!", "$")
   expect find(drawn(["o={between}="]), pile, 10).ways[3] is none
 }
 
