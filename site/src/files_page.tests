@@ -1,8 +1,9 @@
 import json
-import test_tabs { TabStorageArea, css, open_blank_tab, open_tab, role }
+import test_tabs { BrowserTab, TabStorageArea, css, open_blank_tab, open_tab, role }
 import ./example
 import ./helpers { drawn, small_plan }
 import ./page_helpers { drag_cells, open_lane, save_elsewhere, saved_plan, text_of }
+import ./sketch
 
 with test_tabs
 
@@ -29,6 +30,59 @@ test "a file that isn't a plan changes nothing" {
   tab.drop_files(css(".drop-zone"), ["dues.json"])
   expect tab.is_visible("That file isn’t a snow plan. Yours hasn’t changed.")
   expect saved_plan(tab).name == "Test Lane"
+}
+
+fn save_as_file(tab: BrowserTab) -> Text {
+  tab.click("Plan")
+  tab.click("Save as a file")
+  tab.downloads()[0].text()
+}
+
+fn open_file(tab: BrowserTab, text: Str) {
+  tab.add_file("edited.json", "application/json", text.bytes)
+  tab.click("Plan")
+  tab.click("Open a file…")
+  tab.type("Choose a file", "edited.json")
+}
+
+// A misspelled pile height, no pile height, only the first 17 rows, and a row of 47 cells.
+fn damaged_copies(example_file: Str) -> List<Text> {
+  rows = sketch.write(example.alder_court().map).map(row => "\"{row}\"")
+  between_rows = ",\n    "
+  [
+    example_file.replace(`"pile_feet": 6`, `"pile_foot": 3`),
+    example_file.replace(`"pile_feet": 6,`, ""),
+    example_file.replace(rows.join(between_rows), rows[..17].join(between_rows)),
+    example_file.replace(rows[9], rows[9].replace("H.", "H")),
+  ]
+}
+
+test "a file that lacks a setting or part of its map is refused, and changes nothing" {
+  tab = open_tab("/")
+  damaged = each(damaged_copies(save_as_file(tab)))
+  tab.click("Add a thaw")
+  before = saved_plan(tab)
+  open_file(tab, damaged)
+  expect tab.is_visible("That file isn’t a snow plan. Yours hasn’t changed.")
+  tab.click("Close")
+  expect saved_plan(tab) == before
+  expect text_of(tab, ".totals dd") == "5 | $900 | 49 in"
+}
+
+test "a browser's save that lacks a setting or part of its map is refused" {
+  tab = open_tab("/")
+  tab.store(:unsent, "plan", each(damaged_copies(save_as_file(tab))))
+  tab.reload()
+  expect tab.is_visible("The plan that this browser saved can’t be read, so this is the example.")
+  expect text_of(tab, ".totals dd") == "5 | $900 | 49 in"
+}
+
+test "a file opens with the pile height that it gives" {
+  (feet, totals) = each((3, "34 | $6,120 | 49 in"), (6, "5 | $900 | 49 in"))
+  tab = open_tab("/")
+  open_file(tab, save_as_file(tab).replace(`"pile_feet": 6`, "\"pile_feet\": {feet}"))
+  expect saved_plan(tab).equipment.pile_feet == feet
+  expect text_of(tab, ".totals dd") == totals
 }
 
 test "a file replaces someone's own plan only once they agree" {
