@@ -5,8 +5,8 @@ test "a plan reads back as it was saved" {
   expect Plan.parse(json.encode(example.alder_court())) == example.alder_court()
 }
 
-test "a scrambled plan reads back as it was saved" (seed: u32) {
-  plan = scrambled_plan(seed)
+test "a scrambled plan reads back as it was saved" (seed: u32, name: Text) {
+  plan = Plan { ..scrambled_plan(seed), name }
   expect Plan.parse(json.encode(plan)) == plan
 }
 
@@ -20,6 +20,30 @@ test "a damaged plan is refused" {
   )
   saved = json.encode(example.alder_court())
   expect Plan.parse(saved.replace(good, bad)) is none
+}
+
+// A text may open only as a plan that it gives in full, so that nothing is made up.
+fn expect_no_guess(text: Str) {
+  if Plan.parse(text) is some(plan) { expect json.encode(plan) == text }
+}
+
+test "nothing is made up for a field, a row or an event that's missing" (seed: u32) {
+  set_time_limit(120s)
+  lines = json.pretty(json.encode(scrambled_plan(seed)))
+    .lines()
+    .map(line => line.trim().replace(": ", ":"))
+  for lost in 0..lines.size {
+    rest = lines[..lost].join("") + lines[lost + 1..].join("")
+    expect_no_guess(rest.replace(",]", "]").replace(`,}`, `}`))
+  }
+}
+
+test "nothing is made up for a character that's missing" {
+  saved = json.encode(example.alder_court())
+  for lost in 0..saved.size {
+    rest = concat([saved.bytes[..lost], saved.bytes[lost + 1..]])
+    expect_no_guess(rest.utf8_lossy())
+  }
 }
 
 test "an event with no name is numbered among its kind" {

@@ -36,9 +36,20 @@ pub fn write(map: Neighborhood) -> List<Text> {
   lines
 }
 
+// The lines give every cell of the map, and nothing more.
+spec fn spell_out(lines: [Text], map: Neighborhood) -> Bool {
+  lines.size == grid.rows
+    and (every line in lines { line.size == grid.columns })
+    and every cell, square in map.squares {
+      lines[grid.row_of(cell)][grid.column_of(cell)] == symbol(square.ground, square.mark)
+    }
+}
+
 // Whatever the lines leave out is lawn. Returns none if they're too large for the grid, or have a
 // character that stands for nothing.
 pub fn read(lines: [Text]) -> Neighborhood? {
+  claim if result is some(found) { spell_out(lines, found) }
+
   if lines.size > grid.rows { return none }
   var map = Neighborhood()
   for row, line in lines {
