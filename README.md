@@ -84,6 +84,7 @@ code never panics or always finishes.
 | The map follows the snow | Each plowed cell is in one zone: where its last inch went, or between storms where its next would go. It has a route to that zone's pile. Each path that Look gives starts at its cell, stays on the pavement, is within the longest push, and ends on a pile. | zones, inspection |
 | There are enough trucks | Each storm's truckloads hold what it hauls, and one fewer wouldn't. | equipment, season |
 | The right pile is named | A pile's overflow is the first storm and inch in which snow went past it. The page picks the earliest, with every pile that ties. | traffic, forecast |
+| A map is never guessed at | A map's rows are read only if there are just 26, of 48 cells each, and each cell is then what its character stands for. Every map reads back from its rows as the same map. | sketch |
 
 **Only tested, against a separate slow model:**
 
@@ -110,9 +111,9 @@ pile of their color, within the longest push.
 - That no edit is lost, whichever kind comes next and even if the tab is closed, and that a tab which
   slept through another's save catches up. That a save outlasts a killed browser was tried by hand.
 
-**Checked as it runs:** a plan that's read from a file or from the browser is refused if its map, its
-winter or its equipment is out of range. What a file leaves out isn't refused: missing cells are lawn,
-and a missing or misspelled setting gets its default.
+**Checked as it runs:** a plan that's read from a file or from the browser is refused if its winter or
+its equipment is out of range, or if it doesn't give all four settings of the contract. It's only
+tested that a whole plan opens as it was saved, and that a refused file changes nothing.
 
 ## The code
 

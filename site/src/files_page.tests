@@ -58,6 +58,7 @@ fn damaged_copies(example_file: Str) -> List<Text> {
 }
 
 test "a file that lacks a setting or part of its map is refused, and changes nothing" {
+  set_time_limit(120s)
   tab = open_tab("/")
   damaged = each(damaged_copies(save_as_file(tab)))
   tab.click("Add a thaw")
@@ -70,6 +71,7 @@ test "a file that lacks a setting or part of its map is refused, and changes not
 }
 
 test "a browser's save that lacks a setting or part of its map is refused" {
+  set_time_limit(120s)
   tab = open_tab("/")
   tab.store(:unsent, "plan", each(damaged_copies(save_as_file(tab))))
   tab.reload()

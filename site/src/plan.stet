@@ -14,8 +14,13 @@ pub data Plan { name: Text, map: Neighborhood, winter: List<Event>, equipment: E
 
 pub Plan is Json
 
+// What a saved plan has to give, where Equipment would put in a default.
+data RequiredSettings { pile_feet: Int, push_feet: Int, truck_yards: Int, load_dollars: Int }
+data Required is Json { equipment: RequiredSettings }
+
 // Reads a saved plan, which someone may have edited by hand.
 pub fn Plan.parse(text: Str) -> Plan? {
+  if json.try_decode<Required>(text) is none { return none }
   plan = try json.try_decode<Plan>(text)
   ids = Set.of(plan.winter.map(event => event.id))
   if ids.size == plan.winter.size { plan } else { none }

@@ -16,33 +16,28 @@ test "a damaged plan is refused" {
     (`{"storm":4}`, `{"storm":-4}`),
     (`{"thaw":30}`, `{"thaw":130}`),
     (`"truck_yards":14`, `"truck_yards":0`),
+    (`"truck_yards":14`, `"truck_yards":null`),
     ("XX", "??"),
   )
   saved = json.encode(example.alder_court())
   expect Plan.parse(saved.replace(good, bad)) is none
 }
 
-// A text may open only as a plan that it gives in full, so that nothing is made up.
-fn expect_no_guess(text: Str) {
-  if Plan.parse(text) is some(plan) { expect json.encode(plan) == text }
-}
-
-test "nothing is made up for a field, a row or an event that's missing" (seed: u32) {
+test "a file opens only if it has every one of its lines" (seed: u32) {
   set_time_limit(120s)
-  lines = json.pretty(json.encode(scrambled_plan(seed)))
-    .lines()
-    .map(line => line.trim().replace(": ", ":"))
+  lines = json.pretty(json.encode(scrambled_plan(seed))).lines().map(line => "{line.trim()}")
+  expect Plan.parse(lines.join("")) is not none
   for lost in 0..lines.size {
     rest = lines[..lost].join("") + lines[lost + 1..].join("")
-    expect_no_guess(rest.replace(",]", "]").replace(`,}`, `}`))
+    expect Plan.parse(rest.replace(",]", "]").replace(`,}`, `}`)) is none
   }
 }
 
 test "nothing is made up for a character that's missing" {
   saved = json.encode(example.alder_court())
   for lost in 0..saved.size {
-    rest = concat([saved.bytes[..lost], saved.bytes[lost + 1..]])
-    expect_no_guess(rest.utf8_lossy())
+    rest = concat([saved.bytes[..lost], saved.bytes[lost + 1..]]).utf8_lossy()
+    if Plan.parse(rest) is some(plan) { expect json.encode(plan) == rest }
   }
 }
 

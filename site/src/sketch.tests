@@ -4,8 +4,15 @@ test "a neighborhood reads back as it was written" (painted: [(grid.Cell, Square
   expect read(write(map)) == map
 }
 
-test "a sketch that's too large or has a strange character is refused" {
-  expect read(["=".repeat(49)]) is none
-  expect read(List.filled(27, "=")) is none
-  expect read(["=?="]) is none
+test "a sketch is read only if it has 26 rows of 48 cells" {
+  (rows, last_width) = (each(1, 17, 25, 26, 27), each(0, 47, 48, 49))
+  var lines = List.filled(rows, "=".repeat(48))
+  lines[rows - 1] = "=".repeat(last_width)
+  expect (read(lines) is not none) == (rows == 26 and last_width == 48)
+}
+
+test "a sketch that has a strange character is refused" {
+  var lines = write(Neighborhood())
+  lines[0] = each("=?=", "=é") + ".".repeat(45)
+  expect read(lines) is none
 }
