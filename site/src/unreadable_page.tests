@@ -1,4 +1,4 @@
-import test_tabs { BrowserTab, css, open_tab, role }
+import test_tabs { BrowserTab, TabStorageArea, css, open_tab, role }
 
 with test_tabs
 
@@ -40,4 +40,70 @@ test "there's no offer on a first visit, or after a good save" {
     tab.click("Add a storm")
     tab.reload()
   }
+}
+
+test "the latest of many is on offer before and after each change, exactly as it was" {
+  set_time_limit(3m)
+  tab = open_tab("/")
+
+  // One comes twice, and there are enough that their numbers don't sort as text.
+  odd: List<Text> = ["again", "", "again", "\u{FEFF} two\r\nlines\n", "null", "❄️\u{0}🚜"]
+  for text in odd + List.filled_by(6, number => "save {number}") {
+    tab.store(:unsent, "plan", text)
+    expect from_warning(tab) == text
+    tab.click("Add a storm")
+    expect from_menu(tab) == text
+  }
+
+  tab.reload()
+  expect from_menu(tab) == "save 5"
+}
+
+test "it stays on offer wherever it was saved, and even if the next save fails" {
+  set_time_limit(120s)
+  tab = open_tab("/")
+  tab.store(each(TabStorageArea.unsent, TabStorageArea.local), "plan", "damaged")
+  tab.reload()
+  expect from_warning(tab) == "damaged"
+  tab.set_storage_full(each(false, true))
+  tab.click("Add a storm")
+  expect from_menu(tab) == "damaged"
+  tab.set_storage_full(false)
+  tab.click("Add a thaw")
+  tab.reload()
+  expect from_menu(tab) == "damaged"
+}
+
+test "the latest that an earlier version of the page left behind is on offer" {
+  set_time_limit(120s)
+  tab = open_tab("/")
+  tab.click("Add a storm")
+  oldest_first = [
+    (TabStorageArea.local, "plan.unread"),
+    (TabStorageArea.local, "plan.unread.2"),
+    (TabStorageArea.local, "plan"),
+    (TabStorageArea.unsent, "plan.unread"),
+    (TabStorageArea.unsent, "plan.unread.2"),
+  ]
+  for number, (area, key) in oldest_first {
+    tab.store(area, key, "save {number}")
+    tab.reload()
+    expect from_menu(tab) == "save {number}"
+  }
+}
+
+test "a tab offers what another tab has set aside" {
+  (mine, theirs) = (open_tab("/"), open_tab("/"))
+  theirs.store(:unsent, "plan", "damaged")
+  theirs.click("Add a storm")
+  expect from_menu(mine) == "damaged"
+}
+
+test "a tab that slept through the damage neither loses it nor gives an older one" {
+  tab = open_tab("/")
+  tab.store(:unsent, "plan", "first", is_heard: false)
+  tab.click("Add a storm")
+  expect from_menu(tab) == "first"
+  tab.store(:unsent, "plan", "second", is_heard: false)
+  expect from_menu(tab) == "second"
 }
