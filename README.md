@@ -41,8 +41,9 @@ The plan is kept in your browser, and can be saved as a file. The ⓘ button lis
   keys have begun, unless Escape cancels it. A stroke by mouse or finger is dropped if it's
   interrupted, and so is a touch on a slider.
 - If the browser can't save, the page says so, and asks before it's closed.
-- If the saved plan can't be read, the page says so and shows the example. The next change sets the
-  unread text aside in the browser's storage, and the page has no way to bring it back.
+- If the saved plan can't be read, the page says so and shows the example. **Download the unreadable
+  plan** gives its text exactly as it was. That stays in the Plan menu after later changes and
+  reloads, and if there have been several, it gives the latest.
 
 ## The model
 
@@ -110,6 +111,7 @@ pile of their color, within the longest push.
   strokes, the settings, undo, files, and two tabs at once.
 - That no edit is lost, whichever kind comes next and even if the tab is closed, and that a tab which
   slept through another's save catches up. That a save outlasts a killed browser was tried by hand.
+- That the latest unreadable save can be downloaded, whichever tab or version of the page met it.
 
 **Checked as it runs:** a plan that's read from a file or from the browser is refused if its winter or
 its equipment is out of range, or if it doesn't give all four settings of the contract. It's only

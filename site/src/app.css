@@ -22,7 +22,7 @@ h1 {
 }
 
 .screens, .screen { margin: 0; padding: 0; }
-.alert { margin-bottom: 0.75rem; }
+.alert { display: flex; flex-wrap: wrap; align-items: center; gap: 0.5rem 1rem; margin-bottom: 0.75rem; }
 .actions { display: flex; gap: 2px; margin-inline-start: auto; }
 
 .planner {
@@ -56,5 +56,5 @@ h1 {
 
 @media print {
   .app { padding: 0; }
-  .top { display: none; }
+  .top, .alert button { display: none; }
 }

@@ -8,6 +8,7 @@ import widgets/tooltips
 import ./commands
 import ./state/desk
 import ./state/playback
+import ./state/unreadable
 import ./views/accounts { Accounts }
 import ./views/editor { Editor }
 import ./views/help { Help }
@@ -62,7 +63,8 @@ view Page() {
     <main>
       if desk.is_unreadable {
         <p class="alert warning" role="alert">
-          "The plan that this browser saved can’t be read, so this is the example."
+          <span>"The plan that this browser saved can’t be read, so this is the example."</span>
+          <button on.click={unreadable.download()}>"Download the unreadable plan"</button>
         </p>
       }
       <tabs.Panel id="screens" class="screen">

@@ -1,4 +1,4 @@
-import test_tabs { BrowserTab, TabStorageArea, css, open_tab, role }
+import test_tabs { BrowserTab, TabStorageArea, css, open_tab, role, wait }
 
 with test_tabs
 
@@ -6,6 +6,7 @@ const offer = "Download the unreadable plan"
 const warning = "The plan that this browser saved can’t be read, so this is the example."
 
 fn download_by(tab: BrowserTab, target: Str) -> Text {
+  wait(1s)  // Chromium drops downloads that come faster than ten a second.
   earlier = tab.downloads().size
   tab.click(target)
   tab.downloads()[earlier].text()

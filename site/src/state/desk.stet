@@ -5,6 +5,7 @@ import extra/undo { History }
 import ../example
 import ../forecast { Forecast }
 import ../plan { Plan }
+import ./unreadable
 
 // This area outlasts a crash of the browser.
 live slot = storage.slot(
@@ -76,14 +77,19 @@ pub fn redo_change() {
 
 // A tab that was asleep may not have heard of another tab's save.
 pub fn latest() -> Plan {
-  @slot.read_again()
+  read_again()
   @saved
+}
+
+fn read_again() {
+  @slot.read_again()
+  unreadable.read_again()
 }
 
 task catch_up_on_waking {
   loop {
     await Window.wait_for(["visibilitychange", "focus"])
-    @slot.read_again()
+    read_again()
   }
 }
 
@@ -96,6 +102,7 @@ task guard_unsaved_work {
 fn save(plan: Plan) {
   @draft = none
   @latest_effect = 0
+  if @is_unreadable { unreadable.set_aside() }
   @slot.set(plan)
 }
 

@@ -12,6 +12,7 @@ import ../plan { Plan }
 import ../state/desk
 import ../state/painting
 import ../state/playback
+import ../state/unreadable
 
 pub view PlanMenu() {
   var is_opening = false
@@ -22,6 +23,9 @@ pub view PlanMenu() {
     <MenuItem on.click={load(example.alder_court())}>"Load the example"</MenuItem>
     <MenuItem on.click={download()}>"Save as a file"</MenuItem>
     <MenuItem on.click={@is_opening = true}>"Open a file…"</MenuItem>
+    if unreadable.is_on_offer {
+      <MenuItem on.click={unreadable.download()}>"Download the unreadable plan"</MenuItem>
+    }
   </Menu>
   if @is_opening { <OpenDialog on.close={@is_opening = false}/> }
 }
