@@ -11,22 +11,6 @@ been tried only in Chromium.
     stet prove          # proves the claims
     stet release        # writes the site to site/dist
 
-## Open questions for the owner
-
-The brief doesn't settle these, and the proofs allow each one.
-
-1. **Should piles that overflow in the same inch tie?** In a 2 in storm, one that fills at 1.4 in and
-   one that fills at 1.8 in both "overflow first". Ranking them would take fractions of a unit.
-2. **Should the page look for the least hauling?** A cell that can reach two piles may fill the one
-   that another cell depends on. In a row of pavement, pile, pavement, pile, with 1 ft piles and a
-   20 in storm, 10 units are hauled though all 40 would fit. Sharing better would save trucks, but
-   the contractor could no longer just use the nearest pile.
-3. **Should the longest push count the way across a pile?** It's measured to the pile's edge, so a
-   470 ft strip of lawn that touches the pavement at one end counts in full. That can promise too
-   few trucks. The alternative is to count only the lawn that's near the pavement.
-4. **Should a pile keep its letter and have its own color?** Painting can change the letters, so two
-   printouts may disagree, and the colors repeat after eight piles.
-
 ## Using it
 
 1. Start from the example, or choose **Plan → Start a blank map**. Paint pavement, pile lawn,
@@ -56,12 +40,17 @@ comparing plans, and haven't been checked against real piles.
   on a corner or around a hydrant is still plowed and driven over.
 - A **hydrant's own cell** blocks the plow, whatever is painted under it. It isn't plowed, isn't in
   any square feet of pavement, and has no zone or arrow. The way around counts toward the longest
-  push, and a one-cell street is cut in two. Erasing the hydrant gives the pavement back.
+  push, and a one-cell street is cut in two. Erasing the hydrant gives the pavement back. Pile lawn
+  under a hydrant counts in the warning about lawn that stays empty.
 - A **pile** is a connected patch of pile lawn, less its keep-clear cells. It holds 20 units a cell
-  for each foot of height. Piles are lettered in reading order, so painting can change the letters.
+  for each foot of height.
+- Piles are lettered in reading order, so painting can change the letters. Colors repeat after eight.
 - A storm is plowed an inch at a time, beginning with the cells nearest to a pile. Each unit goes to
   the nearest pile with room that's within the longest push, measured along the pavement and never
   diagonally. A tie goes to the earlier letter. If there's no such pile, the unit is hauled.
+- Snow goes to the nearest pile with room even where other sharing would haul less.
+- The **longest push** ends at the pile's edge, and the whole pile counts. So paint only lawn that
+  the machines can reach.
 - A pile **overflows** when it first has to turn snow away. Piles that do so in the same inch tie.
 - A thaw melts a percentage of each pile, rounded down. Each storm's truckloads are rounded up.
 - After a storm, the map colors each plowed cell by where its last inch went. At other times, and on

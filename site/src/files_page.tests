@@ -126,6 +126,13 @@ test "the help lists the shortcuts" {
   expect not tab.is_visible(role(:dialog))
 }
 
+test "the help says how far a push is measured, and what to paint" {
+  tab = open_tab("/")
+  tab.click("How it works")
+  expect tab.has_text(role(:dialog), "push ends at the pile’s edge, and the whole pile counts")
+  expect tab.has_text(role(:dialog), "paint only lawn that the machines can reach")
+}
+
 test "a tab that missed another's save asks before it replaces that" {
   tab = open_tab("/")
   theirs = small_plan(["o=#"], [:storm(3)])

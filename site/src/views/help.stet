@@ -28,6 +28,9 @@ pub view Help() {
           "A storm is plowed an inch at a time. Each cell’s snow goes along the pavement to the nearest pile that has room. A pile overflows when it first has to turn snow away. If no pile in reach has room, the snow is hauled."
         </p>
         <p>
+          "The longest push ends at the pile’s edge, and the whole pile counts, however far back it goes. So paint only lawn that the machines can reach."
+        </p>
+        <p>
           "To paint with the keyboard, go to the map and use the arrow keys. Space starts a stroke, and ends it."
         </p>
         <shortcuts.Sheet commands={commands.all()}/>
