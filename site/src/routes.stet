@@ -91,7 +91,12 @@ fn Routes.spread(edit self, map: Neighborhood, edge: [Cell], steps: Int) -> List
 
   var reached = List<Cell>()
   for next in edge {
-    for cell in grid.neighbors(next) {
+    beside = grid.neighbors(next)
+    for tried, cell in beside {
+      invariant every far in beside[..tried] {
+        if map.is_plowed(far) { @ways[far] is not none }
+      }
+
       if map.is_plowed(cell) and @ways[cell] is none {
         @ways[cell] = Way { steps, next }
         reached.push(cell)

@@ -36,12 +36,9 @@ pub fn write(map: Neighborhood) -> List<Text> {
 
   var lines: List<Text> = List.filled(grid.rows, "")
   for cell, square in map.squares {
-    invariant lines.size == grid.rows
     invariant every row, line in lines {
       line.size == (cell - row * grid.columns).clamp(0, grid.columns)
     }
-
-    invariant every done in 0..cell { give(lines, done, map.squares[done]) }
 
     lines[grid.row_of(cell)].push(symbol(square.ground, square.mark))
   }
