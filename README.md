@@ -48,13 +48,41 @@ comparing plans, and haven't been checked against real piles.
 - A storm is plowed an inch at a time, beginning with the cells nearest to a pile. Each unit goes to
   the nearest pile with room that's within the longest push, measured along the pavement and never
   diagonally. A tie goes to the earlier letter. If there's no such pile, the unit is hauled.
-- Snow goes to the nearest pile with room even where other sharing would haul less.
+- Unless it's assigned, snow goes to the nearest pile with room even where other sharing would haul
+  less.
 - The **longest push** ends at the pile's edge, and the whole pile counts. So paint only lawn that
   the machines can reach.
-- A pile **overflows** when it first has to turn snow away. Piles that do so in the same inch tie.
+- A pile **overflows** when snow first tries it and finds it full. Piles that do so in the same inch
+  tie.
 - A thaw melts a percentage of each pile, rounded down. Each storm's truckloads are rounded up.
 - After a storm, the map colors each plowed cell by where its last inch went. At other times, and on
   the contractor's map, it shows where the next inch would go.
+- Except on a phone, a pile's label keeps off the pavement. It's just the letter if there's no room
+  for more, or if the pile has fewer than four cells.
+
+### Assignments
+
+- **Send to** assigns the plowed cells under a stroke to a pile or to the trucks, in place of what
+  they had. **Nearest pile** clears them.
+- An assigned cell tries its own pile, then the others in reach, nearest first, and then the trucks.
+  Cells are plowed in the same order as with no assignments.
+- A cell that's assigned to the trucks is always hauled. It overflows no pile, and isn't in the
+  warning about pavement with no pile in reach.
+- An assignment never stretches the longest push. While its pile is out of reach it's kept, the page
+  warns of it, and the cell acts as if it had none.
+- An assignment belongs to the pile, whatever its letter becomes. After a stroke, it goes to the pile
+  that has the most of the old pile's cells, or the earlier letter in a tie. If none has any, it's
+  dropped, and the page says so. A cell that stops being plowed loses its assignment, with no
+  message. One undo brings back all that a stroke changed. A blank map has no assignments.
+- The pile that's picked for Send to is followed in the same way. If it's gone, the first choice is
+  picked.
+- On the contractor's map, a line in a pile's color carries its way across pavement of any other
+  color. Ways that share a cell run side by side. If two piles have one color, their lines have
+  letters.
+- A file lists each assigned cell, as in `{"column": 3, "row": 1, "to": "B"}` or `"to": "trucks"`,
+  counting from 1. An older plan has no such list, and opens with none. A plan is refused if it
+  assigns an unplowed cell, assigns a cell twice, or assigns to a pile that isn't there. So is one
+  that has a name which the page doesn't know, even inside a storm, or that gives a name twice.
 
 ## The rules, and what's proved
 
