@@ -18,10 +18,11 @@ pub Plan is Json
 data RequiredSettings { pile_feet: Int, push_feet: Int, truck_yards: Int, load_dollars: Int }
 data Required is Json { equipment: RequiredSettings }
 
-// Reads a saved plan, which someone may have edited by hand.
+// Reads a saved plan, which someone may have edited by hand. A name that isn't known may be a
+// misspelling, so it's never skipped.
 pub fn Plan.parse(text: Str) -> Plan? {
   if json.try_decode<Required>(text) is none { return none }
-  plan = try json.try_decode<Plan>(text)
+  plan = json.decode_strict<Plan>(text) catch _ { return none }
   ids = Set.of(plan.winter.map(event => event.id))
   if ids.size == plan.winter.size { plan } else { none }
 }

@@ -23,6 +23,17 @@ test "a damaged plan is refused" {
   expect Plan.parse(saved.replace(good, bad)) is none
 }
 
+test "a plan is refused for a name that the page doesn't know, or one that's given twice" {
+  (beside, extra) = each(
+    (`"winter":`, `"asignments":[],`),
+    (`"pile_feet":`, `"pile_foot":3,`),
+    (`"pile_feet":`, `"pile_feet":3,`),
+    (`"id":2`, `"inches":9,`),
+  )
+  saved = json.encode(example.alder_court())
+  expect Plan.parse(saved.replace(beside, extra + beside)) is none
+}
+
 test "a file opens only if it has every one of its lines" (seed: u32) {
   set_time_limit(120s)
   lines = json.pretty(json.encode(scrambled_plan(seed))).lines().map(line => "{line.trim()}")
