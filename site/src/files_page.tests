@@ -1,8 +1,8 @@
 import json
 import test_tabs { BrowserTab, TabStorageArea, css, open_blank_tab, open_tab, role }
 import ./example
-import ./helpers { drawn, small_plan }
-import ./page_helpers { drag_cells, open_lane, save_elsewhere, saved_plan, text_of }
+import ./helpers { drawn, sent, small_plan }
+import ./page_helpers { drag_cells, open_lane, open_plan, save_elsewhere, saved_plan, text_of }
 import ./sketch
 
 with test_tabs
@@ -111,6 +111,15 @@ test "a blank map keeps the winter, is ready to paint, and can be undone" {
   expect saved_plan(tab).map == drawn(["o====oo"])
 }
 
+test "a blank map has no assignments, and undo brings them back" {
+  plan = small_plan(["o====o"], [:storm(10)], to: [".Bt"])
+  tab = open_plan(plan)
+  for target in ["Plan", "Start a blank map", "Replace"] { tab.click(target) }
+  expect saved_plan(tab).assignments == sent([])
+  tab.click("Undo")
+  expect saved_plan(tab) == plan
+}
+
 test "a damaged save is reported" {
   tab = open_tab("/")
   tab.store(each(TabStorageArea.unsent, TabStorageArea.local), "plan", "nonsense")
@@ -212,4 +221,37 @@ test "a plan that an earlier version saved is carried on" {
   tab.reload()
   expect text_of(tab, ".stage .amount") == "Start | 3 in | 6 in | −25%"
   expect tab.browser_messages() == []
+}
+
+// The example, as the page saved it before there were assignments.
+fn older_example() -> Text {
+  rows = json.encode(sketch.write(example.alder_court().map))
+  `{"name":"Alder Court","map":`
+    + rows
+    + `,"winter":[`
+    + `{"id":1,"name":"First snow","weather":{"storm":4}},`
+    + `{"id":2,"name":"Holiday storm","weather":{"storm":8}},`
+    + `{"id":3,"name":"January thaw","weather":{"thaw":30}},`
+    + `{"id":4,"name":"Clipper","weather":{"storm":5}},`
+    + `{"id":5,"name":"Nor’easter","weather":{"storm":14}},`
+    + `{"id":6,"name":"Mild week","weather":{"thaw":15}},`
+    + `{"id":7,"name":"Blizzard","weather":{"storm":12}},`
+    + `{"id":8,"name":"March thaw","weather":{"thaw":40}},`
+    + `{"id":9,"name":"Last gasp","weather":{"storm":6}}],`
+    + `"equipment":{"pile_feet":6,"push_feet":150,"truck_yards":14,"load_dollars":180}}`
+}
+
+test "a plan from before there were assignments opens with none, from a file or the browser" {
+  tab = open_tab("/")
+  tab.click("Add a storm")
+  if each(true, false) {
+    open_file(tab, json.pretty(older_example()))
+    tab.click("Replace")
+  } else {
+    tab.store(:unsent, "plan", older_example())
+    tab.reload()
+  }
+
+  expect saved_plan(tab) == example.alder_court() and not tab.is_visible(css(".alert"))
+  expect text_of(tab, ".totals dd") == "5 | $900 | 49 in"
 }

@@ -1,3 +1,4 @@
+import ./assignments { Assignments }
 import ./equipment { Equipment }
 import ./grid
 import ./neighborhood { Neighborhood }
@@ -13,10 +14,26 @@ pub fn drawn(lines: [Text]) -> Neighborhood {
     else panic("the test's sketch can't be read")
 }
 
+// The lines lie over a map's. A capital is a pile's letter, `t` is the trucks, and `.` is neither.
+pub fn sent(lines: [Text]) -> Assignments {
+  var found = Assignments()
+  for row, line in lines {
+    for column, character in line.bytes {
+      found.targets[grid.cell_at(column, row)] = match character {
+        '.' => none
+        't' => some(:trucks)
+        else => some(:pile(character - 'A'))
+      }
+    }
+  }
+
+  found
+}
+
 // Each cell of a pile holds 20 units, and a truck holds 10 and costs $100.
-pub fn small_plan(lines: [Text], winter: [Weather]) -> Plan {
+pub fn small_plan(lines: [Text], winter: [Weather], to: [Text] = []) -> Plan {
   equipment = Equipment { pile_feet: 1, truck_yards: 1, load_dollars: 100 }
-  var plan = Plan { name: "Test Lane", map: drawn(lines), winter: [], equipment }
+  var plan = Plan { name: "Test Lane", map: drawn(lines), winter: [], equipment, assignments: sent(to) }
   for weather in winter { plan.add_event(weather) }
   plan
 }

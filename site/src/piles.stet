@@ -122,3 +122,13 @@ pub fn letter(pile: Int) -> Text {
   last = "{Char(u8('A' + pile % 26))}"
   if pile < 26 { last } else { letter(pile / 26 - 1) + last }
 }
+
+// The pile that has this letter. No map has room for so many piles that one needs three.
+pub fn lettered(name: Str) -> Size? {
+  if not name.bytes.all(character => character is 'A'..='Z') { return none }
+  match name.bytes {
+    [only] => Int(only - 'A')
+    [first, second] => (Int(first - 'A') + 1) * 26 + Int(second - 'A')
+    else => none
+  }
+}

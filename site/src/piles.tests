@@ -19,3 +19,8 @@ expect [0, 25, 26, 27, 701, 702].map(pile => letter(pile)) == ["A", "Z", "AA", "
 test "a patch doesn't wrap around the map's edge" {
   expect sizes([".".repeat(47) + "o", "o"]) == [1, 1]
 }
+
+test "every pile that a map could have is found by its letter" {
+  for pile in 0..grid.cell_count / 2 { expect lettered(letter(pile)) == pile }
+  for name in ["", "a", "A ", "1", "É", "AAA"] { expect lettered(name) is none }
+}

@@ -1,5 +1,6 @@
 // All that the secretary decides. This is what's saved, and everything else is worked out from it.
 import json { Json }
+import ./assignments { Assignments }
 import ./equipment { Equipment }
 import ./neighborhood { Neighborhood }
 import ./weather { Weather }
@@ -9,8 +10,13 @@ pub const max_events = 50
 
 pub data Event { key id: Int, name: Text, weather: Weather }
 
-pub data Plan { name: Text, map: Neighborhood, winter: List<Event>, equipment: Equipment }
-  where winter.size <= max_events
+pub data Plan {
+  name: Text,
+  map: Neighborhood,
+  winter: List<Event>,
+  equipment: Equipment,
+  assignments: Assignments = Assignments(),
+} where winter.size <= max_events
 
 pub Plan is Json
 
@@ -21,10 +27,12 @@ data Required is Json { equipment: RequiredSettings }
 // Reads a saved plan, which someone may have edited by hand. A name that isn't known may be a
 // misspelling, so it's never skipped.
 pub fn Plan.parse(text: Str) -> Plan? {
+  claim if result is some(opened) { opened.assignments.suit(opened.map) }
+
   if json.try_decode<Required>(text) is none { return none }
   plan = json.decode_strict<Plan>(text) catch _ { return none }
   ids = Set.of(plan.winter.map(event => event.id))
-  if ids.size == plan.winter.size { plan } else { none }
+  if ids.size == plan.winter.size and plan.assignments.suit(plan.map) { plan } else { none }
 }
 
 pub fn Plan.title(self) -> Text {

@@ -1,4 +1,6 @@
 import ./example
+import ./helpers { small_plan }
+import ./neighborhood { Square }
 import ./scramble { scrambled_plan }
 
 test "a plan reads back as it was saved" {
@@ -34,9 +36,35 @@ test "a plan is refused for a name that the page doesn't know, or one that's giv
   expect Plan.parse(saved.replace(beside, extra + beside)) is none
 }
 
+const assigned = small_plan(["o==!=o"], [], to: [".Bt"])
+
+test "assignments are saved by column, row and letter" {
+  saved = json.encode(assigned)
+  expect saved.ends_with(
+    `"assignments":[{"column":2,"row":1,"to":"B"},{"column":3,"row":1,"to":"trucks"}]}`
+  )
+  expect Plan.parse(saved) == assigned
+}
+
+test "a plan is refused unless each assignment is of a plowed cell of its own" {
+  // These are off the map, on a pile, taken already, under a hydrant, on lawn and off the map.
+  column = each(0, 1, 2, 4, 7, 49)
+  expect Plan.parse(json.encode(assigned).replace(`"column":3`, "\"column\":{column}")) is none
+}
+
+test "a plan is refused if it assigns to a pile that isn't there" {
+  name = each(`"C"`, `"AB"`, `"b"`, `""`, `"truck"`, "1", "null")
+  expect Plan.parse(json.encode(assigned).replace(`"B"`, name)) is none
+}
+
 test "a file opens only if it has every one of its lines" (seed: u32) {
   set_time_limit(120s)
-  lines = json.pretty(json.encode(scrambled_plan(seed))).lines().map(line => "{line.trim()}")
+
+  // An empty list of assignments is one line, which an older plan rightly lacks.
+  var plan = scrambled_plan(seed)
+  plan.map.squares[0] = Square { ground: :pavement }
+  plan.assignments.targets[0] = :trucks
+  lines = json.pretty(json.encode(plan)).lines().map(line => "{line.trim()}")
   expect Plan.parse(lines.join("")) is not none
   for lost in 0..lines.size {
     rest = lines[..lost].join("") + lines[lost + 1..].join("")

@@ -6,6 +6,7 @@ import uploads
 import widgets/dialog
 import widgets/menus { Menu, MenuItem }
 import widgets/toasts
+import ../assignments { Assignments }
 import ../example
 import ../neighborhood { Neighborhood }
 import ../plan { Plan }
@@ -74,7 +75,7 @@ action start_blank() {
   skip if running
 
   if not await may_replace("a blank map") { return }
-  replace_plan(Plan { ..desk.latest(), name: "", map: Neighborhood() })
+  replace_plan(Plan { ..desk.latest(), name: "", map: Neighborhood(), assignments: Assignments() })
   painting.choose_tool(:pavement)
 }
 

@@ -1,0 +1,67 @@
+// Where the secretary has said that each cell's snow should go.
+import ./grid { Cell, cell_count }
+import ./neighborhood { Neighborhood }
+import ./piles
+
+// A pile is given by its place in the list of the map's piles.
+pub type Target = pile(Size) | trucks
+
+// A cell that has no target goes to the nearest pile.
+pub data Assignments { targets: List<Target?> } where targets.size == cell_count
+
+pub fn Assignments.new() -> Assignments { Assignments { targets: List.filled(cell_count, none) } }
+
+// Only plowed cells are assigned, and only to piles that are there.
+pub fn Assignments.suit(self, map: Neighborhood) -> Bool {
+  claim result == every cell, target in @targets {
+    (target is none or map.is_plowed(cell))
+      and if target is some(:pile(pile)) { pile < piles.find(map).size }
+  }
+
+  pile_count = piles.find(map).size
+  for cell, target in @targets {
+    if target is not none and not map.is_plowed(cell) { return false }
+    if target is some(:pile(pile)) and pile >= pile_count { return false }
+  }
+
+  true
+}
+
+// One cell's assignment as it's saved. Columns and rows count from 1, and `to` is a pile's letter
+// or "trucks".
+pub data Entry { column: Int, row: Int, to: Text }
+  where 1 <= column <= grid.columns and 1 <= row <= grid.rows
+
+pub Assignments is StandIn {
+  fn stand_in(self) -> List<Entry> {
+    var entries = List<Entry>()
+    for cell, assigned in @targets {
+      to = name_of(assigned else continue)
+      entries.push(Entry { column: grid.column_of(cell) + 1, row: grid.row_of(cell) + 1, to })
+    }
+
+    entries
+  }
+
+  fn from_stand_in(take entries: List<Entry>) -> Assignments? {
+    var found = Assignments()
+    for entry in entries {
+      cell = grid.cell_at(entry.column - 1, entry.row - 1)
+      if found.targets[cell] is not none { return none }
+      found.targets[cell] = try target_named(entry.to)
+    }
+
+    found
+  }
+}
+
+fn name_of(target: Target) -> Text {
+  match target {
+    :pile(pile) => piles.letter(pile)
+    :trucks => "trucks"
+  }
+}
+
+fn target_named(name: Str) -> Target? {
+  if name == "trucks" { Target.trucks } else { Target.pile(try piles.lettered(name)) }
+}
