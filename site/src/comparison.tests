@@ -1,5 +1,6 @@
 // Compares whole forecasts with the slow model's, at every stage and for every cell.
 import random
+import ./assignments { Target }
 import ./example
 import ./forecast { Forecast, Overflow }
 import ./grid { Cell }
@@ -9,7 +10,7 @@ import ./layout { Layout }
 import ./orders
 import ./piles { letter }
 import ./plan { Plan, max_events }
-import ./scramble { scrambled_plan }
+import ./scramble { assigned_plan, scrambled_plan }
 import ./season { Stage }
 import ./slow_model { Outcome, Snapshot }
 import ./weather { Weather }
@@ -107,7 +108,9 @@ fn expect_same_look(forecast: Forecast, stage: Int, expected: Outcome, index: In
   steps = Map.of(spot.wanted, ((distance, pile)) => (pile, distance))
   made = runs(snapshot.inches[index])
   look = inspect(forecast, stage, spot.cell)
-  expect look.sentence == sentence(made, snapshot.colors[index], steps)
+  target = forecast.plan.assignments.targets[spot.cell]
+  expect look.sentence
+    == sentence(made, snapshot.colors[index], steps, target) + note(target, steps)
 
   var places = made.map(((place, _)) => place)
   if made.is_empty() { places.push(snapshot.colors[index]) }
@@ -116,8 +119,17 @@ fn expect_same_look(forecast: Forecast, stage: Int, expected: Outcome, index: In
   for at, path in look.paths { expect expected.piles[ends[at]].has(path[path.size - 1]) }
 }
 
-fn sentence(made: [(Int?, Int)], next: Int?, steps: Map<Int, Int>) -> Text {
+fn note(target: Target?, steps: Map<Int, Int>) -> Text {
+  match target else return "" {
+    :trucks => " Assigned to the trucks."
+    :pile(pile) if steps.has(pile) => " Assigned to pile {letter(pile)}."
+    :pile(pile) => " Assigned to pile {letter(pile)}, which is out of reach."
+  }
+}
+
+fn sentence(made: [(Int?, Int)], next: Int?, steps: Map<Int, Int>, target: Target?) -> Text {
   if made.is_empty() {
+    if target == :trucks { return "The next snow here is hauled." }
     pile = next else return "No pile in reach has room, so the next snow here is hauled."
     return "The next snow here goes {to_pile(pile, steps)}."
   }
@@ -177,6 +189,11 @@ test "a scrambled neighborhood agrees with the slow model" (
 test "a scrambled plan of any size, with any equipment, agrees with the slow model" (seed: u32) {
   set_time_limit(120s)
   expect_same_as_slow_model(scrambled_plan(seed))
+}
+
+test "a scrambled plan with scrambled assignments agrees with the slow model" (seed: u32) {
+  set_time_limit(120s)
+  expect_same_as_slow_model(assigned_plan(seed))
 }
 
 test "the longest winter agrees with the slow model, at both ends of the equipment" {

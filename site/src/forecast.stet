@@ -11,8 +11,9 @@ pub type Forecast {
   pub readonly layout: Layout,
   pub readonly stages: List<Stage>,
 }
-  // It has the plan's map and longest push.
+  // It has the plan's map, longest push and assignments.
   claim @layout.is_for(@plan.map, @plan.equipment.push_feet / grid.cell_feet)
+  claim @layout.assignments == @plan.assignments
   // It starts on bare ground, and takes the plan's storms and thaws in order.
   claim @stages.size == @plan.winter.size + 1 and @stages[0].is_bare()
   claim every n, event in @plan.winter {
@@ -27,7 +28,7 @@ pub type Forecast {
 pub fn Forecast.new(plan: Plan) -> Forecast {
   claim result.plan == plan
 
-  layout = Layout(plan.map, plan.equipment.max_steps())
+  layout = Layout(plan.map, plan.equipment.max_steps(), assigned: plan.assignments)
   stages = season.play(layout, plan.winter.map(event => event.weather), plan.equipment)
   Forecast { plan, layout, stages }
 }

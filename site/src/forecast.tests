@@ -21,3 +21,8 @@ test "with no piles nothing overflows, and everything is hauled" {
   expect forecast.first_overflow() is none
   expect (forecast.totals().hauled, forecast.truckloads(), forecast.dollars()) == (30, 4, 400)
 }
+
+test "a full pile doesn't overflow for snow that's assigned elsewhere" {
+  forecast = Forecast(small_plan(["o===ooo"], [:storm(20)], to: [each("..B", "..t")]))
+  expect not forecast.totals().piles[0].has_room() and forecast.first_overflow() is none
+}

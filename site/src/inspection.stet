@@ -1,7 +1,7 @@
 // What to tell someone who points at a cell.
 import ./forecast { Forecast }
 import ./grid { Cell }
-import ./layout { Source, are_choices_for }
+import ./layout { Layout, Source, are_choices_for }
 import ./piles
 import ./plan { Plan }
 import ./routes
@@ -30,7 +30,14 @@ pub fn inspect(forecast: Forecast, stage: Int, cell: Cell) -> Inspection {
   }
 
   match forecast.layout.sources.find_where(source => source.cell == cell) {
-    some(index) => follow_snow(forecast, stage, index)
+    some(index) => {
+      var found = follow_snow(forecast, stage, index)
+      if describe_assignment(forecast.layout, forecast.layout.sources[index]) is some(note) {
+        found.sentence += " {note}"
+      }
+
+      found
+    }
     none => Inspection { sentence: describe_unplowed(forecast, stage, cell) }
   }
 }
@@ -48,12 +55,20 @@ fn follow_snow(forecast: Forecast, stage: Int, index: Int) -> Inspection {
 }
 
 fn look_ahead(forecast: Forecast, stage: Int, source: Source) -> Inspection {
-  proved require are_choices_for(source.cell, source.choices, forecast.layout.piles)
+  proved require are_choices_for(
+    source.cell,
+    forecast.layout.assignments.targets[source.cell],
+    source.choices,
+    forecast.layout.piles,
+  )
 
   match forecast.stages[stage].after.first_with_room(source.choices) {
     some(pile) => Inspection {
       sentence: "The next snow here goes to {destination(source, pile)}.",
       paths: [path_to(forecast, source, pile)],
+    }
+    none if forecast.layout.is_for_trucks(source.cell) => Inspection {
+      sentence: "The next snow here is hauled.",
     }
     none => Inspection { sentence: "No pile in reach has room, so the next snow here is hauled." }
   }
@@ -82,6 +97,13 @@ fn describe_delivery(source: Source, delivery: Delivery) -> Text {
 fn destination(source: Source, pile: Int) -> Text {
   choice = source.choices.first_where(it => it.pile == pile) else panic("the pile is out of reach")
   "pile {piles.letter(pile)} ({choice.steps * grid.cell_feet} ft)"
+}
+
+fn describe_assignment(layout: Layout, source: Source) -> Text? {
+  target = try layout.assignments.targets[source.cell]
+  :pile(pile) = target else return "Assigned to the trucks."
+  reach = if layout.is_assigned_out_of_reach(source) { ", which is out of reach" } else { "" }
+  "Assigned to pile {piles.letter(pile)}{reach}."
 }
 
 fn describe_unplowed(forecast: Forecast, stage: Int, cell: Cell) -> Text {

@@ -1,4 +1,5 @@
 // Which piles each paved cell can send its snow to. This doesn't depend on the weather.
+import ./assignments { Assignments, Target }
 import ./grid { Cell }
 import ./neighborhood { Neighborhood, Square }
 import ./piles
@@ -9,11 +10,17 @@ pub data Pile { cells: List<Cell>, routes: Routes }
 // A pile, by its place in the layout's list, and how far away it is.
 pub data Choice { pile: Size, steps: Int }
 
-// A plowed cell, and the piles that are in its reach, nearest first.
-pub data Source { cell: Cell, choices: List<Choice> }
+pub data Source {
+  cell: Cell,
+  // How far the nearest pile is, whatever is assigned, or none if no pile is in reach.
+  nearest_steps: Int?,
+  // The piles that its snow tries, in order.
+  choices: List<Choice>,
+}
 
 pub type Layout {
   pub readonly map: Neighborhood,
+  pub readonly assignments: Assignments,
   pub readonly piles: List<Pile>,
   // These are in the order that they're plowed, which begins with the cells nearest to a pile.
   pub readonly sources: List<Source>,
@@ -44,15 +51,19 @@ pub type Layout {
     (@map.squares[cell].ground == :pavement and not is_obstacle(@map.squares[cell]))
       == any source in @sources { source.cell == cell }
   }
-  claim every source in @sources { are_choices_for(source.cell, source.choices, @piles) }
+  claim every source in @sources {
+    are_choices_for(source.cell, @assignments.targets[source.cell], source.choices, @piles)
+  }
 
 // What a plow must never hit. Only claims use this, so a slip in the code can't change it.
 spec fn is_obstacle(square: Square) -> Bool {
   square.mark == :hydrant or square.ground == :building
 }
 
-// The choices are just the piles that the cell has a route to, nearest first, and then by letter.
-pub spec fn are_choices_for(cell: Cell, choices: [Choice], among: [Pile]) -> Bool {
+// A cell that's assigned to the trucks has no choices. Any other has just the piles that it has a
+// route to.
+pub spec fn are_choices_for(cell: Cell, target: Target?, choices: [Choice], among: [Pile]) -> Bool {
+  if target == :trucks { return choices.is_empty() }
   (every choice in choices {
     choice.pile < among.size and among[choice.pile].routes.ways[cell]?.steps == choice.steps
   })
@@ -60,11 +71,14 @@ pub spec fn are_choices_for(cell: Cell, choices: [Choice], among: [Pile]) -> Boo
       among[pile].routes.ways[cell] is none or any choice in choices { choice.pile == pile }
     })
     and every later in 0..choices.size {
-      every earlier in 0..later { choices[earlier].comes_before(choices[later]) }
+      every earlier in 0..later { choices[earlier].comes_before(choices[later], target) }
     }
 }
 
-pub spec fn Choice.comes_before(self, other: Choice) -> Bool {
+// The assigned pile is first, and the rest go by distance, and then by letter.
+pub spec fn Choice.comes_before(self, other: Choice, target: Target?) -> Bool {
+  if target == :pile(other.pile) { return false }
+  if target == :pile(@pile) { return true }
   @steps < other.steps or (@steps == other.steps and @pile < other.pile)
 }
 
@@ -79,30 +93,53 @@ pub spec fn Layout.has_route(self, cell: Cell, pile: Int) -> Bool {
   0 <= pile < @piles.size and @piles[pile].routes.ways[cell] is not none
 }
 
+pub fn Layout.is_for_trucks(self, cell: Cell) -> Bool {
+  claim result == (@assignments.targets[cell] is some(:trucks))
+
+  @assignments.targets[cell] == :trucks
+}
+
+pub spec fn Layout.assigns(self, cell: Cell, pile: Int) -> Bool {
+  @assignments.targets[cell] is some(:pile(assigned)) and assigned == pile
+}
+
 // Whether a cell's snow should try this pile before that destination. Any pile in reach comes
-// before the trucks.
+// before the trucks, unless the cell is assigned to them.
 pub spec fn Layout.prefers(self, cell: Cell, pile: Int, destination: Size?) -> Bool {
+  if @is_for_trucks(cell) { return false }
   way = @piles.get(pile)?.routes.ways[cell] else return false
   other = destination else return true
   other_way = @piles.get(other)?.routes.ways[cell] else return true
+  if @assigns(cell, other) { return false }
+  if @assigns(cell, pile) { return true }
   way.steps < other_way.steps or (way.steps == other_way.steps and pile < other)
 }
 
-pub fn Layout.new(map: Neighborhood, max_steps: Size) -> Layout {
-  claim result.is_for(map, max_steps)
+pub fn Layout.new(
+  map: Neighborhood,
+  max_steps: Size,
+  assigned: Assignments = Assignments(),
+) -> Layout {
+  claim result.is_for(map, max_steps) and result.assignments == assigned
   claim result.piles.map(pile => pile.cells) == piles.find(map)
 
   found = piles.find(map).map(cells => Pile { cells, routes: routes.find(map, cells, max_steps) })
   plowed = map.cells_where(square => square.is_plowed())
-  var sources = plowed.map(cell => Source { cell, choices: choices_for(cell, found) })
-  sources.sort_by(source => source.choices.first()?.steps else 0)
-  Layout { map, piles: found, sources }
+  var sources = plowed.map(cell => Source {
+    cell,
+    nearest_steps: found.filter_map(pile => pile.routes.ways[cell]?.steps).min(),
+    choices: choices_for(cell, assigned.targets[cell], found),
+  })
+
+  sources.sort_by(source => source.nearest_steps else 0)
+  Layout { map, assignments: assigned, piles: found, sources }
 }
 
 // Of two piles that are equally near, the one with the earlier letter comes first.
-fn choices_for(cell: Cell, among: [Pile]) -> List<Choice> {
-  claim are_choices_for(cell, result, among)
+fn choices_for(cell: Cell, target: Target?, among: [Pile]) -> List<Choice> {
+  claim are_choices_for(cell, target, result, among)
 
+  if target == :trucks { return [] }
   var choices = List<Choice>()
   for pile in 0..among.size {
     invariant every later in 0..choices.size {
@@ -115,16 +152,25 @@ fn choices_for(cell: Cell, among: [Pile]) -> List<Choice> {
     }
   }
 
-  choices.sort_by(choice => choice.steps)
+  choices.sort_by(choice => (target != :pile(choice.pile), choice.steps))
   choices
 }
 
-pub fn Source.nearest_pile(self) -> Size? { @choices.first()?.pile }
+pub fn Source.first_choice(self) -> Size? { @choices.first()?.pile }
 
-// How many paved cells go to this pile while every pile has room. For none, it's how many have no
-// pile in reach.
+// How many paved cells go to this pile while every pile has room. For none, it's how many are
+// always hauled.
 pub fn Layout.cells_served_by(self, pile: Size?) -> Int {
-  @sources.count(source => source.nearest_pile() == pile)
+  @sources.count(source => source.first_choice() == pile)
+}
+
+// How many paved cells are always hauled only because they have no pile in reach.
+pub fn Layout.stranded_cells(self) -> Int {
+  @sources.count(source => source.choices.is_empty() and not @is_for_trucks(source.cell))
+}
+
+pub fn Layout.is_assigned_out_of_reach(self, source: Source) -> Bool {
+  @assignments.targets[source.cell] is some(:pile(pile)) and source.first_choice() != pile
 }
 
 pub fn Layout.can_reach(self, pile: Size) -> Bool {

@@ -1,4 +1,4 @@
-import ./helpers { drawn }
+import ./helpers { drawn, sent }
 
 test "each cell goes to its nearest pile, and a tie goes to the earlier letter" {
   layout = Layout(drawn(["o=====o"]), 10)
@@ -16,4 +16,11 @@ test "pavement can be out of reach, and so can a pile" {
   layout = Layout(drawn(["o=====.o"]), 3)
   expect layout.cells_served_by(none) == 2
   expect layout.can_reach(0) and not layout.can_reach(1)
+}
+
+test "assignments change what a cell tries, but not when it's plowed" {
+  layout = Layout(drawn(["o=====o"]), 4, assigned: sent([".BBtA"]))
+  expect layout.sources.map(source => Int(source.cell)) == [1, 5, 2, 4, 3]
+  expect layout.sources.map(source => source.choices.map(choice => Int(choice.pile)))
+    == [[0], [1], [1, 0], [0, 1], []]
 }

@@ -30,7 +30,7 @@ pub fn for_piles(forecast: Forecast) -> List<Order> {
 
 // Where this pile's pavement turns next. Its cells may not all have the same second choice.
 fn when_full(layout: Layout, pile: Size) -> Text {
-  served = layout.sources.filter(source => source.nearest_pile() == pile)
+  served = layout.sources.filter(source => source.first_choice() == pile)
   second_choices = served.filter_map(source => source.choices.get(1).map(it => Int(it.pile)))
   others = wording.letters(Set.of(second_choices).keys().sorted())
   if served.is_empty() {

@@ -1,14 +1,14 @@
 import ./example
 import ./helpers { small_plan }
 import ./neighborhood { Square }
-import ./scramble { scrambled_plan }
+import ./scramble { assigned_plan, scrambled_plan }
 
 test "a plan reads back as it was saved" {
   expect Plan.parse(json.encode(example.alder_court())) == example.alder_court()
 }
 
 test "a scrambled plan reads back as it was saved" (seed: u32, name: Text) {
-  plan = Plan { ..scrambled_plan(seed), name }
+  plan = Plan { ..assigned_plan(seed), name }
   expect Plan.parse(json.encode(plan)) == plan
 }
 

@@ -1,8 +1,10 @@
 // Makes plans at random, of any size, anywhere on the map and with any equipment.
 import random { Rng }
+import ./assignments { Target }
 import ./equipment { Equipment }
 import ./forecast { Forecast }
 import ./grid { cell_at }
+import ./layout { Layout }
 import ./neighborhood { Ground, Mark, Neighborhood }
 import ./plan { Plan, max_events }
 
@@ -24,6 +26,26 @@ pub fn scrambled_plan(seed: u32) -> Plan {
   for _ in 0..mostly_small(edit dice, max_events) {
     is_thaw = dice.below(3) == 0
     plan.add_event(if is_thaw { :thaw(1 + dice.below(100)) } else { :storm(1 + dice.below(60)) })
+  }
+
+  plan
+}
+
+// Some of the cells go to the trucks, some to any pile at all, and some to one that's in reach.
+pub fn assigned_plan(seed: u32) -> Plan {
+  var dice = random.new(seed), plan = scrambled_plan(seed)
+  layout = Layout(plan.map, plan.equipment.max_steps())
+  assigned_in_ten = 1 + dice.below(10)
+  for source in layout.sources {
+    if dice.below(10) >= assigned_in_ten { continue }
+    kind = dice.below(4)
+    plan.assignments.targets[source.cell] = if kind == 0 or layout.piles.is_empty() {
+      Target.trucks
+    } else if kind == 1 or source.choices.is_empty() {
+      Target.pile(dice.below(layout.piles.size))
+    } else {
+      Target.pile(source.choices[dice.below(source.choices.size)].pile)
+    }
   }
 
   plan
@@ -84,5 +106,17 @@ test "scrambled plans reach the cases that matter" {
   expect overflowing.any(it => it.plan.equipment.push_feet >= 250)
   expect overflowing.count(it => {
     it.stages.any(stage => stage.traffic.deliveries.any(made => made.size >= 3))
+  }) >= 10
+}
+
+test "scrambled assignments reach the cases that matter" {
+  forecasts = List.filled_by(30, seed => Forecast(assigned_plan(u32(seed))))
+  overflowing = forecasts.filter(it => it.first_overflow() is not none).map(it => it.layout)
+  expect overflowing.count(layout => {
+    layout.sources.any(it => layout.is_for_trucks(it.cell) and it.nearest_steps is not none)
+      and layout.sources.any(it => layout.is_assigned_out_of_reach(it))
+      and layout.sources.any(
+        it => it.choices.size >= 3 and it.choices[0].steps > it.choices[2].steps
+      )
   }) >= 10
 }

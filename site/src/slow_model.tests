@@ -16,7 +16,7 @@ pub data Snapshot {
   truckloads: Int = 0,
 }
 
-// A paved cell, with the distance and number of each pile in its reach, nearest first.
+// A paved cell, with the distance and number of each pile that its snow tries, in order.
 pub data Paved { cell: Int, wanted: List<(Int, Int)> }
 
 pub data Outcome {
@@ -99,7 +99,15 @@ fn preferences(plan: Plan, piles: [List<Spot>]) -> List<Paved> {
   }
 
   for edit spot in found { spot.wanted.sort() }
-  found.sorted_by(spot => if spot.wanted.is_empty() { unreachable } else { spot.wanted[0].0 })
+  found.sort_by(spot => if spot.wanted.is_empty() { unreachable } else { spot.wanted[0].0 })
+  for edit spot in found {
+    spot.wanted = match plan.assignments.targets[spot.cell] else continue {
+      :trucks => []
+      :pile(own) => spot.wanted.filter(it => it.1 == own) + spot.wanted.filter(it => it.1 != own)
+    }
+  }
+
+  found
 }
 
 // Returns the pile that takes the unit, or none if no pile has room.

@@ -50,8 +50,16 @@ pub spec fn Traffic.keeps_to_routes(self, layout: Layout) -> Bool {
   }
 }
 
-// Whether this inch of a cell's snow went past a pile in its reach, to a worse one or to the
-// trucks.
+// Snow that's assigned to the trucks, as a salted street's is, never lands on a pile.
+pub spec fn Traffic.piles_no_truck_snow(self, layout: Layout) -> Bool {
+  @is_sized_for(layout) and every source, made in @deliveries {
+    every delivery in made {
+      if layout.is_for_trucks(layout.sources[source].cell) { delivery.pile is none }
+    }
+  }
+}
+
+// Whether this inch of a cell's snow went past one of its choices, to a later one or to the trucks.
 pub spec fn Traffic.went_past(self, layout: Layout, pile: Int, source: Int, inch: Int) -> Bool {
   0 <= source < min(@deliveries.size, layout.sources.size)
     and 1 <= inch <= units_in(@deliveries[source])
@@ -98,11 +106,13 @@ pub spec fn Traffic.has_right_overflows(self, layout: Layout) -> Bool {
 pub spec fn Traffic.keeps_the_rules(self, layout: Layout, after: Ledger) -> Bool {
   after.piles.size == layout.piles.size
     and @keeps_to_routes(layout)
+    and @piles_no_truck_snow(layout)
     and @passes_only_full_piles(layout, after)
     and @has_right_overflows(layout)
 }
 
-// Nobody pays to haul a cell's snow if a pile in that cell's reach had room for it.
+// Nobody pays to haul a cell's snow if a pile in that cell's reach had room for it, unless they
+// chose to.
 pub proof fn hauling_is_a_last_resort(
   traffic: Traffic,
   layout: Layout,
@@ -112,12 +122,30 @@ pub proof fn hauling_is_a_last_resort(
 ) {
   require traffic.keeps_the_rules(layout, after) and source < layout.sources.size
   require traffic.deliveries[source].get(delivery) is some(made) and made.pile is none
+  require not layout.is_for_trucks(layout.sources[source].cell)
   claim every pile, stock in after.piles {
     if layout.has_route(layout.sources[source].cell, pile) { stock.load == stock.capacity }
   }
 
   made = traffic.deliveries[source]
   delivery_has_an_inch(made, delivery)
+}
+
+// An inch of snow goes to its assigned pile, if that's in reach, unless the pile is full by then.
+pub proof fn assigned_pile_comes_first(
+  traffic: Traffic,
+  layout: Layout,
+  after: Ledger,
+  source: Size,
+  pile: Size,
+) {
+  require traffic.keeps_the_rules(layout, after) and source < layout.sources.size
+  require layout.assignments.targets[layout.sources[source].cell] == :pile(pile)
+  require layout.has_route(layout.sources[source].cell, pile)
+  claim every inch in 1..=units_in(traffic.deliveries[source]) {
+    destination_of(traffic.deliveries[source], inch) == pile
+      or (not after.piles[pile].has_room() and not traffic.took_more(pile, source, inch))
+  }
 }
 
 proof fn delivery_has_an_inch(made: [Delivery], at: Size) {

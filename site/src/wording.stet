@@ -36,6 +36,8 @@ pub fn verdict(forecast: Forecast) -> Verdict {
       headline: "Nothing to plow yet",
       detail: "Choose Pavement, and paint your streets and driveways.",
     }
+  } else if forecast.layout.sources.all(source => forecast.layout.is_for_trucks(source.cell)) {
+    Verdict { headline: "No pile overflows", detail: "All the pavement is assigned to the trucks." }
   } else if forecast.layout.cells_served_by(none) == forecast.layout.sources.size {
     Verdict {
       headline: "The snow has nowhere to go",
@@ -75,12 +77,17 @@ pub fn square_feet(cells: Int) -> Text {
 // What someone may not have meant to paint.
 pub fn warnings(forecast: Forecast) -> List<Text> {
   var found = List<Text>()
-  stranded = forecast.layout.cells_served_by(none)
+  stranded = forecast.layout.stranded_cells()
   if stranded > 0 {
     reach = forecast.plan.equipment.push_feet
     found.push(
       "{square_feet(stranded)} of pavement has no pile within a {reach} ft push, so its snow is always hauled."
     )
+  }
+
+  too_far = forecast.layout.sources.count(it => forecast.layout.is_assigned_out_of_reach(it))
+  if too_far > 0 {
+    found.push("{square_feet(too_far)} of pavement is assigned to a pile out of reach.")
   }
 
   map = forecast.layout.map

@@ -33,3 +33,15 @@ test "it isn't good news if stranded pavement still needs trucks" {
   expect verdict(Forecast(small_plan(["o="], [:storm(1)]))).is_good
   expect not verdict(Forecast(small_plan(["o=#="], [:storm(1)]))).is_good
 }
+
+test "stranded pavement is warned of twice if it's assigned to a pile, and not if to the trucks" {
+  expect warnings(Forecast(small_plan(["o=#===="], [], to: [".A.Att"]))) == [
+    "200 sq ft of pavement has no pile within a 150 ft push, so its snow is always hauled.",
+    "100 sq ft of pavement is assigned to a pile out of reach.",
+  ]
+}
+
+test "nobody is told to paint pile lawn for snow that's all assigned to the trucks" {
+  plan = small_plan([each("o==", ".==")], [:storm(1)], to: [".tt"])
+  expect verdict(Forecast(plan)).detail == "All the pavement is assigned to the trucks."
+}

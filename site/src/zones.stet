@@ -41,7 +41,7 @@ pub fn Zones.new(forecast: Forecast, stage: Int) -> Zones {
 }
 
 // After a storm, a cell belongs where its last inch went. At any other stage, it belongs to the
-// nearest pile that has room for the next storm.
+// first of its choices that has room for the next storm.
 fn zone_of(layout: Layout, stage: Stage, index: Size) -> Size? {
   proved require index < layout.sources.size and stage.traffic.keeps_the_rules(layout, stage.after)
   spec cell = layout.sources[index].cell

@@ -26,7 +26,7 @@ pub view ContractorSheet(forecast: Forecast) {
         <Icon name={icons.printer}/> "Print or save as PDF"
       </button>
     </header>
-    // On bare ground, every cell points to its nearest pile.
+    // On bare ground, every cell points to its first choice.
     <Map
       forecast={forecast}
       stage={0}
