@@ -27,6 +27,40 @@ pub fn Assignments.suit(self, map: Neighborhood) -> Bool {
   true
 }
 
+// Follows a change to the map, and returns how many plowed cells lost their assignment because its
+// pile is gone.
+pub fn Assignments.carry_over(edit self, before: Neighborhood, after: Neighborhood) -> Int {
+  claim @suit(after)
+  claim every cell, was in old @targets {
+    if not after.is_plowed(cell) {
+      @targets[cell] is none
+    } else if was is some(:pile(pile)) {
+      @targets[cell] != :trucks
+        and piles.is_heir(pile_of(@targets[cell]), piles.find(before)[pile], piles.find(after))
+    } else {
+      @targets[cell] == was
+    }
+  }
+
+  standing = piles.find(after)
+  heirs = piles.find(before).map(former => piles.heir_of(former, standing))
+  var dropped = 0
+  for cell in 0..cell_count {
+    if not after.is_plowed(cell) {
+      @targets[cell] = none
+    } else if @targets[cell] is some(:pile(pile)) {
+      @targets[cell] = heirs[pile].map(heir => Target.pile(heir))
+      if heirs[pile] is none { dropped += 1 }
+    }
+  }
+
+  dropped
+}
+
+spec fn pile_of(target: Target?) -> Size? {
+  if target is some(:pile(pile)) { pile } else { none }
+}
+
 // One cell's assignment as it's saved. Columns and rows count from 1, and `to` is a pile's letter
 // or "trucks".
 pub data Entry { column: Int, row: Int, to: Text }

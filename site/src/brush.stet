@@ -1,6 +1,7 @@
 // What each tool does to the map, and which cells a stroke covers.
 import ./grid { Cell, cell_at, column_of, row_of }
-import ./neighborhood { Neighborhood, Square }
+import ./neighborhood { Square }
+import ./plan { Plan }
 
 pub table Tool | label: Str  | hint: Str {
   look         | "Look"      | "Point at the pavement to follow its snow, or pick a tool and paint."
@@ -53,8 +54,17 @@ pub fn Stroke.move_to(edit self, cell: Cell) {
   @end = cell
 }
 
-pub fn Stroke.paint(self, edit map: Neighborhood) {
-  for cell in @cells { map.squares[cell] = @tool.applied_to(map.squares[cell]) }
+// Returns how many cells lost their assignment because the stroke did away with its pile.
+pub fn Stroke.paint(self, edit plan: Plan) -> ignorable Int {
+  // No stroke leaves a plan that would be refused the next time it's opened.
+  claim if old plan.assignments.suit(plan.map) { plan.assignments.suit(plan.map) }
+
+  before = copy plan.map
+  for cell in @cells {
+    plan.map.squares[cell] = @tool.applied_to(plan.map.squares[cell])
+  }
+
+  plan.assignments.carry_over(before, plan.map)
 }
 
 fn box_between(a: Cell, b: Cell) -> List<Cell> {

@@ -1,11 +1,12 @@
-import ./helpers { drawn }
+import ./helpers { drawn, sent, small_plan }
+import ./neighborhood { Neighborhood }
 
 fn painted(lines: [Text], tool: Tool, shape: Shape, points: [(Int, Int)]) -> Neighborhood {
   var stroke = Stroke(tool, shape, cell_at(points[0].0, points[0].1))
   for (column, row) in points { stroke.move_to(cell_at(column, row)) }
-  var map = drawn(lines)
-  stroke.paint(edit map)
-  map
+  var plan = small_plan(lines, [])
+  stroke.paint(edit plan)
+  plan.map
 }
 
 test "a box goes from where it began to where it ended, in any direction" {
@@ -28,4 +29,25 @@ test "a quick freehand line has no gaps" (from: Cell, to: Cell) {
   line = line_between(from, to)
   expect line.first() == from and line.last() == to
   for i in 1..line.size { expect grid.share_side(line[i - 1], line[i]) }
+}
+
+test "an assignment goes to the pile that has the most of its old pile's cells" {
+  (tool, from, to, expected, dropped) = each(
+    (Tool.pile_lawn, (9, 0), (9, 0), ".CCCtA", 0),
+    (Tool.eraser, (3, 1), (3, 1), ".CCCtA", 0),
+    (Tool.corner, (3, 1), (4, 1), ".BBBtA", 0),
+    (Tool.pile_lawn, (0, 1), (1, 1), ".AAAtA", 0),
+    (Tool.eraser, (0, 1), (9, 1), "....tA", 3),
+    (Tool.building, (0, 0), (0, 0), ".AAAt.", 1),
+    (Tool.hydrant, (1, 0), (1, 0), "..AAt.", 1),
+    (Tool.building, (3, 0), (4, 0), ".BB..A", 0),
+    (Tool.corner, (1, 0), (5, 0), ".BBBtA", 0),
+    (Tool.pavement, (1, 0), (9, 0), ".BBBtA", 0),
+    (Tool.eraser, (0, 0), (9, 1), "", 0),
+  )
+  var plan = small_plan(["o=====", "..oooo"], [], to: [".BBBtA"])
+  var stroke = Stroke(tool, :box, cell_at(from.0, from.1))
+  stroke.move_to(cell_at(to.0, to.1))
+  expect stroke.paint(edit plan) == dropped
+  expect plan.assignments == sent([expected])
 }

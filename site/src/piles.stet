@@ -117,6 +117,33 @@ fn take_patch(edit is_free: List<Bool>, start: Cell) -> List<Cell> {
   patch
 }
 
+pub spec fn shared_cells(a: [Cell], b: [Cell]) -> Int { a.count(cell => b.has(cell)) }
+
+// A pile's heir has the most of its cells, and the earlier letter in a tie. There's none only if no
+// pile has any of them.
+pub spec fn is_heir(heir: Size?, former: [Cell], among: [List<Cell>]) -> Bool {
+  pile = heir else return every cells in among { shared_cells(former, cells) == 0 }
+  pile < among.size and shared_cells(former, among[pile]) > 0 and every other, cells in among {
+    shared_cells(former, cells) + one_if(other < pile) <= shared_cells(former, among[pile])
+  }
+}
+
+// What a pile that had these cells has become, now that the map has been painted on.
+pub fn heir_of(former: [Cell], among: [List<Cell>]) -> Size? {
+  claim is_heir(result, former, among)
+
+  var heir: Size? = none, most = 0
+  for pile, cells in among {
+    shared = former.count(cell => cells.has(cell))
+    if shared > most {
+      heir = pile
+      most = shared
+    }
+  }
+
+  heir
+}
+
 // Piles are lettered as a spreadsheet's columns are: A to Z, and then AA.
 pub fn letter(pile: Int) -> Text {
   last = "{Char(u8('A' + pile % 26))}"

@@ -74,6 +74,10 @@ pub fn square_feet(cells: Int) -> Text {
   "{(cells * grid.cell_feet * grid.cell_feet).with_commas()} sq ft"
 }
 
+pub fn dropped(cells: Int) -> Text {
+  "Assignments were dropped for {square_feet(cells)} of pavement whose pile is gone. Undo brings them back."
+}
+
 // What someone may not have meant to paint.
 pub fn warnings(forecast: Forecast) -> List<Text> {
   var found = List<Text>()

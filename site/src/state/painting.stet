@@ -1,6 +1,8 @@
 // The tool in hand, and the stroke that's being made with it.
+import widgets/toasts
 import ../brush { Shape, Stroke, Tool }
 import ../grid { Cell }
+import ../wording
 import ./desk
 import ./playback
 
@@ -48,7 +50,9 @@ pub fn begin(by_pointer: Int?) {
 
 pub fn finish() {
   finished = @stroke.take() else return
-  desk.change(plan => finished.paint(edit plan.map))
+  var dropped = 0
+  desk.change(plan => dropped = finished.paint(edit plan))
+  if dropped > 0 { toasts.show(wording.dropped(dropped), kind: :warning, duration: 10s) }
 }
 
 // If there's no stroke, any preview is a slider's.
@@ -64,5 +68,5 @@ pub fn interrupt() {
 
 fn preview() {
   current = @stroke else return
-  desk.preview(plan => current.paint(edit plan.map))
+  desk.preview(plan => current.paint(edit plan))
 }
