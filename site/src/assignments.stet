@@ -27,6 +27,17 @@ pub fn Assignments.suit(self, map: Neighborhood) -> Bool {
   true
 }
 
+// Gives this target to the plowed cells among these, in place of what they had.
+pub fn Assignments.assign(edit self, cells: [Cell], target: Target?, map: Neighborhood) {
+  claim every cell, was in old @targets {
+    @targets[cell] == if cells.has(cell) and map.is_plowed(cell) { target } else { was }
+  }
+
+  for cell in cells {
+    if map.is_plowed(cell) { @targets[cell] = target }
+  }
+}
+
 // Follows a change to the map, and returns how many plowed cells lost their assignment because its
 // pile is gone.
 pub fn Assignments.carry_over(edit self, before: Neighborhood, after: Neighborhood) -> Int {

@@ -1,6 +1,7 @@
-// What each tool does to the map, and which cells a stroke covers.
+// What each tool does to the plan, and which cells a stroke covers.
 import ./grid { Cell, cell_at, column_of, row_of }
 import ./neighborhood { Square }
+import ./piles
 import ./plan { Plan }
 
 pub table Tool | label: Str  | hint: Str {
@@ -11,7 +12,12 @@ pub table Tool | label: Str  | hint: Str {
   hydrant      | "Hydrant"   | "Click to place a hydrant. No snow is piled within one cell of it."
   corner       | "Corner"    | "Drag over the corners that drivers have to see across."
   eraser       | "Eraser"    | "Takes off a hydrant or a corner. Elsewhere, it leaves plain lawn."
+  send_to      | "Send to"   | "Pick where the snow should go, and drag over the pavement."
 }
+
+// Where Send to sends the snow. A pile is known by its cells, since Undo or another tab can change
+// its letter at any time.
+pub type Destination = pile(List<Cell>) | trucks | nearest
 
 fn Tool.applied_to(self, square: Square) -> Square {
   // Only the eraser can take away a hydrant, or let snow onto a corner.
@@ -19,7 +25,7 @@ fn Tool.applied_to(self, square: Square) -> Square {
   claim if self != :eraser and square.mark == :corner { result.mark != :unmarked }
 
   match self {
-    :look => square
+    :look | :send_to => square
     :pavement => Square { ..square, ground: :pavement }
     :pile_lawn => Square { ..square, ground: :pile_lawn }
     :building => Square { ..square, ground: :building }
@@ -36,10 +42,10 @@ pub table Shape | label: Str {
   freehand      | "Freehand"
 }
 
-pub type Stroke { tool: Tool, shape: Shape, start: Cell, end: Cell, pub readonly cells: List<Cell> }
+pub type Stroke { tool: Tool, to: Destination, shape: Shape, start: Cell, end: Cell, pub readonly cells: List<Cell> }
 
-pub fn Stroke.new(tool: Tool, shape: Shape, start: Cell) -> Stroke {
-  Stroke { tool, shape, start, end: start, cells: [start] }
+pub fn Stroke.new(tool: Tool, shape: Shape, start: Cell, to: Destination = :nearest) -> Stroke {
+  Stroke { tool, to, shape, start, end: start, cells: [start] }
 }
 
 pub fn Stroke.move_to(edit self, cell: Cell) {
@@ -59,12 +65,27 @@ pub fn Stroke.paint(self, edit plan: Plan) -> ignorable Int {
   // No stroke leaves a plan that would be refused the next time it's opened.
   claim if old plan.assignments.suit(plan.map) { plan.assignments.suit(plan.map) }
 
+  if @tool == :send_to {
+    @assign(edit plan)
+    return 0
+  }
+
   before = copy plan.map
   for cell in @cells {
     plan.map.squares[cell] = @tool.applied_to(plan.map.squares[cell])
   }
 
   plan.assignments.carry_over(before, plan.map)
+}
+
+fn Stroke.assign(self, edit plan: Plan) {
+  match @to {
+    :nearest => plan.assignments.assign(@cells, none, plan.map)
+    :trucks => plan.assignments.assign(@cells, :trucks, plan.map)
+    :pile(cells) => if piles.heir_of(cells, piles.find(plan.map)) is some(pile) {
+      plan.assignments.assign(@cells, :pile(pile), plan.map)
+    }
+  }
 }
 
 fn box_between(a: Cell, b: Cell) -> List<Cell> {

@@ -2,7 +2,7 @@ import json
 import test_tabs { BrowserTab, TabStorageArea, css, open_blank_tab, open_tab, role }
 import ./example
 import ./helpers { drawn, sent, small_plan }
-import ./page_helpers { drag_cells, open_lane, open_plan, save_elsewhere, saved_plan, text_of }
+import ./page_helpers { drag_cells, open_lane, open_plan, save_elsewhere, saved_plan, send, text_of }
 import ./sketch
 
 with test_tabs
@@ -254,4 +254,24 @@ test "a plan from before there were assignments opens with none, from a file or 
 
   expect saved_plan(tab) == example.alder_court() and not tab.is_visible(css(".alert"))
   expect text_of(tab, ".totals dd") == "5 | $900 | 49 in"
+}
+
+test "assignments outlast a reload and a file, but a file with an unknown name is refused" {
+  set_time_limit(120s)
+  tab = open_tab("/")
+  send(tab, (9, 10), (18, 13), "Pile E")
+  send(tab, (31, 15), (39, 21), "Pile B")
+  plan = saved_plan(tab)
+  tab.reload()
+  file = save_as_file(tab)
+  theirs = open_tab("/", browser: "neighbor")
+  open_file(theirs, file)
+  expect saved_plan(theirs) == plan and text_of(theirs, ".totals dd") == "1 | $180 | 49 in"
+
+  for (good, bad) in [(`"assignments"`, `"asignments"`), (`"pile_feet"`, `"pile_foot": 3, "pile_feet"`)] {
+    open_file(tab, file.replace(good, bad))
+    expect tab.is_visible("That file isn’t a snow plan. Yours hasn’t changed.")
+    tab.click("Close")
+    expect saved_plan(tab) == plan and text_of(tab, ".totals dd") == "1 | $180 | 49 in"
+  }
 }

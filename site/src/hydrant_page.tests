@@ -1,22 +1,9 @@
-import test_tabs { BrowserTab, css }
-import ./equipment { Equipment }
+import test_tabs { css }
 import ./grid { cell_at }
-import ./helpers { small_plan }
-import ./page_helpers { drag_cells, open_plan, path_of, point_at_cell, text_of }
+import ./page_helpers { drag_cells, look_at, open_street, path_of, text_of }
 import ./shapes
 
 with test_tabs
-
-fn open_street(lines: [Text], push_feet: Int = 150) -> BrowserTab {
-  var plan = small_plan(lines, [:storm(10)])
-  plan.equipment = Equipment { pile_feet: 6, push_feet, truck_yards: 14, load_dollars: 180 }
-  open_plan(plan)
-}
-
-fn look_at(tab: BrowserTab, column: Int, row: Int) -> Text {
-  point_at_cell(tab, column, row)
-  text_of(tab, ".hint")
-}
 
 test "snow goes around a hydrant, whose own cell isn't plowed" {
   tab = open_street(["o=!=", ".==="])

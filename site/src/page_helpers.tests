@@ -1,5 +1,6 @@
 import json
 import test_tabs { BrowserTab, css, open_tab }
+import ./equipment { Equipment }
 import ./helpers { small_plan }
 import ./plan { Plan }
 
@@ -22,6 +23,13 @@ pub fn open_lane() -> BrowserTab {
   open_plan(small_plan(["o====oo"], [:storm(12), :thaw(50), :storm(12)]))
 }
 
+// One 10 in storm falls, and each cell of a pile holds 120 units.
+pub fn open_street(lines: [Text], push_feet: Int = 150) -> BrowserTab {
+  var plan = small_plan(lines, [:storm(10)])
+  plan.equipment = Equipment { pile_feet: 6, push_feet, truck_yards: 14, load_dollars: 180 }
+  open_plan(plan)
+}
+
 pub fn text_of(tab: BrowserTab, selector: Str) -> Text { tab.texts(css(selector)).join(" | ") }
 
 pub fn path_of(tab: BrowserTab, selector: Str) -> Text? {
@@ -41,4 +49,16 @@ pub fn drag_cells(tab: BrowserTab, from: (Int, Int), to: (Int, Int)) {
   tab.pointer_down()
   point_at_cell(tab, to.0, to.1)
   tab.pointer_up()
+}
+
+pub fn look_at(tab: BrowserTab, column: Int, row: Int) -> Text {
+  tab.click("Look")
+  point_at_cell(tab, column, row)
+  text_of(tab, ".hint")
+}
+
+pub fn send(tab: BrowserTab, from: (Int, Int), to: (Int, Int), destination: Str) {
+  tab.click("Send to")
+  tab.click(destination)
+  drag_cells(tab, from, to)
 }

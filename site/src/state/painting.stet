@@ -1,7 +1,8 @@
 // The tool in hand, and the stroke that's being made with it.
 import widgets/toasts
-import ../brush { Shape, Stroke, Tool }
+import ../brush { Destination, Shape, Stroke, Tool }
 import ../grid { Cell }
+import ../piles
 import ../wording
 import ./desk
 import ./playback
@@ -15,6 +16,23 @@ pub var pointer: Int? = none
 
 // The cell that the pointer or the arrow keys are on.
 pub var cursor: Cell? = none
+
+var picked: Destination? = none
+
+// It's the first choice until one is picked, and while the pile that was picked is gone.
+pub live destination = destination_among(@picked, desk.forecast.layout.piles.map(pile => pile.cells))
+
+fn destination_among(choice: Destination?, standing: [List<Cell>]) -> Destination {
+  first = standing.first().map(cells => Destination.pile(cells)) else Destination.trucks
+  wanted = choice else return first
+  :pile(cells) = wanted else return wanted
+  :pile(standing[piles.heir_of(cells, standing) else return first])
+}
+
+pub fn choose_destination(choice: Destination) {
+  interrupt()
+  @picked = choice
+}
 
 pub fn choose_tool(choice: Tool) {
   interrupt()
@@ -43,7 +61,7 @@ pub fn begin(by_pointer: Int?) {
 
   // Painting can move the first overflow, and the map shouldn't jump to it under the brush.
   playback.show(playback.stage)
-  @stroke = Stroke(@tool, @shape, start)
+  @stroke = Stroke(@tool, @shape, start, to: @destination)
   @pointer = by_pointer
   preview()
 }

@@ -6,6 +6,8 @@ import ../shapes
 import ../state/desk
 import ../state/painting
 import ../state/playback
+import ./assigned { AssignedCells }
+import ./destinations { Destinations }
 import ./legend { Legend }
 import ./map { Map }
 import ./snowfall { Snowfall }
@@ -72,6 +74,7 @@ pub view Editor() {
       on.blur={painting.interrupt()}
     >
       if @inspection is some(found) { <Routes paths={found.paths}/> }
+      if painting.tool == :send_to { <AssignedCells layout={desk.forecast.layout}/> }
       if playback.is_snowing { <Snowfall/> }
       <Cursor/>
     </Map>
@@ -82,6 +85,8 @@ pub view Editor() {
     </p>
     <Legend/>
   </div>
+  // Above the map, these would move it from under the pointer whenever a key changed the tool.
+  if painting.tool == :send_to { <Destinations/> }
 }
 
 view Routes(paths: [List<Cell>]) {

@@ -25,10 +25,16 @@ pub view Help() {
           "Paint the pavement to clear and the lawn that can take piles. Each connected patch of that lawn is one pile, apart from any corners and the cells around hydrants."
         </p>
         <p>
-          "A storm is plowed an inch at a time. Each cell’s snow goes along the pavement to the nearest pile that has room. A pile overflows when it first has to turn snow away. If no pile in reach has room, the snow is hauled."
+          "A storm is plowed an inch at a time. Unless you send it elsewhere, each cell’s snow goes along the pavement to the nearest pile that has room. A pile overflows when it first has to turn snow away. If no pile in reach has room, the snow is hauled."
         </p>
         <p>
           "The longest push ends at the pile’s edge, and the whole pile counts, however far back it goes. So paint only lawn that the machines can reach."
+        </p>
+        <p>
+          "To say where snow goes, choose Send to, pick a pile or “The trucks”, and paint over the pavement. That snow tries its own pile first, and then the others in reach. Snow that’s sent to the trucks is always hauled. “Nearest pile” clears an assignment."
+        </p>
+        <p>
+          "An assignment never stretches the longest push. While its pile is out of reach, its mark is hollow and it has no effect. It stays with its pile when the letters change."
         </p>
         <p>
           "To paint with the keyboard, go to the map and use the arrow keys. Space starts a stroke, and ends it."

@@ -1,6 +1,7 @@
 .toolbar, .tools { display: flex; flex-wrap: wrap; align-items: center; gap: 2px; }
 
 .toolbar {
+  container-type: inline-size;
   justify-content: space-between;
   padding: 0.4rem 0.5rem;
   border-bottom: 1px solid var(--border);
@@ -22,9 +23,16 @@
 [data-tool="building"] { color: #4a3320; background: #dccfc2; }
 [data-tool="hydrant"] { color: #fff; background: #cf222e; }
 [data-tool="corner"] { color: #4d3800; background: #ffd452; }
+[data-tool="send_to"] { color: #fff; background: #1f6fd0; }
+
+/* The tools close up on a small laptop, so that they stay on one line. */
+@container (max-width: 52.5rem) {
+  .tools button { gap: 0.25rem; padding-inline: 0.25rem 0.3rem; font-size: 0.8rem; }
+}
 
 @media (max-width: 40rem) {
-  .toolbar { display: grid; grid-template-columns: repeat(4, 1fr); justify-items: center; }
+  .toolbar { display: grid; grid-template-columns: repeat(4, 1fr) auto; justify-items: center; }
+  .segmented { grid-area: 1 / 5 / span 2; flex-direction: column; }
   .tools { display: contents; }
 
   .tools button {

@@ -41,5 +41,6 @@ view ToolIcon(tool: Tool) {
     :hydrant => <Icon name={icons.flame}/>
     :corner => <Icon name={icons.eye}/>
     :eraser => <Icon name={icons.eraser}/>
+    :send_to => <Icon name={icons.signpost}/>
   }
 }
