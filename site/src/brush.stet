@@ -42,7 +42,14 @@ pub table Shape | label: Str {
   freehand      | "Freehand"
 }
 
-pub type Stroke { tool: Tool, to: Destination, shape: Shape, start: Cell, end: Cell, pub readonly cells: List<Cell> }
+pub type Stroke {
+  tool: Tool,
+  to: Destination,
+  shape: Shape,
+  start: Cell,
+  end: Cell,
+  pub readonly cells: List<Cell>,
+}
 
 pub fn Stroke.new(tool: Tool, shape: Shape, start: Cell, to: Destination = :nearest) -> Stroke {
   Stroke { tool, to, shape, start, end: start, cells: [start] }

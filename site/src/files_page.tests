@@ -2,7 +2,9 @@ import json
 import test_tabs { BrowserTab, TabStorageArea, css, open_blank_tab, open_tab, role }
 import ./example
 import ./helpers { drawn, sent, small_plan }
-import ./page_helpers { drag_cells, open_lane, open_plan, save_elsewhere, saved_plan, send, text_of }
+import ./page_helpers {
+  drag_cells, open_lane, open_plan, save_elsewhere, saved_plan, send, text_of,
+}
 import ./sketch
 
 with test_tabs
@@ -268,7 +270,10 @@ test "assignments outlast a reload and a file, but a file with an unknown name i
   open_file(theirs, file)
   expect saved_plan(theirs) == plan and text_of(theirs, ".totals dd") == "1 | $180 | 49 in"
 
-  for (good, bad) in [(`"assignments"`, `"asignments"`), (`"pile_feet"`, `"pile_foot": 3, "pile_feet"`)] {
+  for (good, bad) in [
+    (`"assignments"`, `"asignments"`),
+    (`"pile_feet"`, `"pile_foot": 3, "pile_feet"`),
+  ] {
     open_file(tab, file.replace(good, bad))
     expect tab.is_visible("That file isn’t a snow plan. Yours hasn’t changed.")
     tab.click("Close")

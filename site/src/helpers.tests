@@ -33,7 +33,14 @@ pub fn sent(lines: [Text]) -> Assignments {
 // Each cell of a pile holds 20 units, and a truck holds 10 and costs $100.
 pub fn small_plan(lines: [Text], winter: [Weather], to: [Text] = []) -> Plan {
   equipment = Equipment { pile_feet: 1, truck_yards: 1, load_dollars: 100 }
-  var plan = Plan { name: "Test Lane", map: drawn(lines), winter: [], equipment, assignments: sent(to) }
+  var plan = Plan {
+    name: "Test Lane",
+    map: drawn(lines),
+    winter: [],
+    equipment,
+    assignments: sent(to),
+  }
+
   for weather in winter { plan.add_event(weather) }
   plan
 }

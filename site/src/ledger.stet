@@ -48,13 +48,16 @@ pub spec fn Ledger.are_full(self, choices: [Choice]) -> Bool {
 // Whether a cell's next unit should go here: to the first of its choices that has room, or if
 // there's none, to the trucks.
 pub spec fn Ledger.is_next_for(self, cell: Cell, place: Size?, layout: Layout) -> Bool {
-  (if place is some(pile) { layout.has_route(cell, pile) and not layout.is_for_trucks(cell) }) and every pile, stock in @piles {
-    if place == pile {
-      stock.load < stock.capacity
-    } else if layout.prefers(cell, pile, place) {
-      stock.load == stock.capacity
+  (if place is some(pile) {
+    layout.has_route(cell, pile) and not layout.is_for_trucks(cell)
+  })
+    and every pile, stock in @piles {
+      if place == pile {
+        stock.load < stock.capacity
+      } else if layout.prefers(cell, pile, place) {
+        stock.load == stock.capacity
+      }
     }
-  }
 }
 
 pub fn Ledger.piled(self) -> Int {

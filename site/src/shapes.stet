@@ -105,3 +105,38 @@ pub fn lumps(cells: [Cell], share: F64) -> List<Lump> {
 pub fn line_through(cells: [Cell]) -> Text {
   "M" + cells.map(cell => "{center_x(cell)} {center_y(cell)}").join("L")
 }
+
+// A strip that runs beside the cells' arrows. It's shifted both right and down by its offset, so
+// that it turns corners without touching them.
+pub data Lane { offset: F64, width: F64, is_staggered: Bool }
+
+// Lanes take turns at the two sides of a cell, and narrow if there are more than two.
+pub fn Lane.new(number: Int, count: Int) -> Lane {
+  arrow_reach = 2.4
+  lane_width = min((F64(cell_feet) / 2.0 - arrow_reach) / F64(count.ceil_div(2)), 1.8)
+  distance = arrow_reach + lane_width * (F64(number / 2) + 0.7)
+  offset = if number % 2 == 0 { distance } else { -distance }
+  Lane { offset, width: lane_width, is_staggered: number / 2 % 2 == 1 }
+}
+
+pub fn Lane.point_in(self, cell: Cell) -> Point {
+  Point { x: center(cell).x + @offset, y: center(cell).y + @offset }
+}
+
+fn Point.text(self) -> Text { "{@x.to_fixed(2)} {@y.to_fixed(2)}" }
+
+pub fn Lane.line(self, from: Cell, to: Cell) -> Text {
+  "M{@point_in(from).text()}L{@point_in(to).text()}"
+}
+
+// A solid arrowhead where the two cells meet. Every other lane has it in the middle of a cell, so
+// that neighbors don't overlap.
+pub fn Lane.head(self, from: Cell, to: Cell) -> Text {
+  dx = F64(grid.column_of(to) - grid.column_of(from))
+  dy = F64(grid.row_of(to) - grid.row_of(from))
+  along = F64(cell_feet) / 2.0 - (if @is_staggered { 0.0 } else { @offset * (dx + dy) })
+  (x, y) = (@point_in(from).x + along * dx, @point_in(from).y + along * dy)
+  size = min(1.4 * @width, 2.2)
+  corners = [(dx, dy), (dy - dx, dx - dy), (-dx - dy, -dx - dy)]
+  "M" + corners.map(it => Point { x: x + size * it.0, y: y + size * it.1 }.text()).join("L") + "z"
+}

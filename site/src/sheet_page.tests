@@ -1,6 +1,6 @@
 import test_tabs { css }
 import ./helpers { small_plan }
-import ./page_helpers { open_lane, open_plan, path_of, text_of }
+import ./page_helpers { open_lane, open_plan, open_street, path_of, send, text_of }
 import ./weather { Weather }
 
 with test_tabs
@@ -47,4 +47,39 @@ test "a printout has every row of a long winter, and no controls" {
   tab.set_printing(true)
   expect not tab.is_visible("Print or save as PDF") and not tab.is_visible("Undo")
   expect tab.count(css(".accounts tbody tr"), showing: "Storm") == 50
+}
+
+test "a pile's way is carried across pavement that's hauled, and the legend says so" {
+  tab = open_street(["o===="])
+  send(tab, (1, 0), (2, 0), "The trucks")
+  tab.click("Contractor’s map")
+  expect path_of(tab, ".hauled") == "M10 0h20v10h-20z"
+  expect path_of(tab, ".tint-0[data-crossing=A] .line")
+    == "M38.66 8.66L28.66 8.66M28.66 8.66L18.66 8.66M18.66 8.66L8.66 8.66"
+  expect tab.is_visible("Push across other pavement, to the pile of the line’s color")
+}
+
+test "two ways that cross keep to opposite sides, and every cell keeps its own arrow" {
+  tab = open_street(["o====o"])
+  send(tab, (1, 0), (1, 0), "Pile B")
+  send(tab, (4, 0), (4, 0), "Pile A")
+  expect text_of(tab, ".gauges .load") == "20 of 120 units | 20 of 120 units"
+  tab.click("Contractor’s map")
+  expect path_of(tab, "[data-pile=A] .arrows") == "M46 7L44 5L46 3M26 7L24 5L26 3"
+  expect path_of(tab, "[data-pile=B] .arrows") == "M14 3L16 5L14 7M34 3L36 5L34 7"
+  expect path_of(tab, ".tint-0[data-crossing=A] .line")
+    == "M48.66 8.66L38.66 8.66M38.66 8.66L28.66 8.66M28.66 8.66L18.66 8.66M18.66 8.66L8.66 8.66"
+  expect path_of(tab, ".tint-1[data-crossing=B] .line")
+    == "M11.34 1.34L21.34 1.34M21.34 1.34L31.34 1.34M31.34 1.34L41.34 1.34M41.34 1.34L51.34 1.34"
+  expect path_of(tab, "[data-crossing=A] .heads")?.starts_with("M37.80 8.66L42.20") == true
+  expect path_of(tab, "[data-crossing=B] .heads")?.starts_with("M22.20 1.34L17.80") == true
+}
+
+test "a line has its pile's letter if another pile has the same color" {
+  plan = small_plan(["o.".repeat(9), "=".repeat(17)], [], to: ["", "...I..........AB"])
+  tab = open_plan(plan)
+  tab.click("Contractor’s map")
+  expect text_of(tab, ".tint-0[data-crossing] text") == "A | I"
+  expect tab.count(css("[data-crossing=B] .line")) == 1
+    and tab.count(css("[data-crossing] text")) == 2
 }

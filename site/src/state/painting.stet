@@ -20,10 +20,11 @@ pub var cursor: Cell? = none
 var picked: Destination? = none
 
 // It's the first choice until one is picked, and while the pile that was picked is gone.
-pub live destination = destination_among(@picked, desk.forecast.layout.piles.map(pile => pile.cells))
+pub live destination =
+  destination_among(@picked, desk.forecast.layout.piles.map(pile => pile.cells))
 
 fn destination_among(choice: Destination?, standing: [List<Cell>]) -> Destination {
-  first = standing.first().map(cells => Destination.pile(cells)) else Destination.trucks
+  first = if standing.is_empty() { Destination.trucks } else { Destination.pile(standing[0]) }
   wanted = choice else return first
   :pile(cells) = wanted else return wanted
   :pile(standing[piles.heir_of(cells, standing) else return first])
@@ -70,7 +71,9 @@ pub fn finish() {
   finished = @stroke.take() else return
   var dropped = 0
   desk.change(plan => dropped = finished.paint(edit plan))
-  if dropped > 0 { toasts.show(wording.dropped(dropped), kind: :warning, duration: 10s) }
+  if dropped > 0 {
+    toasts.show(wording.dropped(dropped), kind: :warning, duration: 10s)
+  }
 }
 
 // If there's no stroke, any preview is a slider's.

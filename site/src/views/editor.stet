@@ -85,6 +85,7 @@ pub view Editor() {
     </p>
     <Legend/>
   </div>
+
   // Above the map, these would move it from under the pointer whenever a key changed the tool.
   if painting.tool == :send_to { <Destinations/> }
 }

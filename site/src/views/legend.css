@@ -22,3 +22,9 @@ i {
 .push { color: #fff; background: #4577b6; }
 .haul { background: radial-gradient(#ffd9d6 22%, #a3242b 28%) 0 0 / 50% 50%; }
 .clear { background: repeating-linear-gradient(135deg, #e8a800 0 2px, #fbefc2 2px 5px); }
+
+.long { flex-wrap: wrap; row-gap: 0.2rem; }
+.crossing { white-space: normal; }
+.crossing svg { flex: none; width: 1.8rem; height: 0.9rem; }
+.crossing rect { fill: #458072; }
+.crossing path { fill: #1f6fd0; stroke: #fff; paint-order: stroke; stroke-linejoin: round; }

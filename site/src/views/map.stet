@@ -7,11 +7,12 @@ import ../neighborhood { Neighborhood }
 import ../piles
 import ../shapes { center_x, center_y }
 import ../zones { Zones }
+import ./crossing_lines { CrossingLines }
 
 // The style sheet has this many colors for piles, as the classes tint-0 and so on.
 pub const tints = 8
 
-pub view Map(forecast: Forecast, stage: Int, children: view(), ...svg) {
+pub view Map(forecast: Forecast, stage: Int, has_crossings: Bool = false, children: view(), ...svg) {
   live map = forecast.layout.map
   live stocks = forecast.stages[stage].after.piles
   live zones = Zones(forecast, stage)
@@ -30,6 +31,7 @@ pub view Map(forecast: Forecast, stage: Int, children: view(), ...svg) {
     }
     <Buildings map={@map}/>
     <KeepClear map={@map}/>
+    if has_crossings { <CrossingLines layout={forecast.layout} zones={@zones}/> }
     <Scale/>
     for index, pile in forecast.layout.piles key index {
       <Label index={index} at={shapes.middle(pile.cells)} stock={@stocks[index]}/>

@@ -30,14 +30,15 @@ pub view ContractorSheet(forecast: Forecast) {
     <Map
       forecast={forecast}
       stage={0}
+      has_crossings
       class="drawing"
       role="img"
       aria-label="Where to push the snow"
     />
-    <Legend/>
+    <Legend has_crossings/>
     <ol>
       <li>
-        "Follow the arrows to the pile of the same color. Stay on the pavement, and push no more than {@equipment.push_feet} ft."
+        "Follow the arrows to the pile of the same color. Where a line of that color crosses other pavement, follow the line. Stay on the pavement, and push no more than {@equipment.push_feet} ft."
       </li>
       <li>
         "Stack snow only inside the lettered areas, up to {@equipment.pile_feet} ft high, and never on yellow stripes."
