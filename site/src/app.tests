@@ -22,7 +22,22 @@ test "the page opens at the first overflow, with the winter's totals" {
   expect text_of(tab, ".gauges .percent") == "Full | 70%"
   expect text_of(tab, ".gauges small")
     == "Overflows at inch 11 of “Storm 1” | Overflows at inch 10 of “Storm 2”"
-  expect text_of(tab, ".map .label") == "A full | B 70%"
+  expect text_of(tab, ".map .label text") == "A | B"
+    and text_of(tab, ".map .label.full text") == "A"
+  tab.resize(360, 740)
+  expect text_of(tab, ".map .label text") == "A full | B 70%"
+}
+
+test "a label shows just its letter where more would cover the pavement" {
+  tab = open_tab("/")
+  expect text_of(tab, ".map .label text") == "A full | B 50% | C | D 41% | E 67% | F full"
+}
+
+test "even a pile of one cell has room for its label" {
+  tab = open_plan(small_plan(["o====o"], [:storm(12)]))
+  pavement = tab.bounding_box(css(".map .hauled"))
+  labels = tab.bounding_boxes(css(".map .label"))
+  expect labels.size == 2 and not labels.any(label => label.overlaps(pavement))
 }
 
 test "the map shows where each cell's snow is going" {

@@ -66,9 +66,9 @@ pub fn arrow(from: Cell, to: Cell) -> Text {
 
 pub data Point { x: F64, y: F64 }
 
-fn center(cell: Cell) -> Point { Point { x: F64(center_x(cell)), y: F64(center_y(cell)) } }
+pub fn center(cell: Cell) -> Point { Point { x: F64(center_x(cell)), y: F64(center_y(cell)) } }
 
-fn Point.distance_to(self, other: Point) -> F64 { (@x - other.x).hypot(@y - other.y) }
+pub fn Point.distance_to(self, other: Point) -> F64 { (@x - other.x).hypot(@y - other.y) }
 
 // The middle of a patch. For one that bends around its middle, it's the nearest cell instead.
 pub fn middle(cells: [Cell]) -> Point {

@@ -47,6 +47,8 @@ text { text-anchor: middle; font-size: 6.4px; font-weight: 700; }
 .label rect { fill: var(--tint); stroke: #fff; stroke-width: 0.8; }
 .label text { fill: #fff; }
 .label.full rect { fill: #b3202a; }
+.label .tight { font-size: 4.6px; }
+.enlarged * { display: none; }
 
 .scale path { fill: none; stroke: var(--muted-foreground); stroke-width: 0.6; }
 .scale text { fill: var(--muted-foreground); font-size: 5.5px; font-weight: 500; }
@@ -59,5 +61,7 @@ text { text-anchor: middle; font-size: 6.4px; font-weight: 700; }
 .map :global(*) { pointer-events: none; }
 
 @media screen and (max-width: 40rem) {
-  .label > * { scale: 1.5; }
+  .fitted * { display: none; }
+  .enlarged * { display: inline; }
+  .pill { scale: 1.5; }
 }

@@ -1,6 +1,7 @@
 // The drawing of the neighborhood at one stage of the winter.
 import ../forecast { Forecast }
 import ../grid { Cell }
+import ../labels { Label, half_height }
 import ../layout { Pile }
 import ../ledger { Stock }
 import ../neighborhood { Neighborhood }
@@ -34,7 +35,7 @@ pub view Map(forecast: Forecast, stage: Int, has_crossings: Bool = false, childr
     if has_crossings { <CrossingLines layout={forecast.layout} zones={@zones}/> }
     <Scale/>
     for index, pile in forecast.layout.piles key index {
-      <Label index={index} at={shapes.middle(pile.cells)} stock={@stocks[index]}/>
+      <Labels index={index} cells={pile.cells} stock={@stocks[index]} map={@map}/>
     }
     children()
   </svg>
@@ -111,30 +112,24 @@ view KeepClear(map: Neighborhood) {
   }
 }
 
-view Label(index: Int, at: shapes.Point, stock: Stock) {
-  live gauge = if stock.load == 0 {
-    ""
-  } else if stock.has_room() {
-    " {stock.percent_full()}%"
-  } else {
-    " full"
-  }
+// The style sheet shows one of the two.
+view Labels(index: Int, cells: [Cell], stock: Stock, map: Neighborhood) {
+  live letter = piles.letter(index)
 
-  live words = piles.letter(index) + @gauge
-  live half_width = 4 + 2 * @words.size
-  live x = at.x.clamp(F64(@half_width), F64(shapes.width - @half_width))
+  <g class="label tint-{index % tints}" class.full={not stock.has_room()}>
+    <g class="fitted"><Pill label={labels.off_pavement(@letter, stock, cells, map)}/></g>
+    <g class="enlarged"><Pill label={labels.in_middle(@letter, stock, cells)}/></g>
+  </g>
+}
 
-  <g
-    class="label tint-{index % tints}"
-    class.full={not stock.has_room()}
-    transform="translate({@x} {at.y})"
-  >
+view Pill(label: Label) {
+  <g transform="translate({label.at.x} {label.at.y})">
     // A phone enlarges the label. It grows toward the map's middle, so that no edge cuts it off.
-    anchor_x = F64(@half_width) * (2.0 * @x / F64(shapes.width) - 1.0)
-    anchor_y = 5.0 * (2.0 * at.y / F64(shapes.height) - 1.0)
-    <g style.transform-origin="{anchor_x}px {anchor_y}px">
-      <rect x={-@half_width} y="-5" width={2 * @half_width} height="10" rx="5"/>
-      <text y="2.3">{@words}</text>
+    anchor_x = label.half_width * (2.0 * label.at.x / F64(shapes.width) - 1.0)
+    anchor_y = half_height * (2.0 * label.at.y / F64(shapes.height) - 1.0)
+    <g class="pill" style.transform-origin="{anchor_x}px {anchor_y}px">
+      <rect x={-label.half_width} y={-half_height} width={2.0 * label.half_width} height={2.0 * half_height} rx={half_height}/>
+      <text y="0.36em" class.tight={label.half_width < 2.0 * F64(label.words.size + 1)}>{label.words}</text>
     </g>
   </g>
 }
