@@ -22,6 +22,9 @@
 
 h1, h2, h3, p { margin: 0; }
 
+/* Stet's own messages get their room from this margin. */
+#notices p { margin-block: 0.75rem; }
+
 .panel {
   min-width: 0;
   overflow: hidden;

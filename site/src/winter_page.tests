@@ -1,4 +1,4 @@
-import test_tabs
+import test_tabs { css }
 import ./helpers { small_plan }
 import ./page_helpers { drag_cells, open_lane, open_plan, path_of, saved_plan, text_of }
 import ./weather { Weather }
@@ -146,4 +146,12 @@ test "after the keys remove a storm or a thaw, Tab goes on within the winter" {
   expect tab.is_focused(
     if saved_plan(tab).winter.is_empty() { "Add a storm" } else { "Move Storm 1" }
   )
+}
+
+test "a message of two lines has room above and below its text" {
+  tab = open_lane()
+  tab.type("Inches in Storm 2", "2.5")
+  tab.press("enter")
+  (box, text) = (tab.bounding_box(css("#notices")), tab.bounding_box(css("#notices p")))
+  expect text.y - box.y >= 8.0 and (box.y + box.height) - (text.y + text.height) >= 8.0
 }
