@@ -43,20 +43,27 @@ pub fn Assignments.assign(edit self, cells: [Cell], target: Target?, map: Neighb
 pub fn Assignments.carry_over(edit self, before: Neighborhood, after: Neighborhood) -> Int {
   claim @suit(after)
   claim every cell, was in old @targets {
-    if not after.is_plowed(cell) {
-      @targets[cell] is none
-    } else if was is some(:pile(pile)) {
-      @targets[cell] != :trucks
-        and piles.is_heir(pile_of(@targets[cell]), piles.find(before)[pile], piles.find(after))
+    if after.is_plowed(cell) {
+      is_carried(was, @targets[cell], piles.find(before), piles.find(after))
     } else {
-      @targets[cell] == was
+      @targets[cell] is none
     }
   }
 
-  standing = piles.find(after)
-  heirs = piles.find(before).map(former => piles.heir_of(former, standing))
+  (former, standing) = (piles.find(before), piles.find(after))
+  heirs = former.map(cells => piles.heir_of(cells, standing))
   var dropped = 0
   for cell in 0..cell_count {
+    invariant every other, was in old @targets {
+      if other >= cell {
+        @targets[other] == was
+      } else if after.is_plowed(other) {
+        is_carried(was, @targets[other], former, standing)
+      } else {
+        @targets[other] is none
+      }
+    }
+
     if not after.is_plowed(cell) {
       @targets[cell] = none
     } else if @targets[cell] is some(:pile(pile)) {
@@ -68,8 +75,19 @@ pub fn Assignments.carry_over(edit self, before: Neighborhood, after: Neighborho
   dropped
 }
 
-spec fn pile_of(target: Target?) -> Size? {
-  if target is some(:pile(pile)) { pile } else { none }
+// An assignment to a pile goes to that pile's heir, and any other stays as it was.
+spec fn is_carried(
+  was: Target?,
+  now: Target?,
+  former: [List<Cell>],
+  standing: [List<Cell>],
+) -> Bool {
+  some(:pile(pile)) = was else return now == was
+  pile < former.size and match now {
+    some(:pile(heir)) => piles.is_heir(heir, former[pile], standing)
+    some(:trucks) => false
+    none => piles.is_heir(none, former[pile], standing)
+  }
 }
 
 // One cell's assignment as it's saved. Columns and rows count from 1, and `to` is a pile's letter

@@ -134,6 +134,16 @@ pub fn heir_of(former: [Cell], among: [List<Cell>]) -> Size? {
 
   var heir: Size? = none, most = 0
   for pile, cells in among {
+    invariant if heir is some(best) {
+      best < pile and most > 0 and most == shared_cells(former, among[best])
+    } else {
+      most == 0
+    }
+
+    invariant every other in 0..pile {
+      shared_cells(former, among[other]) + one_if(heir is some(best) and other < best) <= most
+    }
+
     shared = former.count(cell => cells.has(cell))
     if shared > most {
       heir = pile

@@ -13,7 +13,13 @@ import ./crossing_lines { CrossingLines }
 // The style sheet has this many colors for piles, as the classes tint-0 and so on.
 pub const tints = 8
 
-pub view Map(forecast: Forecast, stage: Int, has_crossings: Bool = false, children: view(), ...svg) {
+pub view Map(
+  forecast: Forecast,
+  stage: Int,
+  has_crossings: Bool = false,
+  children: view(),
+  ...svg,
+) {
   live map = forecast.layout.map
   live stocks = forecast.stages[stage].after.piles
   live zones = Zones(forecast, stage)
@@ -128,8 +134,16 @@ view Pill(label: Label) {
     anchor_x = label.half_width * (2.0 * label.at.x / F64(shapes.width) - 1.0)
     anchor_y = half_height * (2.0 * label.at.y / F64(shapes.height) - 1.0)
     <g class="pill" style.transform-origin="{anchor_x}px {anchor_y}px">
-      <rect x={-label.half_width} y={-half_height} width={2.0 * label.half_width} height={2.0 * half_height} rx={half_height}/>
-      <text y="0.36em" class.tight={label.half_width < 2.0 * F64(label.words.size + 1)}>{label.words}</text>
+      <rect
+        x={-label.half_width}
+        y={-half_height}
+        width={2.0 * label.half_width}
+        height={2.0 * half_height}
+        rx={half_height}
+      />
+      <text y="0.36em" class.tight={label.half_width < 2.0 * F64(label.words.size + 1)}>
+        {label.words}
+      </text>
     </g>
   </g>
 }
