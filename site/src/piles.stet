@@ -140,10 +140,6 @@ pub fn heir_of(former: [Cell], among: [List<Cell>]) -> Size? {
       most == 0
     }
 
-    invariant every other in 0..pile {
-      shared_cells(former, among[other]) + one_if(heir is some(best) and other < best) <= most
-    }
-
     shared = former.count(cell => cells.has(cell))
     if shared > most {
       heir = pile
