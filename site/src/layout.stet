@@ -152,7 +152,11 @@ fn choices_for(cell: Cell, target: Target?, among: [Pile]) -> List<Choice> {
     }
   }
 
-  choices.sort_by(choice => (target != :pile(choice.pile), choice.steps))
+  match target {
+    some(:pile(own)) => choices.sort_by(choice => (choice.pile != own, choice.steps))
+    else => choices.sort_by(choice => choice.steps)
+  }
+
   choices
 }
 
