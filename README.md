@@ -17,7 +17,9 @@ been tried only in Chromium.
    buildings, hydrants and corners. The forecast follows the brush, and says what each change saves.
 2. Set the storms, the thaws and the contractor's equipment below the map.
 3. **Play the winter**, or pick one storm. With **Look**, point at the pavement to follow its snow.
-4. Open **Contractor's map**, and print it.
+4. To overrule the nearest pile, choose **Send to**, pick a pile or the trucks under the map, and
+   paint the pavement.
+5. Open **Contractor's map**, and print it.
 
 The plan is kept in your browser, and can be saved as a file. The ⓘ button lists the keys.
 
@@ -77,8 +79,8 @@ comparing plans, and haven't been checked against real piles.
 - The pile that's picked for Send to stays picked if its letter changes. If it's gone, the first
   choice is picked.
 - On the contractor's map, a line in a pile's color carries its way across pavement of any other
-  color. Ways that share a cell run side by side. If two piles have one color, their lines have
-  letters.
+  color. Ways that share a cell run side by side, and get thinner the more there are. If two piles
+  have one color, their lines have letters.
 - A file lists each assigned cell, as in `{"column": 3, "row": 1, "to": "B"}` or `"to": "trucks"`,
   counting from 1. An older plan has no such list, and opens with none. A plan is refused if it
   assigns an unplowed cell, assigns a cell twice, or assigns to a pile that isn't there. So is one
@@ -87,8 +89,8 @@ comparing plans, and haven't been checked against real piles.
 ## The rules, and what's proved
 
 These are proved for every plan. The page shows only a `Forecast`, and the type's claims tie each one
-to its plan's map, longest push, pile height, trucks, storms and thaws. The proofs don't say that the
-code never panics or always finishes.
+to its plan's map, assignments, longest push, pile height, trucks, storms and thaws. The proofs don't
+say that the code never panics or always finishes.
 
 | Rule | What's proved | In site/src |
 |-|-|-|
@@ -97,11 +99,15 @@ code never panics or always finishes.
 | A pile never exceeds its capacity | It holds after every unit and every thaw. A capacity comes from the pile's cells and the plan's height, and never changes. | ledger, season |
 | Cleared = piled + melted + hauled | It holds after every unit and every thaw. What's cleared is the plowed cells times the inches that have fallen. Those are just the paved cells that have no hydrant. | ledger, season |
 | The winter is the plan's | It starts on bare ground, and takes the plan's storms and thaws in order. A storm melts nothing. A thaw melts its percentage of each pile, rounded down, and moves no snow. | season, forecast |
-| Snow goes to a nearby pile with room | Routes are the shortest there are, none is over the longest push, and none within it is missed. Each inch of each cell goes to the nearest pile that has room at that moment, and a tie goes to the earlier letter. It's hauled only if every pile in that cell's own reach is full. | routes, layout, traffic, season |
+| Snow goes to a nearby pile with room | Routes are the shortest there are, none is over the longest push, and none within it is missed. Unless an assignment takes it, each inch of each cell goes to the nearest pile that has room at that moment, and a tie goes to the earlier letter. It's hauled only if every pile in that cell's own reach is full, or the cell is assigned to the trucks. | routes, layout, traffic, season |
+| Assigned snow goes where it's sent | Each inch goes to its cell's assigned pile whenever that's in reach and has room. Snow that's assigned to the trucks is never piled. | layout, traffic, season |
+| An assignment stays with its pile | When assignments are carried over to a changed map, each goes to the pile with the most of its old pile's cells, or the earlier letter in a tie. One is lost only if there's no such pile, or its cell isn't plowed. That each stroke carries them over is only tested. | assignments, piles |
+| Only plowed cells are assigned, to piles that are there | That's true of every plan that opens, and no stroke makes it false. | assignments, plan, brush |
+| A pile's color can be followed | From any cell of a pile's zone, each step of its route is from a cell of that zone, or is on that pile's line. The line never points off those routes. Drawing it is only tested. | crossings, zones, routes |
 | A storm's deliveries match its totals | Each cell's deliveries add up to the storm's depth. Each pile gains just what's delivered to it, and the rest is what's hauled. | traffic, season |
 | The map follows the snow | Each plowed cell is in one zone: where its last inch went, or between storms where its next would go. It has a route to that zone's pile. Each path that Look gives starts at its cell, stays on the pavement, is within the longest push, and ends on a pile. | zones, inspection |
 | There are enough trucks | Each storm's truckloads hold what it hauls, and one fewer wouldn't. | equipment, season |
-| The right pile is named | A pile's overflow is the first storm and inch in which snow went past it. The page picks the earliest, with every pile that ties. | traffic, forecast |
+| The right pile is named | A pile's overflow is the first storm and inch in which snow tried it and had to go on. The page picks the earliest, with every pile that ties. | traffic, forecast |
 | A map is never guessed at | A map's rows are read only if there are just 26, of 48 cells each, and each cell is then what its character stands for. Every map reads back from its rows as the same map. | sketch |
 
 **Only tested, against a separate slow model:**
@@ -115,15 +121,18 @@ code never panics or always finishes.
 
 comparison.tests checks each stage's loads, totals and overflows, and each cell's deliveries and
 zone. On a large map it asks Look about some 50 cells a stage. Its plans are scrambled, of any size,
-anywhere on the map and with any equipment, and the extreme ones are written by hand.
+anywhere on the map, with any equipment, and with or without assignments. The extreme ones are
+written by hand.
 
-**Only tested, on scrambled plans:** following the contractor's arrows from cell to cell leads to the
-pile of their color, within the longest push.
+**Only tested, on scrambled plans:** following the contractor's arrows and lines from cell to cell
+leads to the pile of their color, within the longest push. No two lines have the same lane on a cell,
+and no label covers pavement, except on a phone.
 
 **Only tested, on the page:**
 
-- All that's drawn or worded: the map and its arrows, the gauges, the tables and the contractor's
-  sheet. Page tests read them back against answers that were worked out by hand.
+- All that's drawn or worded: the map with its arrows, lines and marks, the warnings, the gauges,
+  the tables and the contractor's sheet. Page tests read them back against answers that were worked
+  out by hand.
 - That the forecast is of the plan that you've made: painting by mouse, finger and keys, interrupted
   strokes, the settings, undo, files, and two tabs at once.
 - That no edit is lost, whichever kind comes next and even if the tab is closed, and that a tab which
@@ -131,8 +140,9 @@ pile of their color, within the longest push.
 - That the latest unreadable save can be downloaded, whichever tab or version of the page met it.
 
 **Checked as it runs:** a plan that's read from a file or from the browser is refused if its winter or
-its equipment is out of range, or if it doesn't give all four settings of the contract. It's only
-tested that a whole plan opens as it was saved, and that a refused file changes nothing.
+its equipment is out of range, if it doesn't give all four settings of the contract, or if it has a
+name that the page doesn't know. It's only tested that a whole plan opens as it was saved, with its
+assignments, and that a refused file changes nothing.
 
 ## The code
 
@@ -141,4 +151,5 @@ commands.stet, which put the page together. state/ has what changes, and views/ 
 
 The page uses Stet's look, data_table, sortable, zoomable, undo, uploads, icons, dialog, toasts,
 tabs, menus, tooltips and shortcuts. It leaves out extra/panes, whose panes fill a fixed frame,
-because this page scrolls and becomes one column on a phone.
+because this page scrolls and becomes one column on a phone. Send to's choices are radio buttons in
+place of menus' Select, so that the piles' colors stay in sight as a key to the marks.
