@@ -48,7 +48,7 @@ comparing plans, and haven't been checked against real piles.
   for each foot of height.
 - Piles are lettered in reading order, so painting can change the letters. Colors repeat after eight.
 - A storm is plowed an inch at a time, beginning with the cells nearest to a pile. Each unit goes to
-  the nearest pile with room that's within the longest push, measured along the pavement and never
+  the nearest pile with room that's within the longest push, measured along the plow's way and never
   diagonally. A tie goes to the earlier letter. If there's no such pile, the unit is hauled.
 - Unless it's assigned, snow goes to the nearest pile with room even where other sharing would haul
   less.
@@ -61,6 +61,19 @@ comparing plans, and haven't been checked against real piles.
   the contractor's map, it shows where the next inch would go.
 - Except on a phone, a pile's label keeps off the pavement. It's just the letter if there's no room
   for more, or if the pile has fewer than four cells.
+
+### Past the curb
+
+- **Push past the curb** is 0, 10, 20 or 30 ft, and starts at 0, where a push stays on the pavement.
+  Above that, the last one, two or three cells that a push crosses before its pile needn't be paved.
+- Those cells can be lawn, or keep-clear cells, since no snow stays on them and they aren't plowed.
+  They're never a building, a hydrant's own cell or another pile, whatever the setting.
+- They count toward the longest push, the nearest pile, the order of plowing and an assignment's
+  reach. A push may turn on them. Of equally short ways to one pile, it takes one with the fewest
+  unpaved cells. A shorter way across lawn beats a longer one on pavement.
+- On the contractor's map, a line in the pile's color carries the way past the curb.
+- A file gives the setting as `"curb_feet"`. A plan that lacks it opens at 0 ft, and one with any
+  other value than the four is refused.
 
 ### Assignments
 
