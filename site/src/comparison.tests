@@ -162,7 +162,11 @@ fn expect_same_verdict(forecast: Forecast, expected: Outcome) {
 
 fn in_order(cells: [Cell]) -> List<Int> { cells.map(cell => Int(cell)).sorted() }
 
-test "the example agrees with the slow model" { expect_same_as_slow_model(example.alder_court()) }
+test "the example agrees with the slow model" {
+  var plan = example.alder_court()
+  plan.equipment.curb_feet = each(0, 10, 20, 30)
+  expect_same_as_slow_model(plan)
+}
 
 type Steps = Int where 1 <= it <= 12
 
@@ -183,6 +187,7 @@ test "a scrambled neighborhood agrees with the slow model" (
   var plan = small_plan(lines, winter[..min(winter.size, max_events)])
   plan.map.squares[grid.cell_at(dice.below(8), dice.below(6))].mark = :hydrant
   plan.equipment.push_feet = steps * 10
+  plan.equipment.curb_feet = 10 * dice.below(4)
   expect_same_as_slow_model(plan)
 }
 
@@ -212,5 +217,6 @@ test "a whole map with 312 piles agrees with the slow model" {
   lines = List.filled_by(grid.rows, row => (if row % 2 == 0 { "o=" } else { "==" }).repeat(24))
   var plan = small_plan(lines, [:storm(6), :thaw(1), :storm(1), :thaw(100), :storm(60)])
   plan.equipment.push_feet = 300
+  plan.equipment.curb_feet = each(0, 30)
   expect_same_as_slow_model(plan)
 }

@@ -9,6 +9,7 @@ pub const units_per_foot = 20
 
 pub type PileFeet = Int where 1 <= it <= 12
 pub type PushFeet = Int where 10 <= it <= 300 and it % grid.cell_feet == 0
+pub type CurbFeet = Int where 0 <= it <= 30 and it % grid.cell_feet == 0
 pub type TruckYards = Int where 1 <= it <= 40
 pub type LoadDollars = Int where 0 <= it <= 1000
 
@@ -17,9 +18,13 @@ pub data Equipment {
   push_feet: PushFeet = 150,
   truck_yards: TruckYards = 14,
   load_dollars: LoadDollars = 180,
+  // How much of the end of a push may be off the pavement.
+  curb_feet: CurbFeet = 0,
 }
 
 pub fn Equipment.max_steps(self) -> Size { @push_feet / grid.cell_feet }
+
+pub fn Equipment.curb_steps(self) -> Size { @curb_feet / grid.cell_feet }
 
 pub fn Equipment.capacity_of(self, cells: Size) -> Int { cells * @pile_feet * units_per_foot }
 

@@ -11,8 +11,12 @@ pub type Forecast {
   pub readonly layout: Layout,
   pub readonly stages: List<Stage>,
 }
-  // It has the plan's map, longest push and assignments.
-  claim @layout.is_for(@plan.map, @plan.equipment.push_feet / grid.cell_feet)
+  // It has the plan's map, longest push, push past the curb and assignments.
+  claim @layout.is_for(
+    @plan.map,
+    @plan.equipment.push_feet / grid.cell_feet,
+    @plan.equipment.curb_feet / grid.cell_feet,
+  )
   claim @layout.assignments == @plan.assignments
   // It starts on bare ground, and takes the plan's storms and thaws in order.
   claim @stages.size == @plan.winter.size + 1 and @stages[0].is_bare()
@@ -28,7 +32,12 @@ pub type Forecast {
 pub fn Forecast.new(plan: Plan) -> Forecast {
   claim result.plan == plan
 
-  layout = Layout(plan.map, plan.equipment.max_steps(), assigned: plan.assignments)
+  layout = Layout(
+    plan.map,
+    plan.equipment.max_steps(),
+    curb_steps: plan.equipment.curb_steps(),
+    assigned: plan.assignments,
+  )
   stages = season.play(layout, plan.winter.map(event => event.weather), plan.equipment)
   Forecast { plan, layout, stages }
 }

@@ -10,11 +10,11 @@ import ./traffic { Delivery }
 // Each path is a route that the cell's snow takes.
 pub data Inspection { sentence: Text, paths: List<List<Cell>> = [] }
 
-// A push from this cell that stays on the pavement, is within the limit, and ends where snow may
-// lie.
+// A push from this cell that leaves the pavement no sooner than the plan allows, is within the
+// longest push, and ends where snow may lie.
 spec fn is_allowed_push(path: [Cell], start: Cell, plan: Plan) -> Bool {
   path.first() == start
-    and routes.is_plowable(path, plan.map)
+    and routes.is_plowable(path, plan.map, plan.equipment.curb_feet / grid.cell_feet)
     and (path.size - 1) * grid.cell_feet <= plan.equipment.push_feet
     and piles.may_pile_on(plan.map, path[path.size - 1])
 }
@@ -80,10 +80,10 @@ fn path_to(forecast: Forecast, source: Source, pile: Int) -> List<Cell> {
   claim forecast.layout.piles[pile].cells.has(result[result.size - 1])
 
   target = forecast.layout.piles[pile]
-  proof routes.paths_stay_on_pavement(target.routes, target.cells, forecast.layout.map, source.cell)
-  proof routes.paths_are_as_long_as_ways(
-    target.routes, target.cells, forecast.layout.map, source.cell,
-  )
+  spec map = forecast.layout.map
+  spec curb_steps = forecast.layout.curb_steps
+  proof routes.paths_are_plowable(target.routes, target.cells, map, curb_steps, source.cell)
+  proof routes.paths_are_as_long_as_ways(target.routes, target.cells, map, curb_steps, source.cell)
   target.routes.path_from(source.cell)
 }
 

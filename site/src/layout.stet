@@ -4,6 +4,7 @@ import ./grid { Cell }
 import ./neighborhood { Neighborhood, Square }
 import ./piles
 import ./routes { Routes }
+import ./terrain { Terrain }
 
 pub data Pile { cells: List<Cell>, routes: Routes }
 
@@ -20,16 +21,18 @@ pub data Source {
 
 pub type Layout {
   pub readonly map: Neighborhood,
+  // How many of the last cells that a push crosses needn't be paved.
+  pub readonly curb_steps: Size,
   pub readonly assignments: Assignments,
   pub readonly piles: List<Pile>,
   // These are in the order that they're plowed, which begins with the cells nearest to a pile.
   pub readonly sources: List<Source>,
 }
-  // No pile covers a cell that has to stay clear, and no route leaves the pavement.
+  // No pile covers a cell that has to stay clear, and no route leaves the pavement too soon.
   claim every pile in @piles {
     every cell in pile.cells { piles.may_pile_on(@map, cell) }
   }
-  claim every pile in @piles { pile.routes.lead_to(pile.cells, @map) }
+  claim every pile in @piles { pile.routes.lead_to(pile.cells, @map, @curb_steps) }
   // A pile in two parts would carry snow across whatever lies between them.
   claim every pile in @piles {
     piles.is_connected(pile.cells) and piles.is_whole(pile.cells, @map)
@@ -82,10 +85,11 @@ pub spec fn Choice.comes_before(self, other: Choice, target: Target?) -> Bool {
   @steps < other.steps or (@steps == other.steps and @pile < other.pile)
 }
 
-// The layout is of this map, and has just those routes that are within the limit.
-pub spec fn Layout.is_for(self, map: Neighborhood, max_steps: Int) -> Bool {
-  @map == map and every pile in @piles {
-    pile.routes.end_within(max_steps) and pile.routes.are_shortest(pile.cells, map, max_steps)
+// The layout is of this map, and has just those routes that are within the limits.
+pub spec fn Layout.is_for(self, map: Neighborhood, max_steps: Int, curb_steps: Int) -> Bool {
+  @map == map and @curb_steps == curb_steps and every pile in @piles {
+    pile.routes.end_within(max_steps)
+      and pile.routes.are_best(pile.cells, map, curb_steps, max_steps)
   }
 }
 
@@ -118,12 +122,14 @@ pub spec fn Layout.prefers(self, cell: Cell, pile: Int, destination: Size?) -> B
 pub fn Layout.new(
   map: Neighborhood,
   max_steps: Size,
+  curb_steps: Size = 0,
   assigned: Assignments = Assignments(),
 ) -> Layout {
-  claim result.is_for(map, max_steps) and result.assignments == assigned
+  claim result.is_for(map, max_steps, curb_steps) and result.assignments == assigned
   claim result.piles.map(pile => pile.cells) == piles.find(map)
 
-  found = piles.find(map).map(cells => Pile { cells, routes: routes.find(map, cells, max_steps) })
+  land = Terrain(map, curb_steps: curb_steps)
+  found = piles.find(map).map(cells => Pile { cells, routes: routes.find(land, cells, max_steps) })
   plowed = map.cells_where(square => square.is_plowed())
   var sources = plowed.map(cell => Source {
     cell,
@@ -132,7 +138,7 @@ pub fn Layout.new(
   })
 
   sources.sort_by(source => source.nearest_steps else 0)
-  Layout { map, assignments: assigned, piles: found, sources }
+  Layout { map, curb_steps, assignments: assigned, piles: found, sources }
 }
 
 // Of two piles that are equally near, the one with the earlier letter comes first.

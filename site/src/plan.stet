@@ -20,7 +20,8 @@ pub data Plan {
 
 pub Plan is Json
 
-// What a saved plan has to give, where Equipment would put in a default.
+// What a saved plan has to give, where Equipment would put in a default. Older plans have no
+// curb_feet, so that one may be left out.
 data RequiredSettings { pile_feet: Int, push_feet: Int, truck_yards: Int, load_dollars: Int }
 data Required is Json { equipment: RequiredSettings }
 

@@ -36,6 +36,12 @@ test "a plan is refused for a name that the page doesn't know, or one that's giv
   expect Plan.parse(saved.replace(beside, extra + beside)) is none
 }
 
+test "a plan is refused unless its push past the curb is one of the four" {
+  feet = each("15", "40", "-10", "1", "10.5", "null", `"10"`)
+  saved = json.encode(example.alder_court())
+  expect Plan.parse(saved.replace(`"curb_feet":0`, "\"curb_feet\":{feet}")) is none
+}
+
 const assigned = small_plan(["o==!=o"], [], to: [".Bt"])
 
 test "assignments are saved by column, row and letter" {
@@ -57,7 +63,9 @@ test "a plan is refused if it assigns to a pile that isn't there" {
   expect Plan.parse(json.encode(assigned).replace(`"B"`, name)) is none
 }
 
-test "a file opens only if it has every one of its lines" (seed: u32) {
+test "a file opens only if it has every one of its lines, but for the push past the curb" (
+  seed: u32,
+) {
   set_time_limit(120s)
 
   // An empty list of assignments is one line, which an older plan rightly lacks.
@@ -66,9 +74,11 @@ test "a file opens only if it has every one of its lines" (seed: u32) {
   plan.assignments.targets[0] = :trucks
   lines = json.pretty(json.encode(plan)).lines().map(line => "{line.trim()}")
   expect Plan.parse(lines.join("")) is not none
+  plan.equipment.curb_feet = 0
   for lost in 0..lines.size {
     rest = lines[..lost].join("") + lines[lost + 1..].join("")
-    expect Plan.parse(rest.replace(",]", "]").replace(`,}`, `}`)) is none
+    expected = if lines[lost].starts_with(`"curb_feet"`) { some(plan) } else { none }
+    expect Plan.parse(rest.replace(",]", "]").replace(`,}`, `}`)) == expected
   }
 }
 

@@ -1,24 +1,37 @@
-// The shortest ways along the pavement to one pile. A hydrant's cell doesn't count as pavement.
+// The shortest ways to one pile, along the pavement and then past the curb.
 import ./grid { Cell, cell_count }
 import ./neighborhood { Neighborhood }
+import ./terrain { Terrain, may_cross }
 
-// How far a cell is from the pile, and the cell that its snow is pushed to next.
-pub data Way { steps: Int, next: Cell }
+// How far a cell is from the pile, how many of those steps are from an unpaved cell, and the cell
+// that its snow is pushed to next.
+pub data Way { steps: Int, unpaved: Int, next: Cell }
 
-// A cell has no way if its snow can't get to the pile.
+// The shorter way is the better, and of two that are as short, the one with fewer unpaved cells.
+spec fn Way.is_as_good_as(self, steps: Int, unpaved: Int) -> Bool {
+  @steps < steps or (@steps == steps and @unpaved <= unpaved)
+}
+
+spec fn one_if_unpaved(map: Neighborhood, cell: Cell) -> Int {
+  if map.is_plowed(cell) { 0 } else { 1 }
+}
+
+// A cell has no way if snow can't get from it to the pile.
 pub data Routes { ways: List<Way?> } where ways.size == cell_count
 
-// Each way either is on the pile, or is on pavement and leads next door, one step nearer.
-pub spec fn Routes.lead_to(self, pile: [Cell], map: Neighborhood) -> Bool {
+// Each way either is on the pile, or is on a cell that may be crossed that far from the pile and
+// leads next door, one step nearer.
+pub spec fn Routes.lead_to(self, pile: [Cell], map: Neighborhood, curb_steps: Int) -> Bool {
   every cell: Cell {
     if @ways[cell] is some(way) {
       if way.steps == 0 {
-        pile.has(cell)
+        pile.has(cell) and way.unpaved == 0
       } else {
         way.steps > 0
-          and map.is_plowed(cell)
+          and may_cross(map, cell, way.steps, curb_steps)
           and grid.share_side(cell, way.next)
           and @ways[way.next]?.steps == way.steps - 1
+          and @ways[way.next]?.unpaved == way.unpaved - one_if_unpaved(map, cell)
       }
     }
   }
@@ -32,34 +45,51 @@ pub spec fn Routes.end_within(self, steps: Int) -> Bool {
   every cell: Cell { @ways[cell] is none or @is_within(cell, steps) }
 }
 
-// No shortcut has been missed among the ways of up to this many steps: the pile's own cells are at
-// 0, and pavement is at most one step further than any cell beside it.
-pub spec fn Routes.are_shortest(self, pile: [Cell], map: Neighborhood, steps: Int) -> Bool {
+// No better way has been missed among those of up to this many steps: the pile's own cells are at
+// 0, and no cell would gain by going through another one beside it.
+pub spec fn Routes.are_best(
+  self,
+  pile: [Cell],
+  map: Neighborhood,
+  curb_steps: Int,
+  steps: Int,
+) -> Bool {
   (every cell in pile { @is_within(cell, 0) }) and every near: Cell {
     every far: Cell {
-      if @ways[near] is some(way)
-          and way.steps < steps
-          and map.is_plowed(far)
-          and grid.share_side(near, far) {
-        @is_within(far, way.steps + 1)
+      if @is_within(near, steps - 1) and grid.share_side(near, far) {
+        @gains_nothing(far, near, map, curb_steps)
       }
     }
   }
 }
 
-pub fn find(map: Neighborhood, pile: [Cell], max_steps: Size) -> Routes {
-  claim result.lead_to(pile, map)
+// If a push may go from `far` through `near`, then `far` has a way that's as good as that.
+spec fn Routes.gains_nothing(
+  self,
+  far: Cell,
+  near: Cell,
+  map: Neighborhood,
+  curb_steps: Int,
+) -> Bool {
+  if @ways[near] is some(ahead) and may_cross(map, far, ahead.steps + 1, curb_steps) {
+    @ways[far] is some(way)
+      and way.is_as_good_as(ahead.steps + 1, ahead.unpaved + one_if_unpaved(map, far))
+  }
+}
+
+pub fn find(land: Terrain, pile: [Cell], max_steps: Size) -> Routes {
+  claim result.lead_to(pile, land.map, land.curb_steps)
   claim result.end_within(max_steps)
-  claim result.are_shortest(pile, map, max_steps)
+  claim result.are_best(pile, land.map, land.curb_steps, max_steps)
 
   var routes = starting_at(pile)
   var edge: List<Cell> = pile
   for steps in 0..max_steps {
-    invariant routes.lead_to(pile, map) and routes.end_within(steps)
-    invariant routes.are_shortest(pile, map, steps)
+    invariant routes.lead_to(pile, land.map, land.curb_steps) and routes.end_within(steps)
+    invariant routes.are_best(pile, land.map, land.curb_steps, steps)
     invariant every cell: Cell { edge.has(cell) == (routes.ways[cell]?.steps == steps) }
 
-    edge = routes.spread(map, edge, steps + 1)
+    edge = routes.spread(land, edge, steps + 1)
   }
 
   routes
@@ -67,60 +97,72 @@ pub fn find(map: Neighborhood, pile: [Cell], max_steps: Size) -> Routes {
 
 fn starting_at(pile: [Cell]) -> Routes {
   claim every cell: Cell {
-    if pile.has(cell) { result.ways[cell]?.steps == 0 } else { result.ways[cell] is none }
+    if pile.has(cell) {
+      result.ways[cell] == Way { steps: 0, unpaved: 0, next: cell }
+    } else {
+      result.ways[cell] is none
+    }
   }
 
   var ways: List<Way?> = List.filled(cell_count, none)
-  for next in pile { ways[next] = Way { steps: 0, next } }
+  for next in pile { ways[next] = Way { steps: 0, unpaved: 0, next } }
 
   Routes { ways }
 }
 
-// Gives a way to the pavement beside `edge` that has none yet, and returns those cells.
-fn Routes.spread(edit self, map: Neighborhood, edge: [Cell], steps: Int) -> List<Cell> {
+// Gives its best way to each cell beside `edge` that may be crossed and had none, and returns those
+// cells. In a tie, the first way that was found stays.
+fn Routes.spread(edit self, land: Terrain, edge: [Cell], steps: Int) -> List<Cell> {
+  proved require @end_within(steps - 1) and every cell in edge { @ways[cell]?.steps == steps - 1 }
   claim every cell: Cell { result.has(cell) or @ways[cell] == old @ways[cell] }
-  claim every cell in result { old @ways[cell] is none and map.is_plowed(cell) }
+  claim every cell in result { old @ways[cell] is none and land.allows(cell, steps) }
   claim every cell in result {
     @ways[cell] is some(way)
       and way.steps == steps
       and edge.has(way.next)
       and grid.share_side(cell, way.next)
+      and (old @ways)[way.next]?.unpaved == way.unpaved - one_if_unpaved(land.map, cell)
   }
 
-  claim @surround(edge, map)
+  claim @surround(edge, land)
 
   var reached = List<Cell>()
   for next in edge {
+    ahead = @ways[next] else panic("a cell on the edge has no way")
     beside = grid.neighbors(next)
     for tried, cell in beside {
       invariant every far in beside[..tried] {
-        if map.is_plowed(far) { @ways[far] is not none }
+        @gains_nothing(far, next, land.map, land.curb_steps)
       }
 
-      if map.is_plowed(cell) and @ways[cell] is none {
-        @ways[cell] = Way { steps, next }
-        reached.push(cell)
+      if not land.allows(cell, steps) { continue }
+      unpaved = ahead.unpaved + (if land.map.is_plowed(cell) { 0 } else { 1 })
+      match @ways[cell] {
+        some(known) => if known.steps < steps or known.unpaved <= unpaved { continue }
+        none => reached.push(cell)
       }
+
+      @ways[cell] = Way { steps, unpaved, next }
     }
   }
 
   reached
 }
 
-// All the pavement beside these cells has a way.
-spec fn Routes.surround(self, cells: [Cell], map: Neighborhood) -> Bool {
+// No cell beside these would gain by going through one of them.
+spec fn Routes.surround(self, cells: [Cell], land: Terrain) -> Bool {
   every near in cells {
     every far: Cell {
-      if map.is_plowed(far) and grid.share_side(near, far) { @ways[far] is not none }
+      if grid.share_side(near, far) { @gains_nothing(far, near, land.map, land.curb_steps) }
     }
   }
 }
 
 // Whether a plow could push snow along these cells: each is beside the one before, and all but the
-// last are plowed.
-pub spec fn is_plowable(path: [Cell], map: Neighborhood) -> Bool {
+// last may be crossed that far from the end.
+pub spec fn is_plowable(path: [Cell], map: Neighborhood, curb_steps: Int) -> Bool {
   every i in 1..path.size {
-    map.is_plowed(path[i - 1]) and grid.share_side(path[i - 1], path[i])
+    may_cross(map, path[i - 1], path.size - i, curb_steps) and grid.share_side(path[i - 1], path[i])
   }
 }
 
@@ -147,12 +189,20 @@ pub fn Routes.path_from(self, start: Cell) -> List<Cell> {
   path
 }
 
-// Snow that follows its route stays on the pavement until it's on the pile, so it never goes
-// through a building or a hydrant.
-pub proof fn paths_stay_on_pavement(routes: Routes, pile: [Cell], map: Neighborhood, start: Cell) {
-  require routes.lead_to(pile, map) and routes.ways[start] is not none
-  claim is_plowable(routes.path_from(start), map)
+// Snow that follows its route stays on the pavement until its last few steps, and never goes
+// through a building, a hydrant or another pile.
+pub proof fn paths_are_plowable(
+  routes: Routes,
+  pile: [Cell],
+  map: Neighborhood,
+  curb_steps: Int,
+  start: Cell,
+) {
+  require routes.lead_to(pile, map, curb_steps) and routes.ways[start] is not none
+  claim is_plowable(routes.path_from(start), map, curb_steps)
   claim routes.path_from(start).last() is some(end) and pile.has(end)
+
+  paths_are_as_long_as_ways(routes, pile, map, curb_steps, start)
 }
 
 // A route is as long as its first way says, so the limit on steps is a limit on the real push.
@@ -160,9 +210,10 @@ pub proof fn paths_are_as_long_as_ways(
   routes: Routes,
   pile: [Cell],
   map: Neighborhood,
+  curb_steps: Int,
   start: Cell,
 ) {
-  require routes.lead_to(pile, map) and routes.ways[start] is not none
+  require routes.lead_to(pile, map, curb_steps) and routes.ways[start] is not none
   claim routes.ways[start]?.steps == routes.path_from(start).size - 1
 
   path = routes.path_from(start)
@@ -175,14 +226,17 @@ pub proof fn no_path_is_missed(
   routes: Routes,
   pile: [Cell],
   map: Neighborhood,
+  curb_steps: Int,
   max_steps: Int,
   path: [Cell],
 ) {
-  require routes.are_shortest(pile, map, max_steps)
+  require routes.are_best(pile, map, curb_steps, max_steps)
   require 1 <= path.size <= max_steps + 1
-    and is_plowable(path, map)
+    and is_plowable(path, map, curb_steps)
     and pile.has(path[path.size - 1])
   claim routes.is_within(path[0], path.size - 1)
 
-  if path.size > 1 { no_path_is_missed(routes, pile, map, max_steps, path[1..]) }
+  if path.size > 1 {
+    no_path_is_missed(routes, pile, map, curb_steps, max_steps, path[1..])
+  }
 }

@@ -28,13 +28,14 @@ pub fn scrambled_plan(seed: u32) -> Plan {
     plan.add_event(if is_thaw { :thaw(1 + dice.below(100)) } else { :storm(1 + dice.below(60)) })
   }
 
+  plan.equipment.curb_feet = 10 * dice.below(4)
   plan
 }
 
 // Some of the cells go to the trucks, some to any pile at all, and some to one that's in reach.
 pub fn assigned_plan(seed: u32) -> Plan {
   var dice = random.new(seed), plan = scrambled_plan(seed)
-  layout = Layout(plan.map, plan.equipment.max_steps())
+  layout = Layout(plan.map, plan.equipment.max_steps(), curb_steps: plan.equipment.curb_steps())
   assigned_in_ten = 1 + dice.below(10)
   for source in layout.sources {
     if dice.below(10) >= assigned_in_ten { continue }
@@ -88,6 +89,14 @@ fn scrambled_map(edit dice: Rng) -> Neighborhood {
   map
 }
 
+// Whether some cell's first choice is reached over just this many unpaved cells.
+fn crosses(layout: Layout, unpaved: Int) -> Bool {
+  layout.sources.any(source => {
+    source.first_choice() is some(pile)
+      and layout.piles[pile].routes.ways[source.cell]?.unpaved == unpaved
+  })
+}
+
 // A comparison on dull plans would pass, and show nothing.
 test "scrambled plans reach the cases that matter" {
   forecasts = List.filled_by(30, seed => Forecast(scrambled_plan(u32(seed))))
@@ -104,6 +113,10 @@ test "scrambled plans reach the cases that matter" {
   expect overflowing.any(it => it.plan.equipment.pile_feet >= 10)
   expect overflowing.any(it => it.plan.equipment.truck_yards >= 30)
   expect overflowing.any(it => it.plan.equipment.push_feet >= 250)
+  for unpaved in 0..=3 {
+    expect overflowing.any(it => it.layout.curb_steps == unpaved and crosses(it.layout, unpaved))
+  }
+
   expect overflowing.count(it => {
     it.stages.any(stage => stage.traffic.deliveries.any(made => made.size >= 3))
   }) >= 10

@@ -76,10 +76,31 @@ fn pairs_beside(paved: [Spot]) -> List<(Int, Int)> {
   pairs
 }
 
+// Tries every walk out of the patch that crosses no more cells than may be unpaved, and gives the
+// shortest that ends on each cell.
+fn last_stretches(plan: Plan, patch: [Spot], blocked: Set<Spot>) -> Map<Spot, Int> {
+  var lengths = Map<Spot, Int>(), ends: List<Spot> = patch
+  for length in 1..=plan.equipment.curb_feet / 10 + 1 {
+    var further = Set<Spot>()
+    for end in ends {
+      for (dx, dy) in [(1, 0), (-1, 0), (0, 1), (0, -1)] {
+        spot = Spot { x: end.x + dx, y: end.y + dy }
+        if 0 <= spot.x < 48 and 0 <= spot.y < 26 and not blocked.has(spot) { further.add(spot) }
+      }
+    }
+
+    ends = further.keys()
+    for end in ends {
+      if not lengths.has(end) { lengths[end] = length }
+    }
+  }
+
+  lengths
+}
+
 // Shortens the distances until none can be shortened.
-fn distances(paved: [Spot], pairs: [(Int, Int)], patch: [Spot]) -> List<Int> {
-  var steps =
-    paved.map(spot => if patch.any(other => are_beside(spot, other)) { 1 } else { unreachable })
+fn distances(paved: [Spot], pairs: [(Int, Int)], stretches: Map<Spot, Int>) -> List<Int> {
+  var steps = paved.map(spot => stretches.get(spot) else unreachable)
   loop {
     before = copy steps
     for (i, j) in pairs { steps[i] = min(steps[i], steps[j] + 1) }
@@ -91,9 +112,11 @@ fn distances(paved: [Spot], pairs: [(Int, Int)], patch: [Spot]) -> List<Int> {
 fn preferences(plan: Plan, piles: [List<Spot>]) -> List<Paved> {
   paved = spots(plan, square => square.ground == :pavement and square.mark is :unmarked | :corner)
   pairs = pairs_beside(paved)
+  obstacles = spots(plan, square => square.ground == :building or square.mark == :hydrant)
+  blocked = Set.of(obstacles + piles.flat_map(patch => patch))
   var found = paved.map(spot => Paved { cell: spot.cell(), wanted: [] })
   for pile, patch in piles {
-    for spot, steps in distances(paved, pairs, patch) {
+    for spot, steps in distances(paved, pairs, last_stretches(plan, patch, blocked)) {
       if steps * 10 <= plan.equipment.push_feet { found[spot].wanted.push((steps, pile)) }
     }
   }
