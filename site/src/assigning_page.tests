@@ -1,29 +1,14 @@
 import test_tabs { BrowserTab, css, open_tab, role }
 import ./helpers { sent, small_plan }
 import ./page_helpers {
-  drag_cells, look_at, open_street, path_of, point_at_cell, save_elsewhere, saved_plan, send,
-  text_of,
+  loads, look_at, open_street, orders, paint, path_of, point_at_cell, save_elsewhere, saved_plan,
+  send, text_of,
 }
 
 with test_tabs
 
 const map = "Neighborhood map"
 const one_too_far = "100 sq ft of pavement is assigned to a pile out of reach."
-
-// The units on each pile, as in "20 20".
-fn loads(tab: BrowserTab) -> Text {
-  tab.texts(css(".gauges .load")).map(gauge => "{gauge.cut(' ').0}").join(" ")
-}
-
-fn orders(tab: BrowserTab) -> List<Text> {
-  tab.click("Contractor’s map")
-  tab.texts(css(".orders tbody tr:not([aria-hidden])"))
-}
-
-fn paint(tab: BrowserTab, tool: Str, from: (Int, Int), to: (Int, Int)) {
-  tab.click(tool)
-  drag_cells(tab, from, to)
-}
 
 test "a cell can be sent to a farther pile, and back to the nearest" {
   tab = open_street(["o====o"])

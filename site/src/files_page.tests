@@ -3,7 +3,7 @@ import test_tabs { BrowserTab, TabStorageArea, css, open_blank_tab, open_tab, ro
 import ./example
 import ./helpers { drawn, sent, small_plan }
 import ./page_helpers {
-  drag_cells, open_lane, open_plan, save_elsewhere, saved_plan, send, text_of,
+  drag_cells, open_lane, open_plan, save_elsewhere, saved_plan, send, set_pile_back, text_of,
 }
 import ./sketch
 
@@ -243,19 +243,20 @@ fn older_example() -> Text {
     + `"equipment":{"pile_feet":6,"push_feet":150,"truck_yards":14,"load_dollars":180}}`
 }
 
-test "a plan from before there were assignments opens with none, from a file or the browser" {
+test "an older plan opens with no assignments and at 0 ft, from a file or the browser" {
+  older = older_example().replace(`180}`, each(`180}`, `180},"assignments":[]`))
   tab = open_tab("/")
   tab.click("Add a storm")
   if each(true, false) {
-    open_file(tab, json.pretty(older_example()))
+    open_file(tab, json.pretty(older))
     tab.click("Replace")
   } else {
-    tab.store(:unsent, "plan", older_example())
+    tab.store(:unsent, "plan", older)
     tab.reload()
   }
 
   expect saved_plan(tab) == example.alder_court() and not tab.is_visible(css(".alert"))
-  expect text_of(tab, ".totals dd") == "5 | $900 | 49 in"
+  expect text_of(tab, ".totals dd") == "5 | $900 | 49 in" and tab.value("Push past the curb") == "0"
 }
 
 test "assignments outlast a reload and a file, but a file with an unknown name is refused" {
@@ -278,5 +279,27 @@ test "assignments outlast a reload and a file, but a file with an unknown name i
     expect tab.is_visible("That file isn’t a snow plan. Yours hasn’t changed.")
     tab.click("Close")
     expect saved_plan(tab) == plan and text_of(tab, ".totals dd") == "1 | $180 | 49 in"
+  }
+}
+
+test "the push past the curb outlasts a reload and a file, but a wrong one is refused" {
+  set_time_limit(120s)
+  totals = "7 | $1,260 | 49 in"
+  tab = open_tab("/")
+  set_pile_back(tab)
+  tab.type("Push past the curb", "10")
+  plan = saved_plan(tab)
+  tab.reload()
+  expect tab.value("Push past the curb") == "10"
+  file = save_as_file(tab)
+  theirs = open_tab("/", browser: "neighbor")
+  open_file(theirs, file)
+  expect saved_plan(theirs) == plan and text_of(theirs, ".totals dd") == totals
+
+  for bad in [`"curb_feet": 15`, `"curb_feet": 40`, `"curb_feet": -10`, `"curb_foot": 10`] {
+    open_file(tab, file.replace(`"curb_feet": 10`, bad))
+    expect tab.is_visible("That file isn’t a snow plan. Yours hasn’t changed.")
+    tab.click("Close")
+    expect saved_plan(tab) == plan and text_of(tab, ".totals dd") == totals
   }
 }

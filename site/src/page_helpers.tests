@@ -62,3 +62,24 @@ pub fn send(tab: BrowserTab, from: (Int, Int), to: (Int, Int), destination: Str)
   tab.click(destination)
   drag_cells(tab, from, to)
 }
+
+// The units on each pile, as in "20 20".
+pub fn loads(tab: BrowserTab) -> Text {
+  tab.texts(css(".gauges .load")).map(gauge => "{gauge.cut(' ').0}").join(" ")
+}
+
+pub fn orders(tab: BrowserTab) -> List<Text> {
+  tab.click("Contractor’s map")
+  tab.texts(css(".orders tbody tr:not([aria-hidden])"))
+}
+
+pub fn paint(tab: BrowserTab, tool: Str, from: (Int, Int), to: (Int, Int)) {
+  tab.click(tool)
+  drag_cells(tab, from, to)
+}
+
+// Moves the example's pile E one cell away from the street.
+pub fn set_pile_back(tab: BrowserTab) {
+  paint(tab, "Eraser", (16, 19), (22, 19))
+  paint(tab, "Pile lawn", (16, 22), (22, 22))
+}

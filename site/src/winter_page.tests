@@ -74,7 +74,7 @@ test "each setting changes the forecast, at both of its ends" {
   }
 
   tab.reload()
-  expect text_of(tab, "label b") == "1 ft | 300 ft | 1 yd³ | $1,000"
+  expect text_of(tab, "label b") == "1 ft | 300 ft | 1 yd³ | $1,000 | 0 ft"
 }
 
 test "a slider's drag is saved when it ends, as one step" {

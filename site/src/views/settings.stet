@@ -9,6 +9,7 @@ table Setting  | label: Str             | low: Int | high: Int | step: Int {
   push_feet    | "Longest push"         | 10       | 300       | 10
   truck_yards  | "Truck size"           | 1        | 40        | 1
   load_dollars | "Price of a truckload" | 0        | 1000      | 1
+  curb_feet    | "Push past the curb"   | 0        | 30        | 10
 }
 
 fn Setting.read_from(self, equipment: Equipment) -> Int {
@@ -17,6 +18,7 @@ fn Setting.read_from(self, equipment: Equipment) -> Int {
     :push_feet => equipment.push_feet
     :truck_yards => equipment.truck_yards
     :load_dollars => equipment.load_dollars
+    :curb_feet => equipment.curb_feet
   }
 }
 
@@ -26,12 +28,13 @@ fn Setting.write_to(self, edit equipment: Equipment, amount: Int) {
     :push_feet => equipment.push_feet = amount
     :truck_yards => equipment.truck_yards = amount
     :load_dollars => equipment.load_dollars = amount
+    :curb_feet => equipment.curb_feet = amount
   }
 }
 
 fn Setting.with_unit(self, amount: Int) -> Text {
   match self {
-    :pile_feet | :push_feet => "{amount} ft"
+    :pile_feet | :push_feet | :curb_feet => "{amount} ft"
     :truck_yards => "{amount} yd³"
     :load_dollars => "${amount.with_commas()}"
   }
