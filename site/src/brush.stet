@@ -7,7 +7,7 @@ import ./plan { Plan }
 pub table Tool | label: Str  | hint: Str {
   look         | "Look"      | "Point at the pavement to follow its snow, or pick a tool and paint."
   pavement     | "Pavement"  | "Drag over the streets, driveways and lots that have to be cleared."
-  pile_lawn    | "Pile lawn" | "Drag over lawn that can take snow. It has to touch the pavement."
+  pile_lawn    | "Pile lawn" | "Drag over lawn that can take snow."
   building     | "Building"  | "Drag over houses, garages and anything else that blocks a plow."
   hydrant      | "Hydrant"   | "Click to place a hydrant. No snow is piled within one cell of it."
   corner       | "Corner"    | "Drag over the corners that drivers have to see across."

@@ -1,4 +1,4 @@
-import test_tabs { css, open_tab }
+import test_tabs { css, open_tab, role }
 import ./page_helpers {
   loads, look_at, open_street, orders, paint, path_of, send, set_pile_back, text_of,
 }
@@ -104,4 +104,29 @@ test "with the example's pile E set back, 10 ft past the curb saves 16 truckload
   tab.click("Planner")
   tab.click("Undo")
   expect tab.value(setting) == "0" and text_of(tab, ".totals dd") == "23 | $4,140 | 49 in"
+}
+
+test "the contractor's directions and the legend follow the setting" {
+  tab = open_street(["o.==="])
+  for (feet, rule, across) in [
+    ("10", "Leave the pavement only for the last 10 ft", "other pavement or past the curb"),
+    ("30", "Leave the pavement only for the last 30 ft", "other pavement or past the curb"),
+    ("0", "Stay on the pavement", "other pavement"),
+  ] {
+    tab.type(setting, feet)
+    tab.click("Contractor’s map")
+    expect tab.has_text(css("ol"), "follow the line. {rule}, and push no more than 150 ft.")
+    expect tab.is_visible("Push across {across}, to the pile of the line’s color")
+    tab.click("Planner")
+  }
+}
+
+test "the hint and the help tell of pushing past the curb" {
+  tab = open_street(["o.==="])
+  tab.click("Pile lawn")
+  expect text_of(tab, ".hint").ends_with("It has to touch the pavement.")
+  tab.type(setting, "20")
+  expect text_of(tab, ".hint").ends_with("It can be up to 20 ft past the curb.")
+  tab.click("How it works")
+  expect tab.has_text(role(:dialog), "set “Push past the curb” in the contract")
 }

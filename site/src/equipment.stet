@@ -26,6 +26,9 @@ pub fn Equipment.max_steps(self) -> Size { @push_feet / grid.cell_feet }
 
 pub fn Equipment.curb_steps(self) -> Size { @curb_feet / grid.cell_feet }
 
+// How far a pile can stand from the pavement. A push's first step is always from a paved cell.
+pub fn Equipment.setback_feet(self) -> Int { min(@curb_feet, @push_feet - grid.cell_feet) }
+
 pub fn Equipment.capacity_of(self, cells: Size) -> Int { cells * @pile_feet * units_per_foot }
 
 pub fn Equipment.truck_units(self) -> Int { @truck_yards * units_per_yard }

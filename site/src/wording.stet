@@ -1,4 +1,6 @@
 // Puts a forecast into sentences.
+import ./brush { Tool }
+import ./equipment { Equipment }
 import ./forecast { Forecast, Overflow }
 import ./grid
 import ./piles
@@ -39,9 +41,11 @@ pub fn verdict(forecast: Forecast) -> Verdict {
   } else if forecast.layout.sources.all(source => forecast.layout.is_for_trucks(source.cell)) {
     Verdict { headline: "No pile overflows", detail: "All the pavement is assigned to the trucks." }
   } else if forecast.layout.cells_served_by(none) == forecast.layout.sources.size {
+    feet = forecast.plan.equipment.setback_feet()
+    near = if feet == 0 { "beside" } else { "within {feet} ft of" }
     Verdict {
       headline: "The snow has nowhere to go",
-      detail: "Choose Pile lawn, and paint some beside the pavement.",
+      detail: "Choose Pile lawn, and paint some {near} the pavement.",
     }
   } else if forecast.inches() == 0 {
     Verdict { headline: "No storms yet", detail: "Add a storm to the winter below." }
@@ -65,9 +69,30 @@ pub fn pile_fate(forecast: Forecast, pile: Int) -> Text {
     "Overflows at {moment(forecast, overflow)}"
   } else if forecast.layout.can_reach(pile) {
     "Lasts the winter"
-  } else {
+  } else if forecast.plan.equipment.curb_feet == 0 {
     "Touches no pavement"
+  } else {
+    "No pavement in reach"
   }
+}
+
+pub fn hint(tool: Tool, equipment: Equipment) -> Text {
+  match (tool, equipment.setback_feet()) {
+    (:pile_lawn, 0) => "{tool.hint} It has to touch the pavement."
+    (:pile_lawn, feet) => "{tool.hint} It can be up to {feet} ft past the curb."
+    else => tool.hint
+  }
+}
+
+// What the contractor is told about the way to each pile.
+pub fn directions(equipment: Equipment) -> Text {
+  (or_curb, rule) = if equipment.curb_feet == 0 {
+    ("", "Stay on the pavement")
+  } else {
+    (" or goes past the curb", "Leave the pavement only for the last {equipment.curb_feet} ft")
+  }
+
+  "Follow the arrows to the pile of the same color. Where a line of that color crosses other pavement{or_curb}, follow the line. {rule}, and push no more than {equipment.push_feet} ft."
 }
 
 pub fn square_feet(cells: Int) -> Text {

@@ -45,3 +45,23 @@ test "nobody is told to paint pile lawn for snow that's all assigned to the truc
   plan = small_plan([each("o==", ".==")], [:storm(1)], to: [".tt"])
   expect verdict(Forecast(plan)).detail == "All the pavement is assigned to the trucks."
 }
+
+test "advice on where to paint keeps within both the push past the curb and the longest push" {
+  (curb_feet, push_feet, near, rule) = each(
+    (0, 150, "beside", "It has to touch the pavement."),
+    (20, 150, "within 20 ft of", "It can be up to 20 ft past the curb."),
+    (30, 20, "within 10 ft of", "It can be up to 10 ft past the curb."),
+    (30, 10, "beside", "It has to touch the pavement."),
+  )
+  var plan = small_plan(["="], [])
+  plan.equipment = Equipment { curb_feet, push_feet }
+  expect verdict(Forecast(plan)).detail == "Choose Pile lawn, and paint some {near} the pavement."
+  expect hint(:pile_lawn, plan.equipment) == "Drag over lawn that can take snow. {rule}"
+}
+
+test "past the curb, a pile needn't touch the pavement to be in reach" {
+  var plan = small_plan(["o.=..o"], [:storm(1)])
+  plan.equipment.curb_feet = 10
+  expect pile_fate(Forecast(plan), 0) == "Lasts the winter"
+  expect pile_fate(Forecast(plan), 1) == "No pavement in reach"
+}

@@ -6,6 +6,7 @@ import ../shapes
 import ../state/desk
 import ../state/painting
 import ../state/playback
+import ../wording
 import ./assigned { AssignedCells }
 import ./destinations { Destinations }
 import ./legend { Legend }
@@ -15,6 +16,7 @@ import ./snowfall { Snowfall }
 pub view Editor() {
   var zoom = Zoom()
 
+  live hint = wording.hint(painting.tool, desk.forecast.plan.equipment)
   live inspected = if painting.tool == :look { painting.cursor } else { none }
   live inspection = @inspected.map(cell => inspect(desk.forecast, playback.stage, cell))
 
@@ -81,7 +83,7 @@ pub view Editor() {
   </Zoomable>
   <div class="caption">
     <p class="hint" aria-live="polite">
-      if @inspection is some(found) { {found.sentence} } else { {painting.tool.hint} }
+      if @inspection is some(found) { {found.sentence} } else { {@hint} }
     </p>
     <Legend/>
   </div>

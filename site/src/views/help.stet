@@ -31,6 +31,9 @@ pub view Help() {
           "The longest push ends at the pile’s edge, and the whole pile counts, however far back it goes. So paint only lawn that the machines can reach."
         </p>
         <p>
+          "To let a pile stand back from the pavement, set “Push past the curb” in the contract. The last 10, 20 or 30 ft of a push can then cross lawn, but never a building, a hydrant or another pile. That lawn counts toward the longest push, but it isn’t plowed, and no snow stays on it. A line shows the way on the contractor’s map."
+        </p>
+        <p>
           "To say where snow goes, choose Send to, pick a pile or “The trucks”, and paint over the pavement. That snow tries its own pile first, and then the others in reach. Snow that’s sent to the trucks is always hauled. “Nearest pile” clears an assignment."
         </p>
         <p>

@@ -35,11 +35,9 @@ pub view ContractorSheet(forecast: Forecast) {
       role="img"
       aria-label="Where to push the snow"
     />
-    <Legend has_crossings/>
+    <Legend has_crossings goes_past_curb={@equipment.curb_feet > 0}/>
     <ol>
-      <li>
-        "Follow the arrows to the pile of the same color. Where a line of that color crosses other pavement, follow the line. Stay on the pavement, and push no more than {@equipment.push_feet} ft."
-      </li>
+      <li>{wording.directions(@equipment)}</li>
       <li>
         "Stack snow only inside the lettered areas, up to {@equipment.pile_feet} ft high, and never on yellow stripes."
       </li>
