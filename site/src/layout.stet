@@ -48,7 +48,16 @@ pub type Layout {
       }
     }
   }
-  // All other pavement is plowed once, and only toward piles that it has a route to.
+  // No route is off the pavement far from its pile, or runs over a cell of any pile.
+  claim every pile in @piles {
+    every cell: Cell {
+      if pile.routes.ways[cell] is some(way) and way.steps > 0 {
+        (@map.squares[cell].ground == :pavement or way.steps <= @curb_steps)
+          and every other in @piles { not other.cells.has(cell) }
+      }
+    }
+  }
+  // Pavement with no hydrant is plowed once, and only toward piles that it has a route to.
   claim @sources.size == @map.squares.count(square => square.is_plowed())
   claim every cell: Cell {
     (@map.squares[cell].ground == :pavement and not is_obstacle(@map.squares[cell]))

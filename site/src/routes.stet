@@ -114,26 +114,18 @@ fn starting_at(pile: [Cell]) -> Routes {
 // cells. In a tie, the first way that was found stays.
 fn Routes.spread(edit self, land: Terrain, edge: [Cell], steps: Int) -> List<Cell> {
   proved require @end_within(steps - 1) and every cell in edge { @ways[cell]?.steps == steps - 1 }
-  claim every cell: Cell { result.has(cell) or @ways[cell] == old @ways[cell] }
-  claim every cell in result { old @ways[cell] is none and land.allows(cell, steps) }
-  claim every cell in result {
-    @ways[cell] is some(way)
-      and way.steps == steps
-      and edge.has(way.next)
-      and grid.share_side(cell, way.next)
-      and (old @ways)[way.next]?.unpaved == way.unpaved - one_if_unpaved(land.map, cell)
-  }
-
-  claim @surround(edge, land)
+  claim @add_ring(old self, result, land, edge, steps) and @surround(edge, land)
 
   var reached = List<Cell>()
-  for next in edge {
+  for done, next in edge {
+    invariant @add_ring(old self, reached, land, edge, steps) and @surround(edge[..done], land)
+
     ahead = @ways[next] else panic("a cell on the edge has no way")
     beside = grid.neighbors(next)
     for tried, cell in beside {
-      invariant every far in beside[..tried] {
-        @gains_nothing(far, next, land.map, land.curb_steps)
-      }
+      invariant @add_ring(old self, reached, land, edge, steps) and @surround(edge[..done], land)
+      invariant @ways[next] == ahead
+        and every far in beside[..tried] { @gains_nothing(far, next, land.map, land.curb_steps) }
 
       if not land.allows(cell, steps) { continue }
       unpaved = ahead.unpaved + (if land.map.is_plowed(cell) { 0 } else { 1 })
@@ -147,6 +139,26 @@ fn Routes.spread(edit self, land: Terrain, edge: [Cell], steps: Int) -> List<Cel
   }
 
   reached
+}
+
+// The routes are as they were before, with a new way onto the edge from each cell of the ring.
+spec fn Routes.add_ring(
+  self,
+  before: Routes,
+  ring: [Cell],
+  land: Terrain,
+  edge: [Cell],
+  steps: Int,
+) -> Bool {
+  (every cell: Cell { ring.has(cell) or @ways[cell] == before.ways[cell] }) and every cell in ring {
+    before.ways[cell] is none
+      and may_cross(land.map, cell, steps, land.curb_steps)
+      and @ways[cell] is some(way)
+      and way.steps == steps
+      and edge.has(way.next)
+      and grid.share_side(cell, way.next)
+      and before.ways[way.next]?.unpaved == way.unpaved - one_if_unpaved(land.map, cell)
+  }
 }
 
 // No cell beside these would gain by going through one of them.
@@ -164,6 +176,11 @@ pub spec fn is_plowable(path: [Cell], map: Neighborhood, curb_steps: Int) -> Boo
   every i in 1..path.size {
     may_cross(map, path[i - 1], path.size - i, curb_steps) and grid.share_side(path[i - 1], path[i])
   }
+}
+
+// How many of a push's cells are unpaved, leaving out the last, which is on the pile.
+spec fn unpaved_in(path: [Cell], map: Neighborhood) -> Int {
+  if path.size <= 1 { 0 } else { one_if_unpaved(map, path[0]) + unpaved_in(path[1..], map) }
 }
 
 spec fn Routes.are_followed_by(self, path: [Cell]) -> Bool {
@@ -205,7 +222,7 @@ pub proof fn paths_are_plowable(
   paths_are_as_long_as_ways(routes, pile, map, curb_steps, start)
 }
 
-// A route is as long as its first way says, so the limit on steps is a limit on the real push.
+// A route is as long as its ways say, so the limit on steps is a limit on the real push.
 pub proof fn paths_are_as_long_as_ways(
   routes: Routes,
   pile: [Cell],
@@ -215,13 +232,34 @@ pub proof fn paths_are_as_long_as_ways(
 ) {
   require routes.lead_to(pile, map, curb_steps) and routes.ways[start] is not none
   claim routes.ways[start]?.steps == routes.path_from(start).size - 1
+  claim every i, cell in routes.path_from(start) {
+    routes.ways[cell]?.steps == routes.path_from(start).size - 1 - i
+  }
 
   path = routes.path_from(start)
   steps = routes.ways[start]?.steps else 0
   prove every i in 0..path.size { routes.ways[path[i]]?.steps == steps - i }
 }
 
-// However a plow could get to the pile within the limit, there's a route that's no longer.
+// A route has as many unpaved cells as its first way says.
+pub proof fn ways_count_unpaved_cells(
+  routes: Routes,
+  pile: [Cell],
+  map: Neighborhood,
+  curb_steps: Int,
+  path: [Cell],
+) {
+  require routes.lead_to(pile, map, curb_steps) and routes.are_followed_by(path)
+  require path.size >= 1 and routes.is_within(path[path.size - 1], 0)
+  claim routes.ways[path[0]]?.unpaved == unpaved_in(path, map)
+
+  if path.size > 1 {
+    ways_count_unpaved_cells(routes, pile, map, curb_steps, path[1..])
+  }
+}
+
+// However a plow could get to the pile within the limit, there's a route that's no longer. If it's
+// as long, it has no more unpaved cells.
 pub proof fn no_path_is_missed(
   routes: Routes,
   pile: [Cell],
@@ -230,11 +268,13 @@ pub proof fn no_path_is_missed(
   max_steps: Int,
   path: [Cell],
 ) {
+  require routes.lead_to(pile, map, curb_steps)
   require routes.are_best(pile, map, curb_steps, max_steps)
   require 1 <= path.size <= max_steps + 1
     and is_plowable(path, map, curb_steps)
     and pile.has(path[path.size - 1])
-  claim routes.is_within(path[0], path.size - 1)
+  claim routes.ways[path[0]] is some(way)
+    and way.is_as_good_as(path.size - 1, unpaved_in(path, map))
 
   if path.size > 1 {
     no_path_is_missed(routes, pile, map, curb_steps, max_steps, path[1..])
