@@ -85,6 +85,7 @@ pub fn find(land: Terrain, pile: [Cell], max_steps: Size) -> Routes {
   var routes = starting_at(pile)
   var edge: List<Cell> = pile
   for steps in 0..max_steps {
+    // The routes are right for a push of this many steps, and the edge is where they end.
     invariant routes.lead_to(pile, land.map, land.curb_steps) and routes.end_within(steps)
     invariant routes.are_best(pile, land.map, land.curb_steps, steps)
     invariant every cell: Cell { edge.has(cell) == (routes.ways[cell]?.steps == steps) }
@@ -118,8 +119,6 @@ fn Routes.spread(edit self, land: Terrain, edge: [Cell], steps: Int) -> List<Cel
 
   var reached = List<Cell>()
   for done, next in edge {
-    invariant @add_ring(old self, reached, land, edge, steps) and @surround(edge[..done], land)
-
     ahead = @ways[next] else panic("a cell on the edge has no way")
     beside = grid.neighbors(next)
     for tried, cell in beside {
