@@ -72,6 +72,7 @@ comparing plans, and haven't been checked against real piles.
   reach. A push may turn on them. Of equally short ways to one pile, it takes one with the fewest
   unpaved cells. A shorter way across lawn beats a longer one on pavement.
 - On the contractor's map, a line in the pile's color carries the way past the curb.
+- A pile that no snow can get to says "No pavement in reach", or at 0 ft, "Touches no pavement".
 - A file gives the setting as `"curb_feet"`. A plan that lacks it opens at 0 ft, and one with any
   other value than the four is refused.
 
@@ -102,12 +103,13 @@ comparing plans, and haven't been checked against real piles.
 ## The rules, and what's proved
 
 These are proved for every plan. The page shows only a `Forecast`, and the type's claims tie each one
-to its plan's map, assignments, longest push, pile height, trucks, storms and thaws. The proofs don't
-say that the code never panics or always finishes.
+to its plan's map, assignments, longest push, push past the curb, pile height, trucks, storms and
+thaws. The proofs don't say that the code never panics or always finishes.
 
 | Rule | What's proved | In site/src |
 |-|-|-|
-| Snow is never pushed through a building or a hydrant | A storm puts a cell's snow only on a pile that the cell has a route to. A route moves side to side over pavement until it's on its pile. No route, and no path that Look gives, has a building's cell or a hydrant's. A pile is one whole connected patch. | routes, piles, layout, traffic |
+| Snow is never pushed through a building or a hydrant | A storm puts a cell's snow only on a pile that the cell has a route to. A route moves side to side until it's on its pile. No route, and no path that Look gives, has a building's cell or a hydrant's, even past the curb. A pile is one whole connected patch. | routes, piles, layout, traffic |
+| A push leaves the pavement only near its pile | No route has an unpaved cell with farther to go than Push past the curb allows, and none crosses a cell of any pile. No allowed way of the same length has fewer unpaved cells. | terrain, routes, layout |
 | Snow is never piled on a keep-clear cell | No pile has such a cell, and every other cell of pile lawn is in exactly one pile. | neighborhood, piles, layout |
 | A pile never exceeds its capacity | It holds after every unit and every thaw. A capacity comes from the pile's cells and the plan's height, and never changes. | ledger, season |
 | Cleared = piled + melted + hauled | It holds after every unit and every thaw. What's cleared is the plowed cells times the inches that have fallen. Those are just the paved cells that have no hydrant. | ledger, season |
@@ -118,7 +120,7 @@ say that the code never panics or always finishes.
 | Only plowed cells are assigned, to piles that are there | That's true of every plan that opens, and no stroke makes it false. | assignments, plan, brush |
 | A pile's color can be followed | From any cell of a pile's zone, each step of its route is from a cell of that zone, or is on that pile's line. The line never points off those routes. Drawing it is only tested. | crossings, zones, routes |
 | A storm's deliveries match its totals | Each cell's deliveries add up to the storm's depth. Each pile gains just what's delivered to it, and the rest is what's hauled. | traffic, season |
-| The map follows the snow | Each plowed cell is in one zone: where its last inch went, or between storms where its next would go. It has a route to that zone's pile. Each path that Look gives starts at its cell, stays on the pavement, is within the longest push, and ends on a pile. | zones, inspection |
+| The map follows the snow | Each plowed cell is in one zone: where its last inch went, or between storms where its next would go. It has a route to that zone's pile. Each path that Look gives starts at its cell, leaves the pavement no sooner than the setting allows, is within the longest push, and ends on a pile. | zones, inspection |
 | There are enough trucks | Each storm's truckloads hold what it hauls, and one fewer wouldn't. | equipment, season |
 | The right pile is named | A pile's overflow is the first storm and inch in which snow tried it and had to go on. The page picks the earliest, with every pile that ties. | traffic, forecast |
 | A map is never guessed at | A map's rows are read only if there are just 26, of 48 cells each, and each cell is then what its character stands for. Every map reads back from its rows as the same map. | sketch |
@@ -138,8 +140,9 @@ anywhere on the map, with any equipment, and with or without assignments. The ex
 written by hand.
 
 **Only tested, on scrambled plans:** following the contractor's arrows and lines from cell to cell
-leads to the pile of their color, within the longest push. No two lines have the same lane on a cell,
-and no label covers pavement, except on a phone.
+leads to the pile of their color, within the longest push and the push past the curb. At 0 ft, the
+arrows are those of a search that knows only pavement. No two lines have the same lane on a cell, and
+no label covers pavement, except on a phone.
 
 **Only tested, on the page:**
 
@@ -153,9 +156,9 @@ and no label covers pavement, except on a phone.
 - That the latest unreadable save can be downloaded, whichever tab or version of the page met it.
 
 **Checked as it runs:** a plan that's read from a file or from the browser is refused if its winter or
-its equipment is out of range, if it doesn't give all four settings of the contract, or if it has a
-name that the page doesn't know. It's only tested that a whole plan opens as it was saved, with its
-assignments, and that a refused file changes nothing.
+its equipment is out of range, if it lacks any setting of the contract but Push past the curb, or if
+it has a name that the page doesn't know. It's only tested that a whole plan opens as it was saved,
+with its assignments, and that a refused file changes nothing.
 
 ## The code
 

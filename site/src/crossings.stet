@@ -1,4 +1,5 @@
-// Where a pile's snow crosses pavement of another color, whose arrows would lead a driver astray.
+// Where a pile's snow crosses pavement of another color, whose arrows would lead a driver astray,
+// or lawn, which has none.
 import ./grid { Cell }
 import ./layout { Layout }
 import ./routes { Routes }

@@ -1,4 +1,4 @@
-// The lines that carry each pile's way across other pavement, on the contractor's map.
+// The lines that carry each pile's way across other pavement or lawn, on the contractor's map.
 import ../crossings { Crossing }
 import ../layout { Layout }
 import ../piles
