@@ -102,44 +102,50 @@ comparing plans, and haven't been checked against real piles.
 
 ## The rules, and what's proved
 
-These are proved for every plan. The page shows only a `Forecast`, and the type's claims tie each one
-to its plan's map, assignments, longest push, push past the curb, pile height, trucks, storms and
-thaws. The proofs don't say that the code never panics or always finishes.
+These rules are proved for every plan, with its own map, assignments, winter and equipment. The proofs
+cover the working out. That your strokes make the plan you meant, and that the page draws and words
+the answers rightly, is only tested. The proofs also don't say that the code never crashes or always
+finishes.
+
+A cell's **route** is the way that its snow is pushed to a pile. A pile's **zone** is the pavement
+that has its color on the map.
 
 | Rule | What's proved | In site/src |
 |-|-|-|
 | Snow is never pushed through a building or a hydrant | A storm puts a cell's snow only on a pile that the cell has a route to. A route moves side to side until it's on its pile. No route, and no path that Look gives, has a building's cell or a hydrant's, even past the curb. A pile is one whole connected patch. | routes, piles, layout, traffic |
-| A push leaves the pavement only near its pile | No route has an unpaved cell with farther to go than Push past the curb allows, and none crosses a cell of any pile. No allowed way of the same length has fewer unpaved cells. | terrain, routes, layout |
+| A push leaves the pavement only near its pile | Only the end of a route can be off the pavement, and no more of it than Push past the curb allows. A route never crosses a pile. No allowed way to that pile is as short and has fewer unpaved cells. | terrain, routes, layout |
 | Snow is never piled on a keep-clear cell | No pile has such a cell, and every other cell of pile lawn is in exactly one pile. | neighborhood, piles, layout |
 | A pile never exceeds its capacity | It holds after every unit and every thaw. A capacity comes from the pile's cells and the plan's height, and never changes. | ledger, season |
 | Cleared = piled + melted + hauled | It holds after every unit and every thaw. What's cleared is the plowed cells times the inches that have fallen. Those are just the paved cells that have no hydrant. | ledger, season |
 | The winter is the plan's | It starts on bare ground, and takes the plan's storms and thaws in order. A storm melts nothing. A thaw melts its percentage of each pile, rounded down, and moves no snow. | season, forecast |
 | Snow goes to a nearby pile with room | Routes are the shortest there are, none is over the longest push, and none within it is missed. Unless an assignment takes it, each inch of each cell goes to the nearest pile that has room at that moment, and a tie goes to the earlier letter. It's hauled only if every pile in that cell's own reach is full, or the cell is assigned to the trucks. | routes, layout, traffic, season |
-| Assigned snow goes where it's sent | Each inch goes to its cell's assigned pile whenever that's in reach and has room. Snow that's assigned to the trucks is never piled. | layout, traffic, season |
-| An assignment stays with its pile | When assignments are carried over to a changed map, each goes to the pile with the most of its old pile's cells, or the earlier letter in a tie. One is lost only if there's no such pile, or its cell isn't plowed. That each stroke carries them over is only tested. | assignments, piles |
+| Assigned snow goes where it's sent | Each inch goes to its cell's assigned pile whenever that's in reach and has room. Snow that's assigned to the trucks is never piled. That Send to assigns the cells you paint to the pile you picked is only tested. | layout, traffic, season |
+| An assignment stays with its pile | On a changed map, an assignment goes to the pile with the most of its old pile's cells, or the earlier letter in a tie. It's lost only if no pile has any of them, or its own cell is no longer plowed. That the page does this after every stroke is only tested. | assignments, piles |
 | Only plowed cells are assigned, to piles that are there | That's true of every plan that opens, and no stroke makes it false. | assignments, plan, brush |
-| A pile's color can be followed | From any cell of a pile's zone, each step of its route is from a cell of that zone, or is on that pile's line. The line never points off those routes. Drawing it is only tested. | crossings, zones, routes |
-| A storm's deliveries match its totals | Each cell's deliveries add up to the storm's depth. Each pile gains just what's delivered to it, and the rest is what's hauled. | traffic, season |
-| The map follows the snow | Each plowed cell is in one zone: where its last inch went, or between storms where its next would go. It has a route to that zone's pile. Each path that Look gives starts at its cell, leaves the pavement no sooner than the setting allows, is within the longest push, and ends on a pile. | zones, inspection |
+| The contractor can follow a color to its pile | Wherever a route leaves its pile's zone, that pile's line carries it on, with no gap. A line always points along a route to its pile. This covers only the pile that each cell tries first: the contractor's map doesn't show where to push once that's full. | crossings, zones, routes |
+| Each cell's snow adds up to the storm's totals | What a cell sends to piles and trucks adds up to the storm's depth. Each pile gains just what's sent to it, and the rest is hauled. | traffic, season |
+| The map follows the snow | Each plowed cell is in one zone, or is marked as hauled. After a storm that's where its last inch went, and otherwise where its next would go. A cell in a zone has a route to that pile. Each path that Look gives starts at its cell, leaves the pavement no sooner than the setting allows, is within the longest push, and ends on a pile. | zones, inspection |
 | There are enough trucks | Each storm's truckloads hold what it hauls, and one fewer wouldn't. | equipment, season |
-| The right pile is named | A pile's overflow is the first storm and inch in which snow tried it and had to go on. The page picks the earliest, with every pile that ties. | traffic, forecast |
+| The right pile is named | A pile's overflow is the first storm and inch in which snow tried it and found it full. The forecast picks the earliest, with every pile that ties. | traffic, forecast |
 | A map is never guessed at | A map's rows are read only if there are just 26, of 48 cells each, and each cell is then what its character stands for. Every map reads back from its rows as the same map. | sketch |
 
 **Only tested, against a separate slow model:**
 
-- The order in which the cells are plowed within an inch, and the order of the piles' letters.
+- The order in which the cells are plowed within an inch. That decides whose snow gets a pile's last
+  room, so it can change what's hauled.
+- The order of the piles' letters, which settles ties.
 - Which cells are side by side or touch, and the figures for the size of a cell, a pile and a truck.
-  The claims share these with the code.
+  The proofs take these as given.
 - Look's sentences, and which piles its paths lead to.
 - The contractor's orders for each pile: its pavement, its size, and where to turn when it's full.
-- The sums that the page takes from the stages, such as the winter's truckloads and their cost.
+- The sums for the whole winter, such as its truckloads and their cost.
 
-comparison.tests checks each stage's loads, totals and overflows, and each cell's deliveries and
-zone. On a large map it asks Look about some 50 cells a stage. Its plans are scrambled, of any size,
-anywhere on the map, with any equipment, and with or without assignments. The extreme ones are
-written by hand.
+After each storm and thaw, comparison.tests checks the loads, the totals and the overflows, and each
+cell's zone and where its snow went. On a large map it asks Look about some 50 cells each time. Its
+plans are random, of any size, anywhere on the map, with any equipment, and with or without
+assignments. The extreme ones are written by hand.
 
-**Only tested, on scrambled plans:** following the contractor's arrows and lines from cell to cell
+**Only tested, on random plans:** following the contractor's arrows and lines from cell to cell
 leads to the pile of their color, within the longest push and the push past the curb. At 0 ft, the
 arrows are those of a search that knows only pavement. No two lines have the same lane on a cell, and
 no label covers pavement, except on a phone.
@@ -151,6 +157,7 @@ no label covers pavement, except on a phone.
   out by hand.
 - That the forecast is of the plan that you've made: painting by mouse, finger and keys, interrupted
   strokes, the settings, undo, files, and two tabs at once.
+- That the pile you pick for Send to stays picked. REVIEWS.md has two cases where it doesn't.
 - That no edit is lost, whichever kind comes next and even if the tab is closed, and that a tab which
   slept through another's save catches up. That a save outlasts a killed browser was tried by hand.
 - That the latest unreadable save can be downloaded, whichever tab or version of the page met it.
