@@ -64,3 +64,63 @@ All of it was on the built page, in Chromium, by mouse and keys. I didn't try to
 - 624 piles with fifty 60 in storms, and two other full maps, at the longest push and 30 ft past the
   curb. Opening each, a stroke and the contractor's map took under 3 s apiece.
 - Printing to PDF, from dark mode and with up to 312 piles. Every pile had its row.
+
+## 2027-01-08, a second review, at bd43882
+
+This one looked where the first didn't, above all at touch. There's one more bug, and I found no lost
+plan. The code hasn't changed since the first review, so its bugs and questions are still open.
+
+### Bug
+
+**1. On a touch screen, the forecast ignores a typed depth while you go on to other changes, and Undo
+then takes back the wrong one.**
+
+- Input: with the example, tap Blizzard's depth and type 30 in place of 12, without Enter. Drag Pile
+  height to 8 ft with a finger, and read the results. Then tap Undo.
+- Right: 67 in of snow, 11 truckloads and $1,980, and the last change saves 16. Undo gives 6 ft piles
+  again, and keeps the 30. That's what the same steps give with a mouse, and README.md says that what
+  you type is saved when you leave its field.
+- Seen: the field says 30, but the results are for 12, with no warning: 49 in, 3 truckloads and $540,
+  and "Your last change saves 2 truckloads." Undo puts the depth back to 12, and leaves the piles at
+  8 ft.
+- It's the same if the finger drags a storm to another place, or paints a stroke. Choose Eraser, type
+  the 30, and drag over columns 17 to 23 of row 20. The page says 23 truckloads where a mouse gets 51,
+  and Undo takes back the depth and leaves the lawn erased.
+
+The depth isn't lost: it's saved once you tap a button, so the contractor's map has it.
+
+### For the owner to decide
+
+1. **Should a corner outlast a hydrant that's put on it?** Take the rows `xxx`, `xxx` and `===`,
+   where `x` is pile lawn that's marked as a corner. Place a hydrant at column 2, row 2, and erase it
+   again. That cell is no longer a corner, so it becomes a pile and takes all 30 units, and the page
+   says only that this saves a truckload. Painting Corner across a hydrant and then erasing the
+   hydrant leaves the same hole. README.md doesn't say that a cell can't be both.
+2. **Should a pinch paint?** A phone's cells are under 8 px wide, so people will pinch to zoom. That
+   works with Look, but with a painting tool the map doesn't zoom, and the first finger's stroke is
+   saved. One pinch with Eraser took the example from 5 truckloads to 12. Undo brings it back.
+3. **Should a stroke reach cells that are out of sight?** Zoom in twice, so that columns 19 to 30
+   show. With Eraser, drag from column 26 of row 12 to the results panel. Columns 31 to 34 of the
+   parking lot are erased too, outside the frame.
+4. **Should "When it's full" go by the forecast?** Take the rows `o=o`, `.=.` and `.=o`, with 1 ft
+   piles and a 30 in storm. C overflows at inch 21 and the contractor's sheet says "Use A", though A
+   overflowed at inch 11. B overflows too, but as it's no cell's first choice, its row says just "—".
+
+### What I tried
+
+All of it was on the built page, in Chromium. Touch was Chromium's emulation, at a phone's size and a
+tablet's, with no on-screen keyboard. I didn't try a real device or another browser.
+
+- By finger: strokes, long presses, double taps, pinching, Look and painting while zoomed in, sliders
+  that are tapped, dragged or scrolled past, and putting storms in order.
+- 334 random strokes, undos and redos, about half of them by finger, against a model of painting that
+  I wrote for this review. They used every painting tool, with up to 39 piles. The saved map and its
+  assignments agreed after each one.
+- A right click during a stroke, moving the mouse during a stroke of the keys, the wheel over a depth,
+  and Undo's keys with the help open.
+- Storage that the browser blocks, switching tabs while typing, and leaving the page and coming Back
+  after another tab has saved.
+- Saving files whose plan's name has slashes, dots, emoji, Hebrew or 60 Chinese characters, and
+  opening a refused file again after mending it.
+- The verdict and the contractor's orders with only thaws, with a 10 ft longest push at 30 ft past
+  the curb, and with all the reachable pavement sent to the trucks.
