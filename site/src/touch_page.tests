@@ -1,0 +1,65 @@
+import test_tabs { BrowserTab, css, open_blank_tab, wait }
+import ./example
+import ./page_helpers { saved_plan, text_of }
+
+with test_tabs
+
+const map = "Neighborhood map"
+
+fn open_on_touch_screen(width: Int = 1280) -> BrowserTab {
+  tab = open_blank_tab()
+  tab.add_touch_screen()
+  tab.resize(width, 800)
+  tab.visit("/")
+  tab
+}
+
+fn drag_finger(tab: BrowserTab, target: Str, from: (F64, F64), to: (F64, F64)) {
+  tab.finger_down(target, from.0, from.1)
+  tab.finger_move(target, to.0, to.1)
+  wait(100ms)
+  tab.finger_up()
+}
+
+fn type_blizzard(tab: BrowserTab) {
+  tab.tap("Inches in Blizzard")
+  tab.type("Inches in Blizzard", "30")
+}
+
+test "a typed depth counts before a finger moves a slider" {
+  tab = open_on_touch_screen()
+  type_blizzard(tab)
+  foot = tab.bounding_box("Pile height").width / 11.0
+  drag_finger(tab, "Pile height", (5.0 * foot, 10), (7.0 * foot, 10))
+  expect tab.value("Pile height") == "8" and text_of(tab, ".totals dd") == "11 | $1,980 | 67 in"
+  expect text_of(tab, ".effect") == "Your last change saves 16 truckloads."
+  tab.tap("Undo")
+  expect tab.value("Pile height") == "6" and text_of(tab, ".totals dd") == "27 | $4,860 | 67 in"
+  tab.tap("Undo")
+  expect text_of(tab, ".totals dd") == "5 | $900 | 49 in"
+}
+
+test "a typed depth counts before a finger paints" {
+  tab = open_on_touch_screen()
+  tab.tap("Eraser")
+  type_blizzard(tab)
+  drag_finger(tab, map, (165, 195), (225, 195))
+  expect text_of(tab, ".totals dd") == "51 | $9,180 | 67 in"
+  expect text_of(tab, ".effect") == "Your last change adds 24 truckloads."
+  tab.tap("Undo")
+  expect saved_plan(tab).map == example.alder_court().map
+  expect text_of(tab, ".totals dd") == "27 | $4,860 | 67 in"
+}
+
+test "a typed depth counts before a finger moves its storm" {
+  tab = open_on_touch_screen()
+  type_blizzard(tab)
+  drag_finger(tab, "Move Blizzard", (16, 16), (16, -290))
+  expect saved_plan(tab).winter[0].name == "Blizzard"
+  expect tab.texts(css(".totals dd"))[2] == "67 in"
+  wait(1s)
+  tab.tap("Undo")
+  var expected = example.alder_court()
+  expected.winter[6].weather = :storm(30)
+  expect saved_plan(tab) == expected
+}
