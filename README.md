@@ -23,9 +23,10 @@ been tried only in Chromium.
 
 The plan is kept in your browser, and can be saved as a file. The ⓘ button lists the keys.
 
-- What you're typing is saved when you leave its field or close the page. So is a stroke that the
-  keys have begun, unless Escape cancels it. A stroke by mouse or finger is dropped if it's
-  interrupted, and so is a touch on a slider.
+- What you're typing is saved when you leave its field, begin another change or close the page. So
+  is a stroke that the keys have begun, unless Escape cancels it. Either is its own, earlier step to
+  undo, by finger as by mouse.
+- A stroke by mouse or finger is dropped if it's interrupted, and so is a touch on a slider.
 - If the browser can't save, the page says so, and asks before it's closed.
 - If the saved plan can't be read, the page says so and shows the example. **Download the unreadable
   plan** gives its text exactly as it was. That stays in the Plan menu after later changes and

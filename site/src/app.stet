@@ -30,8 +30,25 @@ table Screen | label: Str {
 task save_before_leaving {
   loop {
     await Window.wait_for(["beforeunload", "pagehide"])
-    if document.active_element is some(control) { control.blur() }
+    leave_control()
   }
+}
+
+// A mouse takes the focus as it presses, but a finger does so only with a tap. So a press on
+// anything that's dragged ends the edit that has the focus, which is then saved first.
+fn save_before_dragging() {
+  document.on_pointerdown(
+    event => {
+      dragged = event.target?.as<Element>()?.closest(".map, [type=range], .sortable-handle")
+        else return
+      if not dragged.matches(":focus") { leave_control() }
+    },
+    capture: true,
+  )
+}
+
+fn leave_control() {
+  if document.active_element is some(control) { control.blur() }
 }
 
 view Page() {
@@ -40,6 +57,7 @@ view Page() {
 
   <div
     class="app"
+    on.mount={save_before_dragging()}
     on.keydown={if @listener.press(event, commands.all()) is some(id) { commands.run(id) }}
   >
     <header class="top">

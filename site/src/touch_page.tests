@@ -63,3 +63,10 @@ test "a typed depth counts before a finger moves its storm" {
   expected.winter[6].weather = :storm(30)
   expect saved_plan(tab) == expected
 }
+
+test "a finger can scroll the page in the middle of typing" {
+  tab = open_on_touch_screen()
+  type_blizzard(tab)
+  drag_finger(tab, css("h2", text: "The winter"), (20, 10), (20, 150))
+  expect tab.is_focused("Inches in Blizzard") and tab.is_disabled("Undo")
+}
