@@ -1,0 +1,45 @@
+import test_tabs { css, open_tab }
+import ./helpers { drawn }
+import ./page_helpers { loads, open_street, paint, saved_plan, text_of }
+
+with test_tabs
+
+const corners: List<Text> = ["xxx", "xxx", "==="]
+const all_hauled = "30 units cleared so far = 0 piled + 0 melted + 30 hauled"
+
+test "the eraser takes off the hydrant, then the corner, then the ground" {
+  tab = open_street(corners)
+  paint(tab, "Hydrant", (1, 1), (1, 1))
+  expect tab.count(css(".map .hydrant")) == 1
+  paint(tab, "Eraser", (1, 1), (1, 1))
+  expect text_of(tab, ".balance") == all_hauled and loads(tab) == ""
+  expect saved_plan(tab).map == drawn(corners) and tab.count(css(".map .hydrant")) == 0
+  paint(tab, "Eraser", (1, 1), (1, 1))
+  expect saved_plan(tab).map == drawn(["xxx", "xox", "==="]) and loads(tab) == "30"
+  paint(tab, "Eraser", (1, 1), (1, 1))
+  expect saved_plan(tab).map == drawn(["xxx", "x.x", "==="])
+}
+
+test "a corner that's painted across a hydrant is under it, even after a reload or in a file" {
+  set_time_limit(120s)
+  var tab = open_street(["ooo", "ooo", "==="])
+  paint(tab, "Hydrant", (1, 1), (1, 1))
+  paint(tab, "Corner", (0, 0), (2, 1))
+  match each("at once", "reloaded", "from a file") {
+    "reloaded" => tab.reload()
+    "from a file" => {
+      tab.click("Plan")
+      tab.click("Save as a file")
+      file = tab.downloads()[0]
+      tab = open_tab("/", browser: "neighbor")
+      tab.add_file(file.name, "application/json", file.body)
+      tab.click("Plan")
+      tab.click("Open a file…")
+      tab.type("Choose a file", file.name)
+    }
+    else => {}
+  }
+
+  paint(tab, "Eraser", (1, 1), (1, 1))
+  expect text_of(tab, ".balance") == all_hauled and saved_plan(tab).map == drawn(corners)
+}
