@@ -37,6 +37,15 @@ fn Tool.applied_to(self, square: Square) -> Square {
   }
 }
 
+// Neither mark disturbs the other or the ground, and the eraser takes them off one at a time.
+pub proof fn marks_are_layers(square: Square) {
+  spec with_hydrant = Tool.hydrant.applied_to(square)
+  spec with_corner = Tool.corner.applied_to(square)
+  claim if square.mark != :hydrant { Tool.eraser.applied_to(with_hydrant) == square }
+  claim if square.mark == :unmarked { Tool.eraser.applied_to(with_corner) == square }
+  claim Tool.corner.applied_to(with_hydrant) == Tool.hydrant.applied_to(with_corner)
+}
+
 pub table Shape | label: Str {
   box           | "Box"
   freehand      | "Freehand"
