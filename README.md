@@ -45,6 +45,10 @@ comparing plans, and haven't been checked against real piles.
   any square feet of pavement, and has no zone or arrow. The way around counts toward the longest
   push, and a one-cell street is cut in two. Erasing the hydrant gives the pavement back. Pile lawn
   under a hydrant counts in the warning about lawn that stays empty.
+- A cell can be both a hydrant and a corner, on any ground and in either order. While it has the
+  hydrant, it acts as any hydrant's cell does. Each stroke of **Eraser** takes one thing off a cell:
+  the hydrant, then the corner, then the ground. In a file's map, a cell with both marks is `B` on
+  lawn, `b` on pile lawn, `*` on pavement and `&` on a building.
 - A **pile** is a connected patch of pile lawn, less its keep-clear cells. It holds 20 units a cell
   for each foot of height.
 - Piles are lettered in reading order, so painting can change the letters. Colors repeat after eight.

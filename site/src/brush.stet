@@ -21,19 +21,19 @@ pub type Destination = pile(List<Cell>) | trucks | nearest
 
 fn Tool.applied_to(self, square: Square) -> Square {
   // Only the eraser can take away a hydrant, or let snow onto a corner.
-  claim if self != :eraser and square.mark == :hydrant { result.mark == :hydrant }
-  claim if self != :eraser and square.mark == :corner { result.mark != :unmarked }
+  claim if self != :eraser and square.has_hydrant { result.has_hydrant }
+  claim if self != :eraser and square.is_corner { result.is_corner }
 
   match self {
     :look | :send_to => square
     :pavement => Square { ..square, ground: :pavement }
     :pile_lawn => Square { ..square, ground: :pile_lawn }
     :building => Square { ..square, ground: :building }
-    :hydrant => Square { ..square, mark: :hydrant }
-    :corner if square.mark == :hydrant => square
-    :corner => Square { ..square, mark: :corner }
-    :eraser if square.mark == :unmarked => Square {}
-    :eraser => Square { ..square, mark: :unmarked }
+    :hydrant => Square { ..square, has_hydrant: true }
+    :corner => Square { ..square, is_corner: true }
+    :eraser if square.has_hydrant => Square { ..square, has_hydrant: false }
+    :eraser if square.is_corner => Square { ..square, is_corner: false }
+    :eraser => Square {}
   }
 }
 
@@ -41,8 +41,11 @@ fn Tool.applied_to(self, square: Square) -> Square {
 pub proof fn marks_are_layers(square: Square) {
   spec with_hydrant = Tool.hydrant.applied_to(square)
   spec with_corner = Tool.corner.applied_to(square)
-  claim if square.mark != :hydrant { Tool.eraser.applied_to(with_hydrant) == square }
-  claim if square.mark == :unmarked { Tool.eraser.applied_to(with_corner) == square }
+  claim if not square.has_hydrant { Tool.eraser.applied_to(with_hydrant) == square }
+  claim if not square.has_hydrant and not square.is_corner {
+    Tool.eraser.applied_to(with_corner) == square
+  }
+
   claim Tool.corner.applied_to(with_hydrant) == Tool.hydrant.applied_to(with_corner)
 }
 

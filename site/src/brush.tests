@@ -18,11 +18,11 @@ test "a dragged hydrant lands in one place" {
 }
 
 test "pile lawn goes under the marks" {
-  expect painted([".HX"], :pile_lawn, :box, [(0, 0), (2, 0)]) == drawn(["ohx"])
+  expect painted([".HXB"], :pile_lawn, :box, [(0, 0), (3, 0)]) == drawn(["ohxb"])
 }
 
 test "the eraser takes off one layer, however often a stroke passes" {
-  expect painted(["=h+"], :eraser, :freehand, [(0, 0), (2, 0), (0, 0)]) == drawn([".o="])
+  expect painted(["=h+&"], :eraser, :freehand, [(0, 0), (3, 0), (0, 0)]) == drawn([".o=%"])
 }
 
 test "a quick freehand line has no gaps" (from: Cell, to: Cell) {

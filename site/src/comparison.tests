@@ -185,7 +185,7 @@ test "a scrambled neighborhood agrees with the slow model" (
   }
 
   var plan = small_plan(lines, winter[..min(winter.size, max_events)])
-  plan.map.squares[grid.cell_at(dice.below(8), dice.below(6))].mark = :hydrant
+  plan.map.squares[grid.cell_at(dice.below(8), dice.below(6))].has_hydrant = true
   plan.equipment.push_feet = steps * 10
   plan.equipment.curb_feet = 10 * dice.below(4)
   expect_same_as_slow_model(plan)

@@ -17,7 +17,7 @@ test "following a pile's color leads to it within the contract's limits, whateve
       var cell = start, feet = 0, feet_past_curb = 0
       while not pile.cells.has(cell) {
         square = plan.map.squares[cell]
-        expect square.ground != :building and square.mark != :hydrant and not piled.has(cell)
+        expect square.ground != :building and not square.has_hydrant and not piled.has(cell)
         if feet_past_curb > 0 or square.ground != :pavement { feet_past_curb += 10 }
         next = (if zone.has(cell) { pile.routes.ways[cell]?.next } else { line.get(cell) })
           else panic("the color ends before the pile")

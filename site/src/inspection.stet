@@ -26,7 +26,7 @@ pub fn inspect(forecast: Forecast, stage: Int, cell: Cell) -> Inspection {
   }
 
   claim every path in result.paths {
-    every passed in path { forecast.plan.map.squares[passed].mark != :hydrant }
+    every passed in path { not forecast.plan.map.squares[passed].has_hydrant }
   }
 
   match forecast.layout.sources.find_where(source => source.cell == cell) {
@@ -114,10 +114,11 @@ fn describe_unplowed(forecast: Forecast, stage: Int, cell: Cell) -> Text {
   }
 
   map = forecast.layout.map
-  match (map.squares[cell].mark, map.squares[cell].ground) {
-    (:hydrant, _) => "A hydrant, which stays clear."
-    (:corner, _) => "A corner, which stays clear so that drivers can see."
-    (_, :building) => "A building. Snow has to go around it."
+  square = map.squares[cell]
+  match square.ground {
+    _ if square.has_hydrant => "A hydrant, which stays clear."
+    _ if square.is_corner => "A corner, which stays clear so that drivers can see."
+    :building => "A building. Snow has to go around it."
     _ if map.keep_clear()[cell] => "This cell is beside a hydrant, so it stays clear."
     else => "Plain lawn, which takes no snow."
   }

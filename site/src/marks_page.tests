@@ -1,6 +1,6 @@
 import test_tabs { css, open_tab }
 import ./helpers { drawn }
-import ./page_helpers { loads, open_street, paint, saved_plan, text_of }
+import ./page_helpers { loads, look_at, open_street, paint, saved_plan, text_of }
 
 with test_tabs
 
@@ -11,6 +11,7 @@ test "the eraser takes off the hydrant, then the corner, then the ground" {
   tab = open_street(corners)
   paint(tab, "Hydrant", (1, 1), (1, 1))
   expect tab.count(css(".map .hydrant")) == 1
+  expect look_at(tab, 1, 1) == "A hydrant, which stays clear."
   paint(tab, "Eraser", (1, 1), (1, 1))
   expect text_of(tab, ".balance") == all_hauled and loads(tab) == ""
   expect saved_plan(tab).map == drawn(corners) and tab.count(css(".map .hydrant")) == 0

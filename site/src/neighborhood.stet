@@ -4,13 +4,11 @@ import ./sketch
 
 pub type Ground = lawn | pavement | pile_lawn | building
 
-// A mark lies over the ground, so painting a pile across a hydrant doesn't remove the hydrant.
-pub type Mark = unmarked | hydrant | corner
-
-pub data Square { ground: Ground = :lawn, mark: Mark = :unmarked }
+// The two marks lie over the ground, so painting a pile across a hydrant doesn't remove the hydrant.
+pub data Square { ground: Ground = :lawn, has_hydrant: Bool = false, is_corner: Bool = false }
 
 // A plow clears just the cells that it can drive over. A hydrant blocks it, but a corner doesn't.
-pub fn Square.is_plowed(self) -> Bool { @ground == :pavement and @mark != :hydrant }
+pub fn Square.is_plowed(self) -> Bool { @ground == :pavement and not @has_hydrant }
 
 pub data Neighborhood { squares: List<Square> } where squares.size == cell_count
 
@@ -41,8 +39,8 @@ pub fn Neighborhood.cells_where(self, is_wanted: pure fn(Square) -> Bool) -> Lis
 
 // A corner has to stay clear, and so do a hydrant and the eight cells around it.
 pub spec fn Neighborhood.must_stay_clear(self, cell: Cell) -> Bool {
-  @squares[cell].mark == :corner
-    or any other: Cell { @squares[other].mark == :hydrant and grid.touch(cell, other) }
+  @squares[cell].is_corner
+    or any other: Cell { @squares[other].has_hydrant and grid.touch(cell, other) }
 }
 
 // For each cell, whether it has to stay clear.
@@ -50,9 +48,9 @@ pub fn Neighborhood.keep_clear(self) -> List<Bool> {
   claim result.size == cell_count
   claim every cell: Cell { result[cell] == @must_stay_clear(cell) }
 
-  hydrants = @cells_where(square => square.mark == :hydrant)
+  hydrants = @cells_where(square => square.has_hydrant)
   List.filled_by(cell_count, cell => {
-    @squares[cell].mark == :corner or hydrants.any(hydrant => grid.touch(cell, hydrant))
+    @squares[cell].is_corner or hydrants.any(hydrant => grid.touch(cell, hydrant))
   })
 }
 

@@ -5,7 +5,7 @@ import ./equipment { Equipment }
 import ./forecast { Forecast }
 import ./grid { cell_at }
 import ./layout { Layout }
-import ./neighborhood { Ground, Mark, Neighborhood }
+import ./neighborhood { Ground, Neighborhood }
 import ./plan { Plan, max_events }
 
 // Pavement is the likeliest, so that it joins up into streets.
@@ -82,7 +82,11 @@ fn scrambled_map(edit dice: Rng) -> Neighborhood {
 
       edit square = map.squares[cell_at(column, row)]
       square.ground = ground
-      if dice.below(25) == 0 { square.mark = Mark.all[dice.below(Mark.all.size)] }
+      if dice.below(25) == 0 {
+        marks = dice.below(4)
+        square.has_hydrant = marks % 2 == 1
+        square.is_corner = marks >= 2
+      }
     }
   }
 

@@ -1,30 +1,37 @@
 // A neighborhood as lines of text, with a character for each cell. Plans are saved like this.
 import ./grid
-import ./neighborhood { Ground, Mark, Neighborhood, Square }
+import ./neighborhood { Ground, Neighborhood, Square }
 
-table symbol(ground: Ground, mark: Mark) -> u8 {
-  :lawn      | :unmarked => '.'
-  :lawn      | :hydrant  => 'H'
-  :lawn      | :corner   => 'X'
-  :pile_lawn | :unmarked => 'o'
-  :pile_lawn | :hydrant  => 'h'
-  :pile_lawn | :corner   => 'x'
-  :pavement  | :unmarked => '='
-  :pavement  | :hydrant  => '!'
-  :pavement  | :corner   => '+'
-  :building  | :unmarked => '#'
-  :building  | :hydrant  => '$'
-  :building  | :corner   => '%'
+table symbol(ground: Ground, has_hydrant: Bool, is_corner: Bool) -> u8 {
+  :lawn      | false | false => '.'
+  :lawn      | true  | false => 'H'
+  :lawn      | false | true  => 'X'
+  :lawn      | true  | true  => 'B'
+  :pile_lawn | false | false => 'o'
+  :pile_lawn | true  | false => 'h'
+  :pile_lawn | false | true  => 'x'
+  :pile_lawn | true  | true  => 'b'
+  :pavement  | false | false => '='
+  :pavement  | true  | false => '!'
+  :pavement  | false | true  => '+'
+  :pavement  | true  | true  => '*'
+  :building  | false | false => '#'
+  :building  | true  | false => '$'
+  :building  | false | true  => '%'
+  :building  | true  | true  => '&'
 }
 
+fn symbol_of(square: Square) -> u8 { symbol(square.ground, square.has_hydrant, square.is_corner) }
+
 fn square_for(character: u8) -> Square? {
-  claim every square: Square {
-    (result == square) == (symbol(square.ground, square.mark) == character)
-  }
+  claim every square: Square { (result == square) == (symbol_of(square) == character) }
 
   for ground in Ground.all {
-    for mark in Mark.all {
-      if symbol(ground, mark) == character { return Square { ground, mark } }
+    for has_hydrant in [false, true] {
+      for is_corner in [false, true] {
+        square = Square { ground, has_hydrant, is_corner }
+        if symbol_of(square) == character { return square }
+      }
     }
   }
 
@@ -40,7 +47,7 @@ pub fn write(map: Neighborhood) -> List<Text> {
       line.size == (cell - row * grid.columns).clamp(0, grid.columns)
     }
 
-    lines[grid.row_of(cell)].push(symbol(square.ground, square.mark))
+    lines[grid.row_of(cell)].push(symbol_of(square))
   }
 
   lines
@@ -54,7 +61,7 @@ spec fn spell_out(lines: [Text], map: Neighborhood) -> Bool {
 }
 
 spec fn give(lines: [Text], cell: grid.Cell, square: Square) -> Bool {
-  lines[grid.row_of(cell)][grid.column_of(cell)] == symbol(square.ground, square.mark)
+  lines[grid.row_of(cell)][grid.column_of(cell)] == symbol_of(square)
 }
 
 // Returns none if the lines aren't just the grid's size, or have a character that stands for

@@ -16,3 +16,19 @@ test "a sketch that has a strange character is refused" {
   lines[0] = each("=?=", "=é") + ".".repeat(45)
   expect read(lines) is none
 }
+
+// Saved plans rely on these, so none may ever change its meaning.
+test "each character stands for its own ground and marks" {
+  (ground, characters) = each(
+    (Ground.lawn, ".HXB"),
+    (Ground.pile_lawn, "ohxb"),
+    (Ground.pavement, "=!+*"),
+    (Ground.building, "#$%&"),
+  )
+  expect characters.bytes.filter_map(square_for) == [
+    Square { ground },
+    Square { ground, has_hydrant: true },
+    Square { ground, is_corner: true },
+    Square { ground, has_hydrant: true, is_corner: true },
+  ]
+}

@@ -46,8 +46,8 @@ fn spots(plan: Plan, is_wanted: fn(Square) -> Bool) -> List<Spot> {
 fn are_beside(a: Spot, b: Spot) -> Bool { (a.x - b.x).abs() + (a.y - b.y).abs() == 1 }
 
 fn patches(plan: Plan) -> List<List<Spot>> {
-  var free = spots(plan, square => square.ground == :pile_lawn and square.mark == :unmarked)
-  for hydrant in spots(plan, square => square.mark == :hydrant) {
+  var free = spots(plan, square => square.ground == :pile_lawn and not square.is_corner)
+  for hydrant in spots(plan, square => square.has_hydrant) {
     free.retain(spot => max((spot.x - hydrant.x).abs(), (spot.y - hydrant.y).abs()) > 1)
   }
 
@@ -110,9 +110,9 @@ fn distances(paved: [Spot], pairs: [(Int, Int)], stretches: Map<Spot, Int>) -> L
 }
 
 fn preferences(plan: Plan, piles: [List<Spot>]) -> List<Paved> {
-  paved = spots(plan, square => square.ground == :pavement and square.mark is :unmarked | :corner)
+  paved = spots(plan, square => square.ground == :pavement and not square.has_hydrant)
   pairs = pairs_beside(paved)
-  obstacles = spots(plan, square => square.ground == :building or square.mark == :hydrant)
+  obstacles = spots(plan, square => square.ground == :building or square.has_hydrant)
   blocked = Set.of(obstacles + piles.flat_map(patch => patch))
   var found = paved.map(spot => Paved { cell: spot.cell(), wanted: [] })
   for pile, patch in piles {

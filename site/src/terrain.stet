@@ -11,7 +11,7 @@ pub spec fn may_cross(map: Neighborhood, cell: Cell, steps_left: Int, curb_steps
 
 spec fn is_open(map: Neighborhood, cell: Cell) -> Bool {
   map.squares[cell].ground != :building
-    and map.squares[cell].mark != :hydrant
+    and not map.squares[cell].has_hydrant
     and not piles.may_pile_on(map, cell)
 }
 
@@ -23,8 +23,8 @@ pub fn Terrain.new(map: Neighborhood, curb_steps: Size = 0) -> Terrain {
 
   keep_clear = map.keep_clear()
   open = List.filled_by(cell_count, cell => {
-    match (map.squares[cell].ground, map.squares[cell].mark) {
-      (:building, _) | (_, :hydrant) => false
+    match (map.squares[cell].ground, map.squares[cell].has_hydrant) {
+      (:building, _) | (_, true) => false
       (:pile_lawn, _) => keep_clear[cell]
       else => true
     }

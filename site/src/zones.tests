@@ -15,7 +15,7 @@ test "the contractor's arrows lead to the pile of their color, within the longes
         expect zone.has(cell) == (plan.map.squares[cell].ground == :pavement)
         if feet_past_curb > 0 or not zone.has(cell) { feet_past_curb += 10 }
         cell = pile.routes.ways[cell]?.next else panic("a cell of the zone has no arrow")
-        expect plan.map.squares[cell].mark != :hydrant
+        expect not plan.map.squares[cell].has_hydrant
         feet += 10
         expect feet <= plan.equipment.push_feet and feet_past_curb <= plan.equipment.curb_feet
       }

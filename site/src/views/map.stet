@@ -110,7 +110,7 @@ view KeepClear(map: Neighborhood) {
 
   <path class="unused-lawn" d={shapes.area(@unused_lawn)}/>
   <path class="keep-clear" d={shapes.area(@cells)}/>
-  for cell in map.cells_where(square => square.mark == :hydrant) key cell {
+  for cell in map.cells_where(square => square.has_hydrant) key cell {
     <g class="hydrant" transform="translate({center_x(cell)} {center_y(cell)})">
       <circle r="5.2"/>
       <path d="M-1.7 -1.6a1.7 2 0 0 1 3.4 0v.7h1.1v1.6h-1.1v1.8h.8v1h-5v-1h.8v-1.8h-1.1v-1.6h1.1z"/>
