@@ -1,5 +1,6 @@
 import test_tabs { BrowserTab, css, open_blank_tab, wait }
 import ./example
+import ./grid { cell_at }
 import ./page_helpers { saved_plan, text_of }
 
 with test_tabs
@@ -69,4 +70,25 @@ test "a finger can scroll the page in the middle of typing" {
   type_blizzard(tab)
   drag_finger(tab, css("h2", text: "The winter"), (20, 10), (20, 150))
   expect tab.is_focused("Inches in Blizzard") and tab.is_disabled("Undo")
+}
+
+test "a pinch with the eraser zooms and erases nothing, and the next touch erases" {
+  tab = open_on_touch_screen(width: 390)
+  tab.tap("Eraser")
+  width = tab.bounding_box(map).width
+  tab.finger_down(map, 195, 195)
+  tab.finger_down(map, 255, 195, finger: 2)
+  tab.finger_move(map, 165, 195)
+  tab.finger_move(map, 305, 195, finger: 2)
+  tab.finger_up(finger: 2)
+  tab.finger_move(map, 185, 205)
+  tab.finger_up()
+  wait(2s)
+  expect text_of(tab, ".totals dd") == "5 | $900 | 49 in" and tab.is_disabled("Undo")
+  expect tab.bounding_box(map).width > 1.5 * width
+  tab.finger_down(map, 205, 195)
+  tab.finger_up()
+  var expected = example.alder_court()
+  expected.map.squares[cell_at(20, 19)].ground = :lawn
+  expect saved_plan(tab) == expected
 }
