@@ -27,6 +27,9 @@ The plan is kept in your browser, and can be saved as a file. The ⓘ button lis
   is a stroke that the keys have begun, unless Escape cancels it. Either is its own, earlier step to
   undo, by finger as by mouse.
 - A stroke by mouse or finger is dropped if it's interrupted, and so is a touch on a slider.
+- With any tool, a second finger on the map drops the first finger's stroke, and the two zoom and
+  move the map. Nothing is painted until every finger has lifted. Fingers that land while a mouse or
+  a pen is painting are ignored.
 - If the browser can't save, the page says so, and asks before it's closed.
 - If the saved plan can't be read, the page says so and shows the example. **Download the unreadable
   plan** gives its text exactly as it was. That stays in the Plan menu after later changes and

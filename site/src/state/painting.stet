@@ -5,6 +5,7 @@ import ../grid { Cell }
 import ../piles
 import ../wording
 import ./desk
+import ./fingers
 import ./playback
 
 pub var tool = Tool.look
@@ -58,7 +59,7 @@ pub fn leave() {
 
 pub fn begin(by_pointer: Int?) {
   start = @cursor else return
-  if @tool == :look { return }
+  if @tool == :look or fingers.are_pinching { return }
 
   // Painting can move the first overflow, and the map shouldn't jump to it under the brush.
   playback.show(playback.stage)

@@ -4,6 +4,7 @@ import ../grid { Cell }
 import ../inspection { inspect }
 import ../shapes
 import ../state/desk
+import ../state/fingers
 import ../state/painting
 import ../state/playback
 import ../wording
@@ -22,9 +23,10 @@ pub view Editor() {
 
   fn press(event: PointerEvent) {
     if event.button != 0 { return }
-    if painting.tool != :look { event.stop_propagation() }
+    if event.touch { add_finger(event) }
+    if painting.tool != :look and not fingers.are_pinching { event.stop_propagation() }
 
-    // A pointer takes over from the keys, but a second finger is ignored.
+    // A pointer takes over from the keys, but not from another pointer.
     if painting.pointer is not none and is_intruder(event) { return }
     painting.interrupt()
     painting.move_to(cell_under(event))
@@ -56,7 +58,7 @@ pub view Editor() {
     event.stop_propagation()
   }
 
-  // With a painting tool, the map keeps its presses from the frame, which would pan and zoom.
+  // With a painting tool, the map keeps its presses from the frame, except in a pinch.
   <Zoomable label="Map frame" zoom={edit @zoom} most={4.0} class="frame">
     <Map
       forecast={desk.forecast}
@@ -90,6 +92,21 @@ pub view Editor() {
 
   // Above the map, these would move it from under the pointer whenever a key changed the tool.
   if painting.tool == :send_to { <Destinations/> }
+}
+
+fn add_finger(event: PointerEvent) {
+  // A hand may rest on the map while a pen or a mouse paints.
+  is_resting = painting.stroke is not none
+    and painting.pointer is some(pointer)
+    and not fingers.has(pointer)
+
+  if fingers.are_down and not fingers.are_pinching and not is_resting {
+    fingers.begin_pinch()
+    painting.interrupt()
+    if painting.tool != :look { fingers.land_again() }
+  }
+
+  fingers.land(event)
 }
 
 view Routes(paths: [List<Cell>]) {
