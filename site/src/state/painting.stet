@@ -39,6 +39,9 @@ pub fn choose_destination(choice: Destination) {
 pub fn choose_tool(choice: Tool) {
   interrupt()
   @tool = choice
+
+  // What Send to shows as picked is picked, whether or not it's clicked.
+  if choice == :send_to { @picked = @destination }
 }
 
 pub fn choose_shape(choice: Shape) {
