@@ -2,7 +2,7 @@ import random { Rng }
 import test_tabs { BrowserTab }
 import ./grid
 import ./helpers { sent }
-import ./page_helpers { drag_cells, loads, open_street, paint, saved_plan }
+import ./page_helpers { drag_cells, loads, open_street, paint, saved_plan, send }
 import ./piles
 
 with test_tabs
@@ -17,6 +17,45 @@ test "a pile that's shown as picked stays picked, whether or not it was clicked"
   expect tab.is_checked("Pile B")
   drag_cells(tab, (2, 1), (2, 1))
   expect saved_plan(tab).assignments == sent(["", ".BB"]) and loads(tab) == "10 50 0"
+}
+
+// Pile B has moved back one cell from the street, and has had pavement sent to it on the way.
+fn open_with_pile_moved() -> BrowserTab {
+  tab = open_street(["o====o"])
+  tab.type("Push past the curb", "10")
+  send(tab, (1, 0), (1, 0), "Pile B")
+  paint(tab, "Pile lawn", (6, 0), (6, 0))
+  paint(tab, "Eraser", (5, 0), (5, 0))
+  tab.click("Send to")
+  expect tab.is_checked("Pile B")
+  drag_cells(tab, (2, 0), (2, 0))
+  tab
+}
+
+test "the pick follows a pile that moves, and through Undo and Redo" {
+  set_time_limit(120s)
+  tab = open_with_pile_moved()
+  expect saved_plan(tab).assignments == sent([".BB"]) and loads(tab) == "10 30"
+  for button in ["Undo", "Undo", "Undo", "Redo", "Redo", "Redo"] {
+    tab.click(button)
+    expect tab.is_checked("Pile B")
+  }
+}
+
+test "when the picked pile is gone, the first is picked and followed in its turn" {
+  set_time_limit(120s)
+  tab = open_with_pile_moved()
+  paint(tab, "Eraser", (6, 0), (6, 0))
+  if each(true, false) {
+    tab.click("Send to")
+    expect tab.is_checked("Pile A")
+  }
+
+  for row in [2, 1] { paint(tab, "Pile lawn", (0, row), (0, row)) }
+  paint(tab, "Eraser", (0, 0), (0, 1))
+  paint(tab, "Pile lawn", (8, 0), (8, 0))
+  tab.click("Send to")
+  expect tab.is_checked("Pile B")
 }
 
 fn change_map(tab: BrowserTab, edit dice: Rng) {
