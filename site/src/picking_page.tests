@@ -1,8 +1,9 @@
 import random { Rng }
 import test_tabs { BrowserTab }
-import ./grid
+import ./brush { Stroke }
+import ./grid { Cell }
 import ./helpers { sent }
-import ./page_helpers { drag_cells, loads, open_street, paint, saved_plan, send }
+import ./page_helpers { drag_cells, loads, open_street, paint, save_elsewhere, saved_plan, send }
 import ./piles
 
 with test_tabs
@@ -58,16 +59,32 @@ test "when the picked pile is gone, the first is picked and followed in its turn
   expect tab.is_checked("Pile B")
 }
 
-fn change_map(tab: BrowserTab, edit dice: Rng) {
-  cell = (dice.below(8), dice.below(3))
-  paint(tab, "Pile lawn", cell, cell)
+// Most changes touch the picked pile or the lawn beside it, so that it moves, splits, joins and
+// goes.
+fn change_map(tab: BrowserTab, picked: [Cell], edit dice: Rng) {
+  cell = picked[dice.below(picked.size)]
+  spot = (grid.column_of(cell), grid.row_of(cell))
+  beside = (max(spot.0 + dice.below(5) - 2, 0), dice.below(3))
+  match dice.below(10) {
+    0 if tab.is_enabled("Redo") => tab.click("Redo")
+    0..=1 if tab.is_enabled("Undo") => tab.click("Undo")
+    2 => {
+      var theirs = saved_plan(tab)
+      Stroke(:eraser, :box, cell).paint(edit theirs)
+      save_elsewhere(tab, theirs)
+    }
+    3 => paint(tab, "Corner", spot, spot)
+    4..=5 => paint(tab, "Eraser", spot, (spot.0, beside.1))
+    6 => paint(tab, "Pile lawn", beside, beside)
+    else => paint(tab, "Pile lawn", spot, beside)
+  }
 }
 
 test "through any changes to the map, a stroke goes to the heir of the pile that was picked" {
   set_time_limit(5m)
   seed = each(0..6)
   var dice = random.new(seed)
-  tab = open_street(["", "......oo", "oo.oo", "", "========"])
+  tab = open_street(["", "......oo", "oo.oo", "", "========", "", "o.o.o"])
   var standing = piles.find(saved_plan(tab).map), picked = 0
   if seed % 2 == 0 { tab.click("Send to") } else { tab.press("8") }
   if seed >= 3 {
@@ -76,9 +93,9 @@ test "through any changes to the map, a stroke goes to the heir of the pile that
   }
 
   for turn in 0..4 {
-    for _ in 0..3 {
-      change_map(tab, edit dice)
+    for _ in 0..5 {
       former = copy standing[picked]
+      change_map(tab, former, edit dice)
       standing = piles.find(saved_plan(tab).map)
       picked = piles.heir_of(former, standing) else 0
     }
