@@ -98,8 +98,12 @@ comparing plans, and haven't been checked against real piles.
   that has the most of the old pile's cells, or the earlier letter in a tie. If none has any, it's
   dropped, and the page says so. A cell that stops being plowed loses its assignment, with no
   message. One undo brings back all that a stroke changed. A blank map has no assignments.
-- What Send to has shown as picked is picked, whether or not it was clicked. A pile stays picked if
-  its letter changes. If it's gone, the first choice is picked.
+- What Send to has shown as picked is picked, whether or not it was clicked. The pick follows its
+  pile from each change of the map to the next, by the rule for assignments, whichever tool is in
+  hand. Undo, Redo, opening a plan and another tab's save are changes like any other, so Undo doesn't
+  bring an earlier pick back.
+- Only when the picked pile is gone is the first choice picked, and that's then followed in the same
+  way. On a map with no piles it's the trucks, which stay picked when a pile is painted.
 - On the contractor's map, a line in a pile's color carries its way across pavement of any other
   color. Ways that share a cell run side by side, and get thinner the more there are. If two piles
   have one color, their lines have letters.

@@ -19,6 +19,30 @@ pub table Tool | label: Str  | hint: Str {
 // its letter at any time.
 pub type Destination = pile(List<Cell>) | trucks | nearest
 
+// The first of Send to's choices, on a map that has these piles.
+pub fn Destination.first(standing: [List<Cell>]) -> Destination {
+  if standing.is_empty() { :trucks } else { :pile(standing[0]) }
+}
+
+// What a pick has become, now that the map has these piles.
+pub fn Destination.followed(self, standing: [List<Cell>]) -> Destination {
+  claim if self is not :pile(_) { result == self }
+
+  // It goes where an assignment would, and to the first choice only if its pile is gone.
+  claim if self is :pile(former) {
+    if piles.is_heir(none, former, standing) {
+      result == Destination.first(standing)
+    } else {
+      any heir in 0..standing.size {
+        piles.is_heir(heir, former, standing) and result == :pile(standing[heir])
+      }
+    }
+  }
+
+  :pile(cells) = self else return self
+  :pile(standing[piles.heir_of(cells, standing) else return Destination.first(standing)])
+}
+
 fn Tool.applied_to(self, square: Square) -> Square {
   // Only the eraser can take away a hydrant, or let snow onto a corner.
   claim if self != :eraser and square.has_hydrant { result.has_hydrant }

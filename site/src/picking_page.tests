@@ -2,8 +2,10 @@ import random { Rng }
 import test_tabs { BrowserTab }
 import ./brush { Stroke }
 import ./grid { Cell }
-import ./helpers { sent }
-import ./page_helpers { drag_cells, loads, open_street, paint, save_elsewhere, saved_plan, send }
+import ./helpers { sent, small_plan }
+import ./page_helpers {
+  drag_cells, loads, open_street, paint, point_at_cell, save_elsewhere, saved_plan, send,
+}
 import ./piles
 
 with test_tabs
@@ -57,6 +59,34 @@ test "when the picked pile is gone, the first is picked and followed in its turn
   paint(tab, "Pile lawn", (8, 0), (8, 0))
   tab.click("Send to")
   expect tab.is_checked("Pile B")
+}
+
+test "the pick follows another tab's change that this one slept through" {
+  tab = open_street(["o====o"])
+  send(tab, (1, 0), (1, 0), "Pile B")
+  save_elsewhere(tab, small_plan(["o====oo"], []), is_heard: false)
+  paint(tab, "Eraser", (5, 0), (5, 0))
+  tab.click("Send to")
+  expect tab.is_checked("Pile B")
+}
+
+test "a stroke that covers the picked pile and is canceled leaves it picked" {
+  tab = open_street(["o====o"])
+  send(tab, (1, 0), (1, 0), "Pile B")
+  point_at_cell(tab, 5, 0)
+  for key in ["7", "space", "escape", "8"] { tab.press_in("Neighborhood map", key) }
+  expect tab.is_checked("Pile B")
+}
+
+test "nothing is picked until Send to is chosen, and the trucks stay picked like any choice" {
+  tab = open_street([".====o"])
+  paint(tab, "Pile lawn", (0, 0), (0, 0))
+  tab.click("Send to")
+  expect tab.is_checked("Pile A")
+  paint(tab, "Eraser", (0, 0), (5, 0))
+  paint(tab, "Pile lawn", (0, 0), (0, 0))
+  tab.click("Send to")
+  expect tab.is_checked("The trucks")
 }
 
 // Most changes touch the picked pile or the lawn beside it, so that it moves, splits, joins and

@@ -5,6 +5,7 @@ import extra/undo { History }
 import ../example
 import ../forecast { Forecast }
 import ../plan { Plan }
+import ./pick
 import ./unreadable
 
 // This area outlasts a crash of the browser.
@@ -13,11 +14,11 @@ live slot = storage.slot(
   example.alder_court(),
   from_text: Plan.parse,
   area: :unsent,
-  on.outside_change: forget_history(),
+  on.outside_change: take_outside_change(),
 )
 
 // Earlier versions of the page saved here. Their plan is used until this one has saved its own.
-live earlier_slot = storage.slot("plan", example.alder_court(), from_text: Plan.parse)
+live earlier_slot = storage.slot("plan", example.alder_court(), from_text: Plan.parse, on.outside_change: follow_pick())
 live has_saved = @slot.found is not none or @slot.is_unreadable
 
 var history = History<Plan>.new(max_steps: 200)
@@ -104,11 +105,15 @@ fn save(plan: Plan) {
   @latest_effect = 0
   if @is_unreadable { unreadable.set_aside() }
   @slot.set(plan)
+  follow_pick()
 }
 
 // Another tab has changed the plan, and Undo here would erase its work.
-fn forget_history() {
+fn take_outside_change() {
   @history.clear()
   @latest_effect = 0
   @draft = none
+  follow_pick()
 }
+
+fn follow_pick() { pick.follow(@saved.map) }

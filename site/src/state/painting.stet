@@ -2,10 +2,10 @@
 import widgets/toasts
 import ../brush { Destination, Shape, Stroke, Tool }
 import ../grid { Cell }
-import ../piles
 import ../wording
 import ./desk
 import ./fingers
+import ./pick
 import ./playback
 
 pub var tool = Tool.look
@@ -18,30 +18,15 @@ pub var pointer: Int? = none
 // The cell that the pointer or the arrow keys are on.
 pub var cursor: Cell? = none
 
-var picked: Destination? = none
-
-// It's the first choice until one is picked, and while the pile that was picked is gone.
-pub live destination =
-  destination_among(@picked, desk.forecast.layout.piles.map(pile => pile.cells))
-
-fn destination_among(choice: Destination?, standing: [List<Cell>]) -> Destination {
-  first = if standing.is_empty() { Destination.trucks } else { Destination.pile(standing[0]) }
-  wanted = choice else return first
-  :pile(cells) = wanted else return wanted
-  :pile(standing[piles.heir_of(cells, standing) else return first])
-}
-
 pub fn choose_destination(choice: Destination) {
   interrupt()
-  @picked = choice
+  pick.choose(choice)
 }
 
 pub fn choose_tool(choice: Tool) {
   interrupt()
   @tool = choice
-
-  // What Send to shows as picked is picked, whether or not it's clicked.
-  if choice == :send_to { @picked = @destination }
+  if choice == :send_to { pick.show(desk.saved.map) }
 }
 
 pub fn choose_shape(choice: Shape) {
@@ -66,7 +51,7 @@ pub fn begin(by_pointer: Int?) {
 
   // Painting can move the first overflow, and the map shouldn't jump to it under the brush.
   playback.show(playback.stage)
-  @stroke = Stroke(@tool, @shape, start, to: @destination)
+  @stroke = Stroke(@tool, @shape, start, to: pick.destination else :nearest)
   @pointer = by_pointer
   preview()
 }

@@ -4,6 +4,7 @@ import ../brush { Destination }
 import ../piles
 import ../state/desk
 import ../state/painting
+import ../state/pick
 import ./map { tints }
 
 pub view Destinations() {
@@ -26,7 +27,7 @@ view Choice(to: Destination, name: Str, children: view()) {
       type="radio"
       name="destination"
       aria-label={name}
-      checked={painting.destination == to}
+      checked={pick.destination == to}
       on.change={painting.choose_destination(to)}
     />
     children()
