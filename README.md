@@ -35,6 +35,13 @@ The plan is kept in your browser, and can be saved as a file. The ⓘ button lis
   plan** gives its text exactly as it was. That stays in the Plan menu after later changes and
   reloads, and if there have been several, it gives the latest.
 
+Three limits to know of:
+
+- Undo keeps 200 steps, and each key press on a slider is one.
+- A drag that leaves a zoomed frame paints cells that are out of sight.
+- On the contractor's map, "When it's full" gives the next choices of the pile's own pavement, even
+  if those may be full too, and "—" if the pile is no cell's first choice.
+
 ## The model
 
 The brief leaves these open, so they're this page's choices. The volumes are rough figures for
@@ -127,12 +134,14 @@ that has its color on the map.
 | Snow is never pushed through a building or a hydrant | A storm puts a cell's snow only on a pile that the cell has a route to. A route moves side to side until it's on its pile. No route, and no path that Look gives, has a building's cell or a hydrant's, even past the curb. A pile is one whole connected patch. | routes, piles, layout, traffic |
 | A push leaves the pavement only near its pile | Only the end of a route can be off the pavement, and no more of it than Push past the curb allows. A route never crosses a pile. No allowed way to that pile is as short and has fewer unpaved cells. | terrain, routes, layout |
 | Snow is never piled on a keep-clear cell | No pile has such a cell, and every other cell of pile lawn is in exactly one pile. | neighborhood, piles, layout |
+| A hydrant never rubs out a corner | On one cell, placing a hydrant where there's none and erasing it leaves the ground and the corner as they were. The two marks give the same cell in either order, and only Eraser takes one off. That a stroke does this once to each of its cells is only tested. | brush |
 | A pile never exceeds its capacity | It holds after every unit and every thaw. A capacity comes from the pile's cells and the plan's height, and never changes. | ledger, season |
 | Cleared = piled + melted + hauled | It holds after every unit and every thaw. What's cleared is the plowed cells times the inches that have fallen. Those are just the paved cells that have no hydrant. | ledger, season |
 | The winter is the plan's | It starts on bare ground, and takes the plan's storms and thaws in order. A storm melts nothing. A thaw melts its percentage of each pile, rounded down, and moves no snow. | season, forecast |
 | Snow goes to a nearby pile with room | Routes are the shortest there are, none is over the longest push, and none within it is missed. Unless an assignment takes it, each inch of each cell goes to the nearest pile that has room at that moment, and a tie goes to the earlier letter. It's hauled only if every pile in that cell's own reach is full, or the cell is assigned to the trucks. | routes, layout, traffic, season |
 | Assigned snow goes where it's sent | Each inch goes to its cell's assigned pile whenever that's in reach and has room. Snow that's assigned to the trucks is never piled. That Send to assigns the cells you paint to the pile you picked is only tested. | layout, traffic, season |
 | An assignment stays with its pile | On a changed map, an assignment goes to the pile with the most of its old pile's cells, or the earlier letter in a tie. It's lost only if no pile has any of them, or its own cell is no longer plowed. That the page does this after every stroke is only tested. | assignments, piles |
+| Send to's pick stays with its pile | On a changed map, a picked pile gives way to the same pile that an assignment would go to, and to the first choice only if there's none. The trucks and Nearest pile stay picked. That the page does this at every change is only tested. | brush, piles |
 | Only plowed cells are assigned, to piles that are there | That's true of every plan that opens, and no stroke makes it false. | assignments, plan, brush |
 | The contractor can follow a color to its pile | Wherever a route leaves its pile's zone, that pile's line carries it on, with no gap. A line always points along a route to its pile. This covers only the pile that each cell tries first: the contractor's map doesn't show where to push once that's full. | crossings, zones, routes |
 | Each cell's snow adds up to the storm's totals | What a cell sends to piles and trucks adds up to the storm's depth. Each pile gains just what's sent to it, and the rest is hauled. | traffic, season |
@@ -169,7 +178,11 @@ no label covers pavement, except on a phone.
   out by hand.
 - That the forecast is of the plan that you've made: painting by mouse, finger and keys, interrupted
   strokes, the settings, undo, files, and two tabs at once.
-- That the pile you pick for Send to stays picked. REVIEWS.md has two cases where it doesn't.
+- That what you've typed counts before each kind of change, with the same plan, totals and steps to
+  undo by finger as by mouse.
+- That several fingers paint nothing, and move the map with every tool just as they do with Look.
+  Touch has been tried only in Chromium's emulation, with no on-screen keyboard.
+- That Send to's pick follows its pile through random strokes, Undo, Redo and another tab's saves.
 - That no edit is lost, whichever kind comes next and even if the tab is closed, and that a tab which
   slept through another's save catches up. That a save outlasts a killed browser was tried by hand.
 - That the latest unreadable save can be downloaded, whichever tab or version of the page met it.
@@ -177,7 +190,8 @@ no label covers pavement, except on a phone.
 **Checked as it runs:** a plan that's read from a file or from the browser is refused if its winter or
 its equipment is out of range, if it lacks any setting of the contract but Push past the curb, or if
 it has a name that the page doesn't know. It's only tested that a whole plan opens as it was saved,
-with its assignments, and that a refused file changes nothing.
+with its assignments, that each character of an older map means what it did, and that a refused file
+changes nothing.
 
 ## The code
 
