@@ -37,14 +37,11 @@ task save_before_leaving {
 // A mouse takes the focus as it presses, but a finger does so only with a tap. So a press on
 // anything that's dragged ends the edit that has the focus, which is then saved first.
 fn save_before_dragging() {
-  document.on_pointerdown(
-    event => {
-      dragged = event.target?.as<Element>()?.closest(".map, [type=range], .sortable-handle")
-        else return
-      if not dragged.matches(":focus") { leave_control() }
-    },
-    capture: true,
-  )
+  document.on_pointerdown(event => {
+    dragged =
+      event.target?.as<Element>()?.closest(".map, [type=range], .sortable-handle") else return
+    if not dragged.matches(":focus") { leave_control() }
+  }, capture: true)
 }
 
 fn leave_control() {

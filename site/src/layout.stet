@@ -68,9 +68,7 @@ pub type Layout {
   }
 
 // What a plow must never hit. Only claims use this, so a slip in the code can't change it.
-spec fn is_obstacle(square: Square) -> Bool {
-  square.has_hydrant or square.ground == :building
-}
+spec fn is_obstacle(square: Square) -> Bool { square.has_hydrant or square.ground == :building }
 
 // A cell that's assigned to the trucks has no choices. Any other has just the piles that it has a
 // route to.

@@ -4,7 +4,7 @@ import ./sketch
 
 pub type Ground = lawn | pavement | pile_lawn | building
 
-// The two marks lie over the ground, so painting a pile across a hydrant doesn't remove the hydrant.
+// Both marks lie over the ground, so painting a pile across a hydrant doesn't remove the hydrant.
 pub data Square { ground: Ground = :lawn, has_hydrant: Bool = false, is_corner: Bool = false }
 
 // A plow clears just the cells that it can drive over. A hydrant blocks it, but a corner doesn't.

@@ -7,7 +7,7 @@ with test_tabs
 
 const map = "Neighborhood map"
 
-fn open_on_touch_screen(width: Int = 1280) -> BrowserTab {
+fn open_on_touch_screen(width: Int) -> BrowserTab {
   tab = open_blank_tab()
   tab.add_touch_screen()
   tab.resize(width, 800)
@@ -28,7 +28,7 @@ fn type_blizzard(tab: BrowserTab) {
 }
 
 test "a typed depth counts before a finger moves a slider" {
-  tab = open_on_touch_screen()
+  tab = open_on_touch_screen(each(390, 1280))
   type_blizzard(tab)
   foot = tab.bounding_box("Pile height").width / 11.0
   drag_finger(tab, "Pile height", (5.0 * foot, 10), (7.0 * foot, 10))
@@ -41,7 +41,7 @@ test "a typed depth counts before a finger moves a slider" {
 }
 
 test "a typed depth counts before a finger paints" {
-  tab = open_on_touch_screen()
+  tab = open_on_touch_screen(each(390, 1280))
   tab.tap("Eraser")
   type_blizzard(tab)
   drag_finger(tab, map, (165, 195), (225, 195))
@@ -53,7 +53,7 @@ test "a typed depth counts before a finger paints" {
 }
 
 test "a typed depth counts before a finger moves its storm" {
-  tab = open_on_touch_screen()
+  tab = open_on_touch_screen(each(390, 1280))
   type_blizzard(tab)
   drag_finger(tab, "Move Blizzard", (16, 16), (16, -290))
   expect saved_plan(tab).winter[0].name == "Blizzard"
@@ -66,14 +66,14 @@ test "a typed depth counts before a finger moves its storm" {
 }
 
 test "a finger can scroll the page in the middle of typing" {
-  tab = open_on_touch_screen()
+  tab = open_on_touch_screen(each(390, 1280))
   type_blizzard(tab)
   drag_finger(tab, css("h2", text: "The winter"), (20, 10), (20, 150))
   expect tab.is_focused("Inches in Blizzard") and tab.is_disabled("Undo")
 }
 
 test "a pinch with the eraser zooms and erases nothing, and the next touch erases" {
-  tab = open_on_touch_screen(width: 390)
+  tab = open_on_touch_screen(390)
   tab.tap("Eraser")
   width = tab.bounding_box(map).width
   tab.finger_down(map, 195, 195)

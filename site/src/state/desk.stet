@@ -18,7 +18,13 @@ live slot = storage.slot(
 )
 
 // Earlier versions of the page saved here. Their plan is used until this one has saved its own.
-live earlier_slot = storage.slot("plan", example.alder_court(), from_text: Plan.parse, on.outside_change: follow_pick())
+live earlier_slot = storage.slot(
+  "plan",
+  example.alder_court(),
+  from_text: Plan.parse,
+  on.outside_change: follow_pick(),
+)
+
 live has_saved = @slot.found is not none or @slot.is_unreadable
 
 var history = History<Plan>.new(max_steps: 200)

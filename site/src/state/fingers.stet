@@ -14,7 +14,8 @@ pub fn land(event: PointerEvent) { @places[event.id] = (event.client_x, event.cl
 
 pub fn begin_pinch() { @are_pinching = true }
 
-// The map hears no more of a finger once its frame has taken that over.
+// This listens to the document, since the map hears no more of a finger that its frame has taken
+// over. The listeners last as long as the task does.
 task follow {
   document.on_pointermove(event => {
     if has(event.pointer_id) { @places[event.pointer_id] = (event.client_x, event.client_y) }
@@ -36,6 +37,7 @@ pub fn land_again() {
   for pointer, (x, y) in @places { send_press(pointer, x, y) }
 }
 
+// Sending any event counts as Navigation in `stet review`, since it could be a click on a link.
 action send_press(pointer: Int, x: F64, y: F64) {
   overlap if running
 

@@ -96,9 +96,8 @@ pub view Editor() {
 
 fn add_finger(event: PointerEvent) {
   // A hand may rest on the map while a pen or a mouse paints.
-  is_resting = painting.stroke is not none
-    and painting.pointer is some(pointer)
-    and not fingers.has(pointer)
+  is_resting =
+    painting.stroke is not none and painting.pointer is some(pointer) and not fingers.has(pointer)
 
   if fingers.are_down and not fingers.are_pinching and not is_resting {
     fingers.begin_pinch()
