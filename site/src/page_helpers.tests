@@ -1,5 +1,5 @@
 import json
-import test_tabs { BrowserTab, css, open_tab }
+import test_tabs { BrowserTab, css, open_blank_tab, open_tab, wait }
 import ./equipment { Equipment }
 import ./helpers { small_plan }
 import ./plan { Plan }
@@ -28,6 +28,35 @@ pub fn open_street(lines: [Text], push_feet: Int = 150) -> BrowserTab {
   var plan = small_plan(lines, [:storm(10)])
   plan.equipment = Equipment { pile_feet: 6, push_feet, truck_yards: 14, load_dollars: 180 }
   open_plan(plan)
+}
+
+pub fn open_on_touch_screen(width: Int) -> BrowserTab {
+  tab = open_blank_tab()
+  tab.add_touch_screen()
+  tab.resize(width, 800)
+  tab.visit("/")
+  tab
+}
+
+pub type Hand = mouse | finger
+
+pub fn Hand.drag(self, tab: BrowserTab, target: Str, from: (F64, F64), to: (F64, F64)) {
+  if self == :finger {
+    tab.finger_down(target, from.0, from.1)
+    if to != from { tab.finger_move(target, to.0, to.1) }
+    wait(100ms)
+    tab.finger_up()
+  } else {
+    tab.point_at(target, from.0, from.1)
+    tab.pointer_down()
+    tab.point_at(target, to.0, to.1)
+    wait(100ms)
+    tab.pointer_up()
+  }
+}
+
+pub fn Hand.press(self, tab: BrowserTab, target: Str) {
+  if self == :finger { tab.tap(target) } else { tab.click(target) }
 }
 
 pub fn text_of(tab: BrowserTab, selector: Str) -> Text { tab.texts(css(selector)).join(" | ") }

@@ -1,19 +1,11 @@
-import test_tabs { BrowserTab, css, open_blank_tab, wait }
+import test_tabs { BrowserTab, css, wait }
 import ./example
 import ./grid { cell_at }
-import ./page_helpers { saved_plan, text_of }
+import ./page_helpers { open_on_touch_screen, saved_plan, text_of }
 
 with test_tabs
 
 const map = "Neighborhood map"
-
-fn open_on_touch_screen(width: Int) -> BrowserTab {
-  tab = open_blank_tab()
-  tab.add_touch_screen()
-  tab.resize(width, 800)
-  tab.visit("/")
-  tab
-}
 
 fn drag_finger(tab: BrowserTab, target: Str, from: (F64, F64), to: (F64, F64)) {
   tab.finger_down(target, from.0, from.1)

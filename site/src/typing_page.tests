@@ -3,35 +3,15 @@ import test_tabs { BrowserTab, css, wait }
 import ./forecast { Forecast }
 import ./grid { cell_at }
 import ./helpers { small_plan }
-import ./page_helpers { open_plan, point_at_cell, saved_plan }
+import ./page_helpers { Hand, open_plan, point_at_cell, saved_plan }
 import ./plan { Plan }
 
 with test_tabs
 
 const map = "Neighborhood map"
 
-type Hand = mouse | finger
 type Unfinished = title | name | depth | percent | key_stroke
 type Change = stroke | slider_drag | slider_tap | reordering | new_storm | removal
-
-fn Hand.drag(self, tab: BrowserTab, target: Str, from: (F64, F64), to: (F64, F64)) {
-  if self == :finger {
-    tab.finger_down(target, from.0, from.1)
-    if to != from { tab.finger_move(target, to.0, to.1) }
-    wait(100ms)
-    tab.finger_up()
-  } else {
-    tab.point_at(target, from.0, from.1)
-    tab.pointer_down()
-    tab.point_at(target, to.0, to.1)
-    wait(100ms)
-    tab.pointer_up()
-  }
-}
-
-fn Hand.press(self, tab: BrowserTab, target: Str) {
-  if self == :finger { tab.tap(target) } else { tab.click(target) }
-}
 
 // Each of these two acts on the page, and by hand on `expected`.
 fn begin(kind: Unfinished, turn: Int, tab: BrowserTab, edit expected: Plan) {
