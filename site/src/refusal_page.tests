@@ -1,5 +1,6 @@
 // Depths and thaws that the page refuses, in the example.
 import test_tabs { BrowserTab, css, wait }
+import ./example
 import ./page_helpers { Hand, open_on_touch_screen, saved_plan, text_of }
 
 with test_tabs
@@ -62,4 +63,78 @@ test "a corrected depth outlasts a reload" {
   correct_to_18(tab, "18.5")
   tab.reload()
   expect tab.value(blizzard) == "18" and totals(tab) == "10 | $1,800 | 55 in"
+}
+
+fn expect_blizzard_refused(tab: BrowserTab, reason: Str) {
+  expect tab.value(blizzard) == "12"
+  expect message(tab).starts_with("{blizzard}: ") and message(tab).contains(reason)
+}
+
+test "a slider's drag puts a refused depth back and says why, each time" {
+  (tab, hand) = (open_on_touch_screen(each(390, 1280)), each(Hand.all))
+  tab.type(blizzard, "18.5")
+  raise_piles(tab, hand)
+  expect_blizzard_refused(tab, "18 and 19")
+  expect totals(tab) == "3 | $540 | 49 in"
+  hand.press(tab, "Undo")
+  expect tab.value("Pile height") == "6" and totals(tab) == "5 | $900 | 49 in"
+  expect tab.is_disabled("Undo")
+  hand.press(tab, "Dismiss")
+  hand.press(tab, "Add a thaw")
+  expect message(tab) == ""
+  tab.type(blizzard, "18.5")
+  raise_piles(tab, hand)
+  expect_blizzard_refused(tab, "18 and 19")
+}
+
+test "a refused thaw goes back with a message, and an emptied one with none" {
+  (tab, thaw) = (open_on_touch_screen(1280), "Percent melted in January thaw")
+  typed = each("150", "")
+  tab.type(thaw, typed)
+  raise_piles(tab, each(Hand.all))
+  expect tab.value(thaw) == "30" and totals(tab) == "3 | $540 | 49 in"
+  expect if typed == "" { message(tab) == "" } else { message(tab).starts_with("{thaw}: ") }
+}
+
+test "a storm whose depth is refused is still dragged" {
+  (tab, hand) = (open_on_touch_screen(1280), each(Hand.all))
+  tab.type(blizzard, "0")
+  move_blizzard_first(tab, hand)
+  expect_blizzard_refused(tab, "equal to 1.")
+  expect totals(tab).ends_with("| 49 in")
+  hand.press(tab, "Undo")
+  expect saved_plan(tab) == example.alder_court() and tab.is_disabled("Undo")
+}
+
+test "a finger's stroke puts a refused depth back, and goes ahead" {
+  tab = open_on_touch_screen(each(390, 1280))
+  tab.tap("Eraser")
+  tab.type(blizzard, "61")
+  Hand.finger.drag(tab, map, (165, 195), (225, 195))
+  expect_blizzard_refused(tab, "60")
+  expect totals(tab) == "23 | $4,140 | 49 in"
+}
+
+test "a tap or a pinch with Look puts a refused depth back at once, and is no step to undo" {
+  tab = open_on_touch_screen(390)
+  tab.type(blizzard, "61")
+  tab.finger_down(map, 195, 195)
+  expect_blizzard_refused(tab, "60")
+  is_pinch = each(false, true)
+  if is_pinch {
+    tab.finger_down(map, 255, 195, finger: 2)
+    tab.finger_move(map, 305, 195, finger: 2)
+    tab.finger_up(finger: 2)
+  }
+
+  tab.finger_up()
+  expect_blizzard_refused(tab, "60")
+  expect tab.is_disabled("Undo")
+}
+
+test "a finger that scrolls from a heading leaves a half-typed depth alone" {
+  tab = open_on_touch_screen(each(390, 1280))
+  tab.type(blizzard, "18.5")
+  Hand.finger.drag(tab, css("h2", text: "The winter"), (20, 10), (20, 150))
+  expect tab.is_focused(blizzard) and tab.value(blizzard) == "18.5" and message(tab) == ""
 }
