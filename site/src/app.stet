@@ -44,8 +44,17 @@ fn save_before_dragging() {
   }, capture: true)
 }
 
-fn leave_control() {
-  if document.active_element is some(control) { control.blur() }
+// Stet keeps or refuses a number at its `change`, and acts on that verdict as the field is left.
+// When code takes the focus, Stet hears the two in the other order, so this sends `change` first.
+action leave_control() {
+  overlap if running
+
+  control = document.active_element else return
+  if control.matches("[type=number]") {
+    _ = await control.dispatch_event(browser.Event("change", bubbles: true))
+  }
+
+  control.blur()
 }
 
 view Page() {

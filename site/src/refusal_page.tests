@@ -1,7 +1,7 @@
 // Depths and thaws that the page refuses, in the example.
 import test_tabs { BrowserTab, css, wait }
 import ./example
-import ./page_helpers { Hand, open_on_touch_screen, saved_plan, text_of }
+import ./page_helpers { Hand, open_on_touch_screen, save_elsewhere, saved_plan, text_of }
 
 with test_tabs
 
@@ -137,4 +137,27 @@ test "a finger that scrolls from a heading leaves a half-typed depth alone" {
   tab.type(blizzard, "18.5")
   Hand.finger.drag(tab, css("h2", text: "The winter"), (20, 10), (20, 150))
   expect tab.is_focused(blizzard) and tab.value(blizzard) == "18.5" and message(tab) == ""
+}
+
+test "leaving a depth doesn't hide what the last change did" {
+  tab = open_on_touch_screen(1280)
+  tab.type(blizzard, "18")
+  if each(false, true) {
+    tab.press("enter")
+    if each(false, true) { tab.type(blizzard, "18.5") }
+  }
+
+  Hand.finger.drag(tab, map, (195, 195), (195, 195))
+  expect text_of(tab, ".effect") == "Your last change adds 5 truckloads."
+}
+
+test "leaving a depth that's untouched or refused doesn't undo a save that this tab slept through" {
+  tab = open_on_touch_screen(1280)
+  tab.tap(blizzard)
+  if each(false, true) { tab.type(blizzard, "18.5") }
+  var other = example.alder_court()
+  other.winter[6].weather = :storm(30)
+  save_elsewhere(tab, other, is_heard: false)
+  tab.reload()
+  expect saved_plan(tab) == other
 }

@@ -48,7 +48,11 @@ fn name_of(entry: Event) -> Text {
 view Row(entry: Event) {
   live name = name_of(entry)
 
-  fn set_weather(weather: Weather) { desk.change(plan => plan.set_weather(entry.id, weather)) }
+  // A field that's being left may report the value that the plan already has. Saving that would
+  // hide what the last change did, and could erase another tab's work.
+  fn set_weather(weather: Weather) {
+    if weather != entry.weather { desk.change(plan => plan.set_weather(entry.id, weather)) }
+  }
 
   <div class="event">
     <WeatherIcon weather={entry.weather}/>
