@@ -161,3 +161,22 @@ test "leaving a depth that's untouched or refused doesn't undo a save that this 
   tab.reload()
   expect saved_plan(tab) == other
 }
+
+test "a message that comes up under a finger isn't dismissed by that tap, but by the next press" {
+  tab = open_on_touch_screen(390)
+  tab.resize(390, 480)
+  tab.tap(each("Look", "Eraser"))
+  tab.type(blizzard, "18.5")
+  tab.press("tab")
+  dismiss = tab.bounding_box("Dismiss")
+  tab.tap("Dismiss")
+  tab.type(blizzard, "18.5")
+  tab.scroll_by(css("html"), 0, -5000)
+  frame = tab.bounding_box(css(".frame"))
+  expect frame.overlaps(dismiss)
+  spot = (dismiss.x + 20.0 - frame.x, dismiss.y + 10.0 - frame.y)
+  Hand.finger.drag(tab, css(".frame"), spot, spot)
+  expect_blizzard_refused(tab, "18 and 19")
+  if each(false, true) { tab.press_in("Dismiss", "enter") } else { tab.tap("Dismiss") }
+  expect message(tab) == ""
+}
