@@ -34,14 +34,29 @@ task save_before_leaving {
   }
 }
 
+// Whether the latest press was on something that's dragged.
+var may_be_dragging = false
+
 // A mouse takes the focus as it presses, but a finger does so only with a tap. So a press on
 // anything that's dragged ends the edit that has the focus, which is then saved first.
 fn save_before_dragging() {
   document.on_pointerdown(event => {
-    dragged =
-      event.target?.as<Element>()?.closest(".map, [type=range], .sortable-handle") else return
-    if not dragged.matches(":focus") { leave_control() }
+    dragged = closest_to(event, ".map, [type=range], .sortable-handle")
+    @may_be_dragging = dragged is not none
+    if dragged is some(control) and not control.matches(":focus") { leave_control() }
   }, capture: true)
+
+  // A refusal's message may come up under the finger, whose tap would then click Dismiss. A click
+  // by the keys has a detail of 0.
+  document.on_click(event => {
+    if @may_be_dragging and event.detail > 0 and closest_to(event, "#notices") is not none {
+      event.stop_propagation()
+    }
+  }, capture: true)
+}
+
+fn closest_to(event: browser.Event, selector: Str) -> Element? {
+  event.target?.as<Element>()?.closest(selector)
 }
 
 // Stet keeps or refuses a number at its `change`, and acts on that verdict as the field is left.
