@@ -26,6 +26,13 @@ The plan is kept in your browser, and can be saved as a file. The ⓘ button lis
 - What you're typing is saved when you leave its field, begin another change or close the page. So
   is a stroke that the keys have begun, unless Escape cancels it. Either is its own, earlier step to
   undo, by finger as by mouse.
+- A depth is whole inches from 1 to 60, and a thaw a whole percentage from 1 to 100. Any other value
+  is refused, with a message that names the field and says what's wrong. Enter leaves the text there
+  to be corrected, and a good value then counts like any other.
+- When you leave a refused value, drag a slider or a storm, or touch the map, the field goes back at
+  once to the plan's value, with that message. An emptied field just goes back. Neither is a step to
+  undo, and the drag or stroke goes ahead. Closing the page drops a refused value with no message.
+- A finger that scrolls from a heading or other plain text leaves the field alone.
 - A stroke by mouse or finger is dropped if it's interrupted, and so is a touch on a slider.
 - With any tool, a second finger on the map drops the first finger's stroke, and the two zoom and
   move the map. Nothing is painted until every finger has lifted. Fingers that land while a mouse or
@@ -180,6 +187,8 @@ no label covers pavement, except on a phone.
   strokes, the settings, undo, files, and two tabs at once.
 - That what you've typed counts before each kind of change, with the same plan, totals and steps to
   undo by finger as by mouse.
+- That a depth or a thaw that you've left shows the forecast's value, that a good one counts
+  whatever was refused before it, and that a refused one brings its message.
 - That several fingers paint nothing, and move the map with every tool just as they do with Look.
   Touch has been tried only in Chromium's emulation, with no on-screen keyboard.
 - That Send to's pick follows its pile through random strokes, Undo, Redo and another tab's saves.
