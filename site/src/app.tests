@@ -12,6 +12,17 @@ test "the example's piles and hydrants are on the map" {
   expect tab.count(css(".map .hydrant")) == 4
 }
 
+test "in the example, piles of 8 ft save two truckloads" {
+  tab = open_tab("/")
+  expect text_of(tab, ".totals dd") == "5 | $900 | 49 in"
+  expect tab.is_visible("Pile F overflows first")
+  expect tab.is_visible("That happens at inch 5 of “Nor’easter”.")
+  expect tab.value("Pile height") == "6"
+  tab.type("Pile height", "8")
+  expect text_of(tab, ".totals dd") == "3 | $540 | 49 in"
+  expect tab.is_visible("Your last change saves 2 truckloads.")
+}
+
 test "the page opens at the first overflow, with the winter's totals" {
   tab = open_lane()
   expect text_of(tab, ".verdict h2") == "Pile A overflows first"

@@ -47,6 +47,16 @@ fn open_file(tab: BrowserTab, text: Str) {
   tab.type("Choose a file", "edited.json")
 }
 
+test "a plan's name is trimmed for its file and the contractor's map, and a blank one is filled in" {
+  (typed, title) = each(("   ", "Our neighborhood"), (" Elm Row ", "Elm Row"))
+  tab = open_lane()
+  tab.type("Neighborhood", typed)
+  _ = save_as_file(tab)
+  expect tab.downloads()[0].name == "{title} snow plan.json"
+  tab.click("Contractor’s map")
+  expect text_of(tab, ".sheet h2") == "{title}: where the snow goes"
+}
+
 // A misspelled pile height, no pile height, only the first 17 rows, and a row of 47 cells.
 fn damaged_copies(example_file: Str) -> List<Text> {
   rows = sketch.write(example.alder_court().map).map(row => "\"{row}\"")

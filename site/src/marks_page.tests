@@ -1,6 +1,6 @@
 import test_tabs { css, open_tab }
 import ./helpers { drawn }
-import ./page_helpers { loads, look_at, open_street, paint, saved_plan, text_of }
+import ./page_helpers { loads, look_at, open_street, paint, saved_plan, send, text_of }
 
 with test_tabs
 
@@ -43,4 +43,20 @@ test "a corner that's painted across a hydrant is under it, even after a reload 
 
   paint(tab, "Eraser", (1, 1), (1, 1))
   expect text_of(tab, ".balance") == all_hauled and saved_plan(tab).map == drawn(corners)
+}
+
+test "erasing a hydrant from a paved corner opens the street again" {
+  tab = open_street(["o.===="])
+  tab.type("Push past the curb", "10")
+  send(tab, (5, 0), (5, 0), "The trucks")
+  for tool in ["Hydrant", "Corner"] { paint(tab, tool, (3, 0), (3, 0)) }
+  expect tab.stored(:unsent, "plan")?.contains(`"map":["o.=*==.`) == true
+  expect text_of(tab, ".balance") == "30 units cleared so far = 10 piled + 0 melted + 20 hauled"
+  expect text_of(tab, ".caution")
+    == "100 sq ft of pavement has no pile within a 150 ft push, so its snow is always hauled."
+  paint(tab, "Eraser", (3, 0), (3, 0))
+  expect tab.stored(:unsent, "plan")?.contains(`"map":["o.=+==.`) == true
+  expect text_of(tab, ".balance") == "40 units cleared so far = 30 piled + 0 melted + 10 hauled"
+  expect text_of(tab, ".caution") == ""
+  expect look_at(tab, 4, 0) == "From here: 10 in to pile A (40 ft)."
 }

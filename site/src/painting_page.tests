@@ -1,5 +1,5 @@
 import test_tabs { css, open_tab, wait }
-import ./helpers { drawn, small_plan }
+import ./helpers { drawn, sent, small_plan }
 import ./page_helpers {
   drag_cells, open_lane, open_plan, path_of, point_at_cell, saved_plan, text_of,
 }
@@ -128,6 +128,19 @@ test "a finger that lifts after the map has gone isn't taken for part of a pinch
   tab.finger_down(map, 15, 15)
   tab.finger_up()
   expect saved_plan(tab).map == drawn(["o====oo", ".#"])
+}
+
+test "a finger's stroke is dropped when the mouse turns to something else" {
+  set_time_limit(120s)
+  tab = open_lane()
+  tab.click("Send to")
+  tab.finger_down(map, 35, 5)
+  expect tab.count(css(".map .stroke")) == 1
+  tab.click(each("Eraser", "Freehand", "The trucks", "Truck size"))
+  expect tab.count(css(".map .stroke")) == 0
+  tab.finger_up()
+  plan = saved_plan(tab)
+  expect plan.map == drawn(["o====oo"]) and plan.assignments == sent([])
 }
 
 test "an interrupted touch paints nothing" {

@@ -1,10 +1,11 @@
+import json
 import random { Rng }
-import test_tabs { BrowserTab }
+import test_tabs { BrowserTab, open_blank_tab }
 import ./brush { Stroke }
 import ./grid { Cell }
 import ./helpers { sent, small_plan }
 import ./page_helpers {
-  drag_cells, loads, open_street, paint, point_at_cell, save_elsewhere, saved_plan, send,
+  drag_cells, loads, open_street, paint, point_at_cell, save_elsewhere, saved_plan, send, text_of,
 }
 import ./piles
 
@@ -87,6 +88,38 @@ test "nothing is picked until Send to is chosen, and the trucks stay picked like
   paint(tab, "Pile lawn", (0, 0), (0, 0))
   tab.click("Send to")
   expect tab.is_checked("The trucks")
+}
+
+test "Undo brings back a pile and its assignment, but not its being picked" {
+  tab = open_street(["o====o"])
+  send(tab, (1, 0), (1, 0), "Pile B")
+  paint(tab, "Eraser", (5, 0), (5, 0))
+  tab.click("Send to")
+  expect tab.is_checked("Pile A")
+  tab.click("Undo")
+  expect loads(tab) == "10 30" and tab.is_checked("Pile A")
+}
+
+test "a blank map picks the trucks, which stay picked when a pile is painted" {
+  tab = open_street(["o====o"])
+  for target in ["Send to", "Pile B", "Plan", "Start a blank map", "Replace"] { tab.click(target) }
+  paint(tab, "Pavement", (1, 0), (4, 0))
+  paint(tab, "Pile lawn", (0, 0), (0, 0))
+  tab.click("Send to")
+  expect tab.is_checked("The trucks")
+  drag_cells(tab, (1, 0), (1, 0))
+  expect text_of(tab, ".balance") == "40 units cleared so far = 30 piled + 0 melted + 10 hauled"
+}
+
+test "the pick follows the saves of a tab that has an earlier version of the page" {
+  tab = open_blank_tab()
+  tab.store(:local, "plan", json.encode(small_plan(["o====o"], [])))
+  tab.visit("/")
+  for target in ["Send to", "Pile B"] { tab.click(target) }
+  for row in ["o====oo", "o====.o"] {
+    tab.store(:local, "plan", json.encode(small_plan([row], [])))
+    expect tab.is_checked("Pile B")
+  }
 }
 
 // Most changes touch the picked pile or the lawn beside it, so that it moves, splits, joins and

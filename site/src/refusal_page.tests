@@ -1,5 +1,5 @@
 // Depths and thaws that the page refuses, in the example.
-import test_tabs { BrowserTab, css, wait }
+import test_tabs { BrowserTab, css, open_tab, wait }
 import ./example
 import ./page_helpers { Hand, open_on_touch_screen, save_elsewhere, saved_plan, text_of }
 
@@ -68,6 +68,14 @@ test "a corrected depth outlasts a reload" {
 fn expect_blizzard_refused(tab: BrowserTab, reason: Str) {
   expect tab.value(blizzard) == "12"
   expect message(tab).starts_with("{blizzard}: ") and message(tab).contains(reason)
+}
+
+test "a whole depth with a decimal point is refused" {
+  tab = open_tab("/")
+  tab.type(blizzard, "18.0")
+  tab.press("tab")
+  expect_blizzard_refused(tab, "This isn't valid.")
+  expect totals(tab) == "5 | $900 | 49 in" and tab.is_disabled("Undo")
 }
 
 test "a slider's drag puts a refused depth back and says why, each time" {

@@ -1,6 +1,8 @@
 import test_tabs { css }
 import ./helpers { small_plan }
-import ./page_helpers { drag_cells, open_lane, open_plan, path_of, saved_plan, text_of }
+import ./page_helpers {
+  drag_cells, open_lane, open_plan, open_street, path_of, saved_plan, text_of,
+}
 import ./weather { Weather }
 
 with test_tabs
@@ -154,4 +156,18 @@ test "a message of two lines has room above and below its text" {
   tab.press("enter")
   (box, text) = (tab.bounding_box(css("#notices")), tab.bounding_box(css("#notices p")))
   expect text.y - box.y >= 8.0 and (box.y + box.height) - (text.y + text.height) >= 8.0
+}
+
+test "Undo keeps 200 steps, and each key press on a slider is one" {
+  set_time_limit(5m)
+  (tab, price) = (open_street(["o===="]), "Price of a truckload")
+  tab.focus(price)
+  for _ in 0..203 { tab.press("right") }
+  expect tab.value(price) == "383"
+  for _ in 0..199 { tab.press("ctrl+z") }
+  expect tab.is_enabled("Undo")
+  tab.press("ctrl+z")
+  expect tab.value(price) == "183" and tab.is_disabled("Undo")
+  tab.press("ctrl+shift+z")
+  expect tab.value(price) == "184"
 }
