@@ -4,16 +4,15 @@ import ../brush { Destination, Shape, Stroke, Tool }
 import ../grid { Cell }
 import ../wording
 import ./desk
-import ./fingers
 import ./pick
 import ./playback
 
+pub type Painter = keys | pointer(Int)
+pub data UnderWay { stroke: Stroke, painter: Painter }
+
 pub var tool = Tool.look
 pub var shape = Shape.box
-pub var stroke: Stroke? = none
-
-// The pointer that began the stroke, or none if the keys did.
-pub var pointer: Int? = none
+pub var under_way: UnderWay? = none
 
 // The cell that the pointer or the arrow keys are on.
 pub var cursor: Cell? = none
@@ -37,29 +36,29 @@ pub fn choose_shape(choice: Shape) {
 pub fn move_to(cell: Cell) {
   if @cursor == cell { return }
   @cursor = cell
-  if edit @stroke is some(current) { current.move_to(cell) }
+  if edit @under_way is some(current) { current.stroke.move_to(cell) }
   preview()
 }
 
 pub fn leave() {
-  if @stroke is none { @cursor = none }
+  if @under_way is none { @cursor = none }
 }
 
-pub fn begin(by_pointer: Int?) {
+// map_holder.stet decides who may begin a stroke.
+pub fn begin(painter: Painter) {
   start = @cursor else return
-  if @tool == :look or fingers.are_pinching { return }
 
   // Painting can move the first overflow, and the map shouldn't jump to it under the brush.
   playback.show(playback.stage)
-  @stroke = Stroke(@tool, @shape, start, to: pick.destination else :nearest)
-  @pointer = by_pointer
+  stroke = Stroke(@tool, @shape, start, to: pick.destination else :nearest)
+  @under_way = UnderWay { stroke, painter }
   preview()
 }
 
 pub fn finish() {
-  finished = @stroke.take() else return
+  finished = @under_way.take() else return
   var dropped = 0
-  desk.change(plan => dropped = finished.paint(edit plan))
+  desk.change(plan => dropped = finished.stroke.paint(edit plan))
   if dropped > 0 {
     toasts.show(wording.dropped(dropped), kind: :warning, duration: 10s)
   }
@@ -67,16 +66,16 @@ pub fn finish() {
 
 // If there's no stroke, any preview is a slider's.
 pub fn cancel() {
-  if @stroke.take() is not none { desk.drop_preview() }
+  if @under_way.take() is not none { desk.drop_preview() }
 }
 
 // Someone has turned to something else. A pointer that's still held hasn't finished its stroke, but
 // one that the keys began looks as if it's painted, and so it's kept.
 pub fn interrupt() {
-  if @pointer is none { finish() } else { cancel() }
+  if @under_way?.painter == :keys { finish() } else { cancel() }
 }
 
 fn preview() {
-  current = @stroke else return
-  desk.preview(plan => current.paint(edit plan))
+  current = @under_way else return
+  desk.preview(plan => current.stroke.paint(edit plan))
 }

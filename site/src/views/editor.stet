@@ -4,7 +4,7 @@ import ../grid { Cell }
 import ../inspection { inspect }
 import ../shapes
 import ../state/desk
-import ../state/fingers
+import ../state/map_holder
 import ../state/painting
 import ../state/playback
 import ../wording
@@ -23,18 +23,10 @@ pub view Editor() {
 
   fn press(event: PointerEvent) {
     if event.button != 0 { return }
-    if event.touch { add_finger(event) }
-    if painting.tool != :look and not fingers.are_pinching { event.stop_propagation() }
+    map_holder.press(event, cell_under(event))
 
-    // A pointer takes over from the keys, but not from another pointer.
-    if painting.pointer is not none and is_intruder(event) { return }
-    painting.interrupt()
-    painting.move_to(cell_under(event))
-    painting.begin(event.id)
-  }
-
-  fn is_intruder(event: PointerEvent) -> Bool {
-    painting.stroke is not none and painting.pointer != event.id
+    // The frame would take a press that it heard for the start of a pan.
+    if map_holder.may_paint { event.stop_propagation() }
   }
 
   fn press_key(event: KeyEvent) {
@@ -45,11 +37,7 @@ pub view Editor() {
       "ArrowUp" => step_cursor(0, -1)
       "ArrowDown" => step_cursor(0, 1)
       " " | "Enter" if event.repeat => {}
-      " " | "Enter" => if painting.stroke is none {
-        painting.begin(none)
-      } else {
-        painting.finish()
-      }
+      " " | "Enter" => map_holder.press_space()
       else => return
     }
 
@@ -58,7 +46,6 @@ pub view Editor() {
     event.stop_propagation()
   }
 
-  // With a painting tool, the map keeps its presses from the frame, except in a pinch.
   <Zoomable label="Map frame" zoom={edit @zoom} most={4.0} class="frame">
     <Map
       forecast={desk.forecast}
@@ -69,9 +56,9 @@ pub view Editor() {
       tabindex="0"
       class={if painting.tool == :look { "looking" } else { "painting" }}
       on.pointerdown={press(event)}
-      on.pointermove={if not is_intruder(event) { painting.move_to(cell_under(event)) }}
-      on.pointerup={if not is_intruder(event) { painting.finish() }}
-      on.pointercancel={if not is_intruder(event) { painting.cancel() }}
+      on.pointermove={map_holder.move(event.id, cell_under(event))}
+      on.pointerup={map_holder.release(event.id)}
+      on.pointercancel={map_holder.cancel(event.id)}
       on.pointerleave={if not event.touch { painting.leave() }}
       on.dblclick={if painting.tool != :look { event.stop_propagation() }}
       on.keydown={press_key(event)}
@@ -94,20 +81,6 @@ pub view Editor() {
   if painting.tool == :send_to { <Destinations/> }
 }
 
-fn add_finger(event: PointerEvent) {
-  // A hand may rest on the map while a pen or a mouse paints.
-  is_resting =
-    painting.stroke is not none and painting.pointer is some(pointer) and not fingers.has(pointer)
-
-  if fingers.are_down and not fingers.are_pinching and not is_resting {
-    fingers.begin_pinch()
-    painting.interrupt()
-    if painting.tool != :look { fingers.land_again() }
-  }
-
-  fingers.land(event)
-}
-
 view Routes(paths: [List<Cell>]) {
   live lines = paths.map(path => shapes.line_through(path)).join("")
 
@@ -116,7 +89,9 @@ view Routes(paths: [List<Cell>]) {
 }
 
 view Cursor() {
-  if painting.stroke is some(stroke) { <path class="stroke" d={shapes.area(stroke.cells)}/> }
+  if painting.under_way?.stroke is some(stroke) {
+    <path class="stroke" d={shapes.area(stroke.cells)}/>
+  }
   if painting.cursor is some(cell) { <path class="cursor" d={shapes.area([cell])}/> }
 }
 
