@@ -1,4 +1,3 @@
-import browser
 import icons { Icon }
 import widgets/dialog
 import widgets/shortcuts
@@ -8,10 +7,12 @@ import widgets/tooltips
 import ./commands
 import ./state/desk
 import ./state/playback
+import ./state/unfinished
 import ./state/unreadable
 import ./views/accounts { Accounts }
 import ./views/editor { Editor }
 import ./views/help { Help }
+import ./views/map
 import ./views/plan_menu { PlanMenu }
 import ./views/settings { Settings }
 import ./views/sheet { ContractorSheet }
@@ -25,60 +26,16 @@ table Screen | label: Str {
   sheet      | "Contractor’s map"
 }
 
-// A field or a stroke is saved when it loses the focus, and a page that's closing wouldn't see
-// that.
-task save_before_leaving {
-  loop {
-    await Window.wait_for(["beforeunload", "pagehide"])
-    leave_control()
-  }
-}
-
-// Whether the latest press was on something that's dragged.
-var may_be_dragging = false
-
-// A mouse takes the focus as it presses, but a finger does so only with a tap. So a press on
-// anything that's dragged ends the edit that has the focus, which is then saved first.
-fn save_before_dragging() {
-  document.on_pointerdown(event => {
-    dragged = closest_to(event, ".map, [type=range], .sortable-handle")
-    @may_be_dragging = dragged is not none
-    if dragged is some(control) and not control.matches(":focus") { leave_control() }
-  }, capture: true)
-
-  // A refusal's message may come up under the finger, whose tap would then click Dismiss. A click
-  // by the keys has a detail of 0.
-  document.on_click(event => {
-    if @may_be_dragging and event.detail > 0 and closest_to(event, "#notices") is not none {
-      event.stop_propagation()
-    }
-  }, capture: true)
-}
-
-fn closest_to(event: browser.Event, selector: Str) -> Element? {
-  event.target?.as<Element>()?.closest(selector)
-}
-
-// Stet keeps or refuses a number at its `change`, and acts on that verdict as the field is left.
-// When code takes the focus, Stet hears the two in the other order, so this sends `change` first.
-action leave_control() {
-  overlap if running
-
-  control = document.active_element else return
-  if control.matches("[type=number]") {
-    _ = await control.dispatch_event(browser.Event("change", bubbles: true))
-  }
-
-  control.blur()
-}
-
 view Page() {
   var screen = Screen.planner
   var listener = shortcuts.Listener()
 
   <div
     class="app"
-    on.mount={save_before_dragging()}
+    on.mount={
+      unfinished.end_before_dragging([map.draggable, settings.draggable, winter.draggable])
+      unfinished.swallow_stray_clicks_on_messages()
+    }
     on.keydown={if @listener.press(event, commands.all()) is some(id) { commands.run(id) }}
   >
     <header class="top">

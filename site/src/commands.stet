@@ -1,22 +1,32 @@
-// What the keyboard's shortcuts do.
+// What the keyboard's shortcuts do, and the buttons that choose how to paint, or undo and redo.
 import widgets/shortcuts { Command }
-import ./brush { Shape, Tool }
+import ./brush { Destination, Shape, Tool }
 import ./state/desk
 import ./state/painting
+import ./state/pick
 import ./state/playback
+import ./state/unfinished
 
-pub type Action = pick_tool(Tool) | pick_shape(Shape) | cancel | undo | redo | play | step(Int)
+pub type Action =
+  | choose_tool(Tool)
+  | choose_shape(Shape)
+  | pick(Destination)
+  | cancel
+  | undo
+  | redo
+  | play
+  | step(Int)
 
 pub fn all() -> List<Command<Action>> {
   tools = Tool.all.map(tool => Command {
-    id: Action.pick_tool(tool),
+    id: Action.choose_tool(tool),
     label: tool.label,
     keys: "{Int(tool) + 1}",
   })
 
   tools + [
-    Command { id: Action.pick_shape(:box), label: "Paint boxes", keys: "b" },
-    Command { id: Action.pick_shape(:freehand), label: "Paint freehand", keys: "f" },
+    Command { id: Action.choose_shape(:box), label: "Paint boxes", keys: "b" },
+    Command { id: Action.choose_shape(:freehand), label: "Paint freehand", keys: "f" },
     Command { id: Action.cancel, label: "Cancel a stroke", keys: "escape" },
     Command { id: Action.undo, label: "Undo", keys: "mod+z" },
     Command { id: Action.redo, label: "Redo", keys: "mod+shift+z" },
@@ -28,10 +38,11 @@ pub fn all() -> List<Command<Action>> {
 
 // A stroke that's under way ends first, whatever the command is.
 pub fn run(command: Action) {
-  if command is not :cancel { painting.interrupt() }
+  if command is not :cancel { unfinished.end_stroke() }
   match command {
-    :pick_tool(tool) => painting.choose_tool(tool)
-    :pick_shape(shape) => painting.choose_shape(shape)
+    :choose_tool(tool) => painting.choose_tool(tool)
+    :choose_shape(shape) => painting.choose_shape(shape)
+    :pick(destination) => pick.choose(destination)
     :cancel => painting.cancel()
     :undo => desk.undo_change()
     :redo => desk.redo_change()

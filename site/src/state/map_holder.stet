@@ -3,6 +3,7 @@
 import browser
 import ../grid { Cell }
 import ./painting { Painter }
+import ./unfinished
 
 // Where each finger on the map is in the window, by its pointer's id.
 var fingers = Map<Int, (F64, F64)>()
@@ -18,7 +19,7 @@ pub fn press(event: PointerEvent, cell: Cell) {
 
   // A pointer takes over from the keys, but not from another pointer, except by a pinch.
   if painting_pointer() is some(other) and other != event.id and not @is_pinching { return }
-  painting.interrupt()
+  unfinished.end_stroke()
   painting.move_to(cell)
   begin(:pointer(event.id))
 }

@@ -1,6 +1,6 @@
 // The tool in hand, and the stroke that's being made with it.
 import widgets/toasts
-import ../brush { Destination, Shape, Stroke, Tool }
+import ../brush { Shape, Stroke, Tool }
 import ../grid { Cell }
 import ../wording
 import ./desk
@@ -17,21 +17,12 @@ pub var under_way: UnderWay? = none
 // The cell that the pointer or the arrow keys are on.
 pub var cursor: Cell? = none
 
-pub fn choose_destination(choice: Destination) {
-  interrupt()
-  pick.choose(choice)
+pub fn choose_tool(chosen: Tool) {
+  @tool = chosen
+  if chosen == :send_to { pick.show(desk.saved.map) }
 }
 
-pub fn choose_tool(choice: Tool) {
-  interrupt()
-  @tool = choice
-  if choice == :send_to { pick.show(desk.saved.map) }
-}
-
-pub fn choose_shape(choice: Shape) {
-  interrupt()
-  @shape = choice
-}
+pub fn choose_shape(chosen: Shape) { @shape = chosen }
 
 pub fn move_to(cell: Cell) {
   if @cursor == cell { return }
@@ -67,12 +58,6 @@ pub fn finish() {
 // If there's no stroke, any preview is a slider's.
 pub fn cancel() {
   if @under_way.take() is not none { desk.drop_preview() }
-}
-
-// Someone has turned to something else. A pointer that's still held hasn't finished its stroke, but
-// one that the keys began looks as if it's painted, and so it's kept.
-pub fn interrupt() {
-  if @under_way?.painter == :keys { finish() } else { cancel() }
 }
 
 fn preview() {

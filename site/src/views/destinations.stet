@@ -1,9 +1,9 @@
 // Where Send to can send the snow.
 import icons { Icon }
 import ../brush { Destination }
+import ../commands
 import ../piles
 import ../state/desk
-import ../state/painting
 import ../state/pick
 import ./map { tints }
 
@@ -28,7 +28,7 @@ view Choice(to: Destination, name: Str, children: view()) {
       name="destination"
       aria-label={name}
       checked={pick.destination == to}
-      on.change={painting.choose_destination(to)}
+      on.change={commands.run(:pick(to))}
     />
     children()
   </label>

@@ -7,6 +7,7 @@ import ../state/desk
 import ../state/map_holder
 import ../state/painting
 import ../state/playback
+import ../state/unfinished
 import ../wording
 import ./assigned { AssignedCells }
 import ./destinations { Destinations }
@@ -62,7 +63,7 @@ pub view Editor() {
       on.pointerleave={if not event.touch { painting.leave() }}
       on.dblclick={if painting.tool != :look { event.stop_propagation() }}
       on.keydown={press_key(event)}
-      on.blur={painting.interrupt()}
+      on.blur={unfinished.end_stroke()}
     >
       if @inspection is some(found) { <Routes paths={found.paths}/> }
       if painting.tool == :send_to { <AssignedCells layout={desk.forecast.layout}/> }

@@ -13,6 +13,9 @@ import ./crossing_lines { CrossingLines }
 // The style sheet has this many colors for piles, as the classes tint-0 and so on.
 pub const tints = 8
 
+// The selector of what's dragged here.
+pub const draggable = ".map"
+
 pub view Map(
   forecast: Forecast,
   stage: Int,

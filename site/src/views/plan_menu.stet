@@ -7,11 +7,11 @@ import widgets/dialog
 import widgets/menus { Menu, MenuItem }
 import widgets/toasts
 import ../assignments { Assignments }
+import ../commands
 import ../example
 import ../neighborhood { Neighborhood }
 import ../plan { Plan }
 import ../state/desk
-import ../state/painting
 import ../state/playback
 import ../state/unreadable
 
@@ -76,7 +76,7 @@ action start_blank() {
 
   if not await may_replace("a blank map") { return }
   replace_plan(Plan { ..desk.latest(), name: "", map: Neighborhood(), assignments: Assignments() })
-  painting.choose_tool(:pavement)
+  commands.run(:choose_tool(:pavement))
 }
 
 action load(plan: Plan) {

@@ -2,7 +2,10 @@
 import ../equipment { Equipment, units_per_foot, units_per_yard }
 import ../grid { cell_feet }
 import ../state/desk
-import ../state/painting
+import ../state/unfinished
+
+// The selector of what's dragged here.
+pub const draggable = "[type=range]"
 
 table Setting  | label: Str             | low: Int | high: Int | step: Int {
   pile_feet    | "Pile height"          | 1        | 12        | 1
@@ -67,7 +70,7 @@ view Slider(setting: Setting) {
 
   // There's only one preview at a time, so a stroke has to end first.
   fn preview(chosen: Int) {
-    painting.interrupt()
+    unfinished.end_stroke()
     desk.preview(plan => setting.write_to(edit plan.equipment, chosen))
   }
 

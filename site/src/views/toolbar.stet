@@ -1,5 +1,6 @@
 import icons { Icon }
 import ../brush { Shape, Tool }
+import ../commands
 import ../state/painting
 
 pub view Toolbar() {
@@ -9,7 +10,7 @@ pub view Toolbar() {
         <button
           class="ghost"
           aria-pressed={painting.tool == tool}
-          on.click={painting.choose_tool(tool)}
+          on.click={commands.run(:choose_tool(tool))}
         >
           <span class="swatch" data-tool={tool.name}><ToolIcon tool={tool}/></span>
           {tool.label}
@@ -23,7 +24,7 @@ pub view Toolbar() {
           aria-label={shape.label}
           data-tip={shape.label}
           aria-pressed={painting.shape == shape}
-          on.click={painting.choose_shape(shape)}
+          on.click={commands.run(:choose_shape(shape))}
         >
           <Icon name={if shape == :box { icons.square_dashed } else { icons.brush }}/>
         </button>

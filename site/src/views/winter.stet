@@ -7,6 +7,9 @@ import ../state/desk
 import ../weather { Inches, Weather }
 import ./timeline { WeatherIcon }
 
+// The selector of what's dragged here.
+pub const draggable = ".sortable-handle"
+
 pub view Winter() {
   live is_full = desk.saved.winter.size == max_events
 
