@@ -1,7 +1,7 @@
 import test_tabs { BrowserTab, css, open_tab, wait }
 import ./grid { cell_at }
 import ./helpers { small_plan }
-import ./page_helpers { open_lane, open_plan, path_of, point_at_cell, text_of }
+import ./page_helpers { open_lane, open_plan, path_of, point_at_cell, text_of, totals }
 import ./shapes
 
 with test_tabs
@@ -14,12 +14,12 @@ test "the example's piles and hydrants are on the map" {
 
 test "in the example, piles of 8 ft save two truckloads" {
   tab = open_tab("/")
-  expect text_of(tab, ".totals dd") == "5 | $900 | 49 in"
+  expect totals(tab) == "5 | $900 | 49 in"
   expect tab.is_visible("Pile F overflows first")
   expect tab.is_visible("That happens at inch 5 of “Nor’easter”.")
   expect tab.value("Pile height") == "6"
   tab.type("Pile height", "8")
-  expect text_of(tab, ".totals dd") == "3 | $540 | 49 in"
+  expect totals(tab) == "3 | $540 | 49 in"
   expect tab.is_visible("Your last change saves 2 truckloads.")
 }
 
@@ -27,7 +27,7 @@ test "the page opens at the first overflow, with the winter's totals" {
   tab = open_lane()
   expect text_of(tab, ".verdict h2") == "Pile A overflows first"
   expect tab.is_visible("That happens at inch 11 of “Storm 1”.")
-  expect text_of(tab, ".totals dd") == "2 | $200 | 24 in"
+  expect totals(tab) == "2 | $200 | 24 in"
   expect tab.is_visible("Piles after “Storm 1”")
   expect text_of(tab, ".gauges .load") == "20 of 20 units | 28 of 40 units"
   expect text_of(tab, ".gauges .percent") == "Full | 70%"
@@ -138,7 +138,7 @@ test "an empty plan says what to do" {
   tab.click("Play the winter")
   wait(5s)
   expect tab.is_visible("Nothing to plow yet")
-  expect text_of(tab, ".totals dd") == "0 | $0 | 0 in"
+  expect totals(tab) == "0 | $0 | 0 in"
 }
 
 test "pointing at the pavement traces its snow" {

@@ -1,13 +1,12 @@
-import test_tabs { BrowserTab, css, open_tab, role }
+import test_tabs { css, open_tab, role }
 import ./helpers { sent, small_plan }
 import ./page_helpers {
-  loads, look_at, open_street, orders, paint, path_of, point_at_cell, save_elsewhere, saved_plan,
-  send, text_of,
+  loads, look_at, map, open_street, orders, paint, path_of, point_at_cell, save_elsewhere,
+  saved_plan, send, text_of, totals,
 }
 
 with test_tabs
 
-const map = "Neighborhood map"
 const one_too_far = "100 sq ft of pavement is assigned to a pile out of reach."
 
 test "a cell can be sent to a farther pile, and back to the nearest" {
@@ -49,7 +48,7 @@ test "snow that's sent to the trucks is hauled, with no overflow and no warning"
   tab = open_street(["o===="])
   send(tab, (1, 0), (2, 0), "The trucks")
   expect text_of(tab, ".balance") == "40 units cleared so far = 20 piled + 0 melted + 20 hauled"
-  expect text_of(tab, ".totals dd") == "1 | $180 | 10 in"
+  expect totals(tab) == "1 | $180 | 10 in"
   expect tab.is_visible("No pile overflows") and text_of(tab, ".caution") == ""
   expect look_at(tab, 1, 0) == "From here: 10 in hauled away. Assigned to the trucks."
   expect orders(tab) == ["A 200 sq ft 12 yd³ Lasts the winter Haul"]
@@ -120,7 +119,7 @@ test "sending two stretches of the example farther saves four truckloads" {
   expect tab.is_visible("Pile C overflows first")
   expect tab.is_visible("That happens at inch 9 of “Nor’easter”.")
   expect text_of(tab, ".accounts tbody tr > :nth-child(5)") == "0 | 0 | 0 | 0 | 0 | 0 | 72 | 0 | 0"
-  expect text_of(tab, ".totals dd") == "1 | $180 | 49 in"
+  expect totals(tab) == "1 | $180 | 49 in"
   expect text_of(tab, ".effect") == "Your last change saves 4 truckloads."
   expect tab.is_visible("300 sq ft of pavement is assigned to a pile out of reach.")
   expect orders(tab).map(order => "{order.cut_text(" sq ft").0}")

@@ -1,6 +1,6 @@
 import test_tabs { css, open_tab, role }
 import ./page_helpers {
-  loads, look_at, open_street, orders, paint, path_of, send, set_pile_back, text_of,
+  loads, look_at, open_street, orders, paint, path_of, send, set_pile_back, text_of, totals,
 }
 
 with test_tabs
@@ -93,9 +93,9 @@ test "a way stays on the pavement if the lawn is no shorter" {
 test "with the example's pile E set back, 10 ft past the curb saves 16 truckloads" {
   tab = open_tab("/")
   set_pile_back(tab)
-  expect text_of(tab, ".totals dd") == "23 | $4,140 | 49 in"
+  expect totals(tab) == "23 | $4,140 | 49 in"
   tab.type(setting, "10")
-  expect text_of(tab, ".totals dd") == "7 | $1,260 | 49 in"
+  expect totals(tab) == "7 | $1,260 | 49 in"
   expect text_of(tab, ".effect") == "Your last change saves 16 truckloads."
   expect tab.is_visible("Pile E overflows first")
   expect tab.is_visible("That happens at inch 4 of “Nor’easter”.")
@@ -103,7 +103,7 @@ test "with the example's pile E set back, 10 ft past the curb saves 16 truckload
     == ["A 5,800", "B 4,900", "C 3,300", "D 2,400", "E 4,200", "F 5,300"]
   tab.click("Planner")
   tab.click("Undo")
-  expect tab.value(setting) == "0" and text_of(tab, ".totals dd") == "23 | $4,140 | 49 in"
+  expect tab.value(setting) == "0" and totals(tab) == "23 | $4,140 | 49 in"
 }
 
 test "the contractor's directions and the legend follow the setting" {

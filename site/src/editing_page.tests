@@ -2,13 +2,11 @@
 import test_tabs { BrowserTab, open_tab }
 import ./grid { cell_at }
 import ./helpers { small_plan }
-import ./page_helpers { drag_cells, open_plan, point_at_cell, saved_plan }
+import ./page_helpers { drag_cells, map, open_plan, point_at_cell, saved_plan }
 import ./plan { Plan }
 import ./weather { Weather }
 
 with test_tabs
-
-const map = "Neighborhood map"
 
 type Edit =
   | mouse_stroke

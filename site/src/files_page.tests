@@ -1,9 +1,10 @@
 import json
-import test_tabs { BrowserTab, TabStorageArea, css, open_blank_tab, open_tab, role }
+import test_tabs { TabStorageArea, css, open_blank_tab, open_tab, role }
 import ./example
 import ./helpers { drawn, sent, small_plan }
 import ./page_helpers {
-  drag_cells, open_lane, open_plan, save_elsewhere, saved_plan, send, set_pile_back, text_of,
+  drag_cells, open_file, open_lane, open_plan, save_as_file, save_elsewhere, saved_plan, send,
+  set_pile_back, text_of, totals,
 }
 import ./sketch
 
@@ -11,16 +12,11 @@ with test_tabs
 
 test "a saved file opens on a neighbor's computer" {
   mine = open_lane()
-  mine.click("Plan")
-  mine.click("Save as a file")
-  file = mine.downloads()[0]
-  expect file.name == "Test Lane snow plan.json"
+  file = save_as_file(mine)
+  expect mine.downloads()[0].name == "Test Lane snow plan.json"
 
   theirs = open_tab("/", browser: "neighbor")
-  theirs.add_file(file.name, "application/json", file.body)
-  theirs.click("Plan")
-  theirs.click("Open a file…")
-  theirs.type("Choose a file", file.name)
+  open_file(theirs, file)
   expect saved_plan(theirs) == saved_plan(mine)
 }
 
@@ -32,19 +28,6 @@ test "a file that isn't a plan changes nothing" {
   tab.drop_files(css(".drop-zone"), ["dues.json"])
   expect tab.is_visible("That file isn’t a snow plan. Yours hasn’t changed.")
   expect saved_plan(tab).name == "Test Lane"
-}
-
-fn save_as_file(tab: BrowserTab) -> Text {
-  tab.click("Plan")
-  tab.click("Save as a file")
-  tab.downloads()[0].text()
-}
-
-fn open_file(tab: BrowserTab, text: Str) {
-  tab.add_file("edited.json", "application/json", text.bytes)
-  tab.click("Plan")
-  tab.click("Open a file…")
-  tab.type("Choose a file", "edited.json")
 }
 
 test "a plan's name is trimmed for its file and the contractor's map, and a blank one is filled in" {
@@ -79,7 +62,7 @@ test "a file that lacks a setting or part of its map is refused, and changes not
   expect tab.is_visible("That file isn’t a snow plan. Yours hasn’t changed.")
   tab.click("Close")
   expect saved_plan(tab) == before
-  expect text_of(tab, ".totals dd") == "5 | $900 | 49 in"
+  expect totals(tab) == "5 | $900 | 49 in"
 }
 
 test "a browser's save that lacks a setting or part of its map is refused" {
@@ -88,24 +71,21 @@ test "a browser's save that lacks a setting or part of its map is refused" {
   tab.store(:unsent, "plan", each(damaged_copies(save_as_file(tab))))
   tab.reload()
   expect tab.is_visible("The plan that this browser saved can’t be read, so this is the example.")
-  expect text_of(tab, ".totals dd") == "5 | $900 | 49 in"
+  expect totals(tab) == "5 | $900 | 49 in"
 }
 
 test "a file opens with the pile height that it gives" {
-  (feet, totals) = each((3, "34 | $6,120 | 49 in"), (6, "5 | $900 | 49 in"))
+  (feet, expected) = each((3, "34 | $6,120 | 49 in"), (6, "5 | $900 | 49 in"))
   tab = open_tab("/")
   open_file(tab, save_as_file(tab).replace(`"pile_feet": 6`, "\"pile_feet\": {feet}"))
   expect saved_plan(tab).equipment.pile_feet == feet
-  expect text_of(tab, ".totals dd") == totals
+  expect totals(tab) == expected
 }
 
 test "a file replaces someone's own plan only once they agree" {
   tab = open_lane()
-  tab.add_file("alder.json", "application/json", json.encode(example.alder_court()).bytes)
   for (answer, name) in [("Cancel", "Test Lane"), ("Replace", "Alder Court")] {
-    tab.click("Plan")
-    tab.click("Open a file…")
-    tab.type("Choose a file", "alder.json")
+    open_file(tab, json.encode(example.alder_court()))
     tab.click(answer)
     expect tab.value("Neighborhood") == name
   }
@@ -116,7 +96,7 @@ test "a blank map keeps the winter, is ready to paint, and can be undone" {
   tab.click("Plan")
   tab.click("Start a blank map")
   tab.click("Replace")
-  expect text_of(tab, ".totals dd") == "0 | $0 | 24 in"
+  expect totals(tab) == "0 | $0 | 24 in"
   drag_cells(tab, (0, 0), (1, 0))
   expect tab.is_visible("The snow has nowhere to go")
   for _ in 0..2 { tab.click("Undo") }
@@ -266,7 +246,7 @@ test "an older plan opens with no assignments and at 0 ft, from a file or the br
   }
 
   expect saved_plan(tab) == example.alder_court() and not tab.is_visible(css(".alert"))
-  expect text_of(tab, ".totals dd") == "5 | $900 | 49 in" and tab.value("Push past the curb") == "0"
+  expect totals(tab) == "5 | $900 | 49 in" and tab.value("Push past the curb") == "0"
 }
 
 test "assignments outlast a reload and a file, but a file with an unknown name is refused" {
@@ -279,7 +259,7 @@ test "assignments outlast a reload and a file, but a file with an unknown name i
   file = save_as_file(tab)
   theirs = open_tab("/", browser: "neighbor")
   open_file(theirs, file)
-  expect saved_plan(theirs) == plan and text_of(theirs, ".totals dd") == "1 | $180 | 49 in"
+  expect saved_plan(theirs) == plan and totals(theirs) == "1 | $180 | 49 in"
 
   for (good, bad) in [
     (`"assignments"`, `"asignments"`),
@@ -288,13 +268,13 @@ test "assignments outlast a reload and a file, but a file with an unknown name i
     open_file(tab, file.replace(good, bad))
     expect tab.is_visible("That file isn’t a snow plan. Yours hasn’t changed.")
     tab.click("Close")
-    expect saved_plan(tab) == plan and text_of(tab, ".totals dd") == "1 | $180 | 49 in"
+    expect saved_plan(tab) == plan and totals(tab) == "1 | $180 | 49 in"
   }
 }
 
 test "the push past the curb outlasts a reload and a file, but a wrong one is refused" {
   set_time_limit(120s)
-  totals = "7 | $1,260 | 49 in"
+  expected = "7 | $1,260 | 49 in"
   tab = open_tab("/")
   set_pile_back(tab)
   tab.type("Push past the curb", "10")
@@ -304,12 +284,12 @@ test "the push past the curb outlasts a reload and a file, but a wrong one is re
   file = save_as_file(tab)
   theirs = open_tab("/", browser: "neighbor")
   open_file(theirs, file)
-  expect saved_plan(theirs) == plan and text_of(theirs, ".totals dd") == totals
+  expect saved_plan(theirs) == plan and totals(theirs) == expected
 
   for bad in [`"curb_feet": 15`, `"curb_feet": 40`, `"curb_feet": -10`, `"curb_foot": 10`] {
     open_file(tab, file.replace(`"curb_feet": 10`, bad))
     expect tab.is_visible("That file isn’t a snow plan. Yours hasn’t changed.")
     tab.click("Close")
-    expect saved_plan(tab) == plan and text_of(tab, ".totals dd") == totals
+    expect saved_plan(tab) == plan and totals(tab) == expected
   }
 }

@@ -1,6 +1,6 @@
-import test_tabs { css }
+import test_tabs
 import ./grid { cell_at }
-import ./page_helpers { drag_cells, look_at, open_street, path_of, text_of }
+import ./page_helpers { drag_cells, look_at, open_street, orders, path_of, text_of, totals }
 import ./shapes
 
 with test_tabs
@@ -29,28 +29,27 @@ test "the contractor's map has no zone or arrow on a hydrant, and no arrow into 
 test "the way around a hydrant counts toward the longest push" {
   tab = open_street(["o=!=", ".==="], push_feet: 40)
   expect text_of(tab, ".balance") == "50 units cleared so far = 40 piled + 0 melted + 10 hauled"
-  expect text_of(tab, ".totals dd") == "1 | $180 | 10 in"
+  expect totals(tab) == "1 | $180 | 10 in"
 }
 
 test "a hydrant cuts a narrow street in two, until it's erased" {
   tab = open_street(["o=!==="])
   expect text_of(tab, ".balance") == "40 units cleared so far = 10 piled + 0 melted + 30 hauled"
-  expect text_of(tab, ".totals dd") == "1 | $180 | 10 in"
+  expect totals(tab) == "1 | $180 | 10 in"
   expect text_of(tab, ".caution")
     == "300 sq ft of pavement has no pile within a 150 ft push, so its snow is always hauled."
   tab.reload()
   tab.click("Eraser")
   drag_cells(tab, (2, 0), (2, 0))
   expect text_of(tab, ".balance") == "50 units cleared so far = 50 piled + 0 melted + 0 hauled"
-  expect text_of(tab, ".totals dd") == "0 | $0 | 10 in"
+  expect totals(tab) == "0 | $0 | 10 in"
 }
 
 test "pavement that a hydrant cuts off uses another pile" {
   tab = open_street(["o=!====o"])
   expect text_of(tab, ".gauges .load") == "10 of 120 units | 40 of 120 units"
   expect look_at(tab, 3, 0) == "From here: 10 in to pile B (40 ft)."
-  tab.click("Contractor’s map")
-  expect tab.texts(css(".orders tbody tr:not([aria-hidden])"))
+  expect orders(tab)
     == ["A 100 sq ft 12 yd³ Lasts the winter Haul", "B 400 sq ft 12 yd³ Lasts the winter Haul"]
 }
 

@@ -1,6 +1,8 @@
 import test_tabs { css, open_tab }
 import ./helpers { drawn }
-import ./page_helpers { loads, look_at, open_street, paint, saved_plan, send, text_of }
+import ./page_helpers {
+  loads, look_at, open_file, open_street, paint, save_as_file, saved_plan, send, text_of,
+}
 
 with test_tabs
 
@@ -29,14 +31,9 @@ test "a corner that's painted across a hydrant is under it, even after a reload 
   match each("at once", "reloaded", "from a file") {
     "reloaded" => tab.reload()
     "from a file" => {
-      tab.click("Plan")
-      tab.click("Save as a file")
-      file = tab.downloads()[0]
+      file = save_as_file(tab)
       tab = open_tab("/", browser: "neighbor")
-      tab.add_file(file.name, "application/json", file.body)
-      tab.click("Plan")
-      tab.click("Open a file…")
-      tab.type("Choose a file", file.name)
+      open_file(tab, file)
     }
     else => {}
   }

@@ -4,6 +4,8 @@ import ./equipment { Equipment }
 import ./helpers { small_plan }
 import ./plan { Plan }
 
+pub const map = "Neighborhood map"
+
 // Saves a plan as another tab would. A tab that's asleep may not hear of it.
 pub fn save_elsewhere(tab: BrowserTab, plan: Plan, is_heard: Bool = true) {
   tab.store(:unsent, "plan", json.encode(plan), is_heard: is_heard)
@@ -61,6 +63,9 @@ pub fn Hand.press(self, tab: BrowserTab, target: Str) {
 
 pub fn text_of(tab: BrowserTab, selector: Str) -> Text { tab.texts(css(selector)).join(" | ") }
 
+// The winter's truckloads, their cost and its snowfall, as in "5 | $900 | 49 in".
+pub fn totals(tab: BrowserTab) -> Text { text_of(tab, ".totals dd") }
+
 pub fn path_of(tab: BrowserTab, selector: Str) -> Text? {
   tab.attribute(css(".map {selector}"), "d")
 }
@@ -70,7 +75,7 @@ pub fn saved_plan(tab: BrowserTab) -> Plan {
 }
 
 pub fn point_at_cell(tab: BrowserTab, column: Int, row: Int) {
-  tab.point_at("Neighborhood map", F64(column * 10 + 5), F64(row * 10 + 5))
+  tab.point_at(map, F64(column * 10 + 5), F64(row * 10 + 5))
 }
 
 pub fn drag_cells(tab: BrowserTab, from: (Int, Int), to: (Int, Int)) {
@@ -97,6 +102,7 @@ pub fn loads(tab: BrowserTab) -> Text {
   tab.texts(css(".gauges .load")).map(gauge => "{gauge.cut(' ').0}").join(" ")
 }
 
+// Opens the contractor's map, and reads each pile's row.
 pub fn orders(tab: BrowserTab) -> List<Text> {
   tab.click("Contractor’s map")
   tab.texts(css(".orders tbody tr:not([aria-hidden])"))
@@ -111,4 +117,24 @@ pub fn paint(tab: BrowserTab, tool: Str, from: (Int, Int), to: (Int, Int)) {
 pub fn set_pile_back(tab: BrowserTab) {
   paint(tab, "Eraser", (16, 19), (22, 19))
   paint(tab, "Pile lawn", (16, 22), (22, 22))
+}
+
+// Drags the example's Pile height from 6 ft to 8.
+pub fn raise_piles(tab: BrowserTab, hand: Hand) {
+  foot = tab.bounding_box("Pile height").width / 11.0
+  hand.drag(tab, "Pile height", (5.0 * foot, 10), (7.0 * foot, 10))
+  expect tab.value("Pile height") == "8"
+}
+
+pub fn save_as_file(tab: BrowserTab) -> Text {
+  tab.click("Plan")
+  tab.click("Save as a file")
+  tab.downloads()[0].text()
+}
+
+pub fn open_file(tab: BrowserTab, text: Str) {
+  tab.add_file("edited.json", "application/json", text.bytes)
+  tab.click("Plan")
+  tab.click("Open a file…")
+  tab.type("Choose a file", "edited.json")
 }

@@ -1,19 +1,17 @@
 import test_tabs { css, open_tab, wait }
 import ./helpers { drawn, sent, small_plan }
 import ./page_helpers {
-  drag_cells, open_lane, open_plan, path_of, point_at_cell, saved_plan, text_of,
+  drag_cells, map, open_lane, open_plan, path_of, point_at_cell, saved_plan, text_of, totals,
 }
 import ./weather { Weather }
 
 with test_tabs
 
-const map = "Neighborhood map"
-
 test "more pile lawn saves the hauling, and is still there after a reload" {
   tab = open_lane()
   tab.click("Pile lawn")
   drag_cells(tab, (5, 1), (6, 1))
-  expect text_of(tab, ".totals dd") == "0 | $0 | 24 in"
+  expect totals(tab) == "0 | $0 | 24 in"
   tab.reload()
   expect path_of(tab, "[data-pile=B] .pile-lawn") == "M50 0h20v20h-20z"
 }
@@ -52,11 +50,11 @@ test "a stroke shows its effect at once, and a key that interrupts it leaves not
   tab.click("Pile lawn")
   point_at_cell(tab, 5, 1)
   tab.pointer_down()
-  expect text_of(tab, ".totals dd") == "0 | $0 | 24 in"
+  expect totals(tab) == "0 | $0 | 24 in"
   tab.press(each("escape", "2", "ctrl+z"))
   point_at_cell(tab, 6, 1)
   tab.pointer_up()
-  expect text_of(tab, ".totals dd") == "2 | $200 | 24 in"
+  expect totals(tab) == "2 | $200 | 24 in"
   expect saved_plan(tab).map == drawn(["o====oo"])
 }
 
@@ -214,7 +212,7 @@ test "hundreds of piles in the longest, deepest winter can still be painted" {
   drag_cells(tab, (0, 0), (0, 0))
 
   // 3,000 inches fall on 937 cells, and 311 piles take 20 units each.
-  expect text_of(tab, ".totals dd") == "280,478 | $28,047,800 | 3,000 in"
+  expect totals(tab) == "280,478 | $28,047,800 | 3,000 in"
 }
 
 test "Look pans a map that's zoomed in, and a double click with a tool doesn't zoom" {

@@ -5,7 +5,8 @@ import ./brush { Stroke }
 import ./grid { Cell }
 import ./helpers { sent, small_plan }
 import ./page_helpers {
-  drag_cells, loads, open_street, paint, point_at_cell, save_elsewhere, saved_plan, send, text_of,
+  drag_cells, loads, map, open_street, paint, point_at_cell, save_elsewhere, saved_plan, send,
+  text_of,
 }
 import ./piles
 
@@ -75,7 +76,7 @@ test "a stroke that covers the picked pile and is canceled leaves it picked" {
   tab = open_street(["o====o"])
   send(tab, (1, 0), (1, 0), "Pile B")
   point_at_cell(tab, 5, 0)
-  for key in ["7", "space", "escape", "8"] { tab.press_in("Neighborhood map", key) }
+  for key in ["7", "space", "escape", "8"] { tab.press_in(map, key) }
   expect tab.is_checked("Pile B")
 }
 

@@ -3,17 +3,16 @@ import random
 import test_tabs { BoundingBox, BrowserTab, css, wait }
 import ./brush { Tool }
 import ./helpers { small_plan }
-import ./page_helpers { open_plan, saved_plan, text_of }
+import ./page_helpers { map, open_plan, saved_plan, totals }
 
 with test_tabs
 
-const map = "Neighborhood map"
 const frame = css(".frame")
 const plan = small_plan(List.filled(26, "ooo===###".repeat(5)), [:storm(10)])
 
 // With one finger down, a second lands, the two spread, and then up to three come, move and go.
 // Returns where the map is after each of those last steps, and once it has come to rest.
-fn gesture(tab: BrowserTab, seed: Int, totals: Str) -> List<BoundingBox> {
+fn gesture(tab: BrowserTab, seed: Int, first_totals: Str) -> List<BoundingBox> {
   var dice = random.new(seed), down: List<Int> = [1, 2], places = List<BoundingBox>()
   tab.finger_down(frame, 400, 240, finger: 2)
   tab.finger_move(frame, 100, 180)
@@ -29,7 +28,7 @@ fn gesture(tab: BrowserTab, seed: Int, totals: Str) -> List<BoundingBox> {
       tab.finger_move(frame, x, y, finger: finger)
     }
 
-    expect text_of(tab, ".totals dd") == totals and tab.count(css(".map .stroke")) == 0
+    expect totals(tab) == first_totals and tab.count(css(".map .stroke")) == 0
     places.push(tab.bounding_box(map))
   }
 
@@ -43,9 +42,9 @@ test "with any tool, several fingers move the map as they do with Look, and pain
   tool = each(Tool.all[1..])
   tab = open_plan(plan)
   tab.set_frame_rate(10)
-  (width, totals) = (tab.bounding_box(map).width, text_of(tab, ".totals dd"))
+  (width, first_totals) = (tab.bounding_box(map).width, totals(tab))
   tab.finger_down(frame, 300, 220)
-  with_look = gesture(tab, Int(tool), totals)
+  with_look = gesture(tab, Int(tool), first_totals)
   expect with_look.any(place => place.width > width)
   tab.reload()
   tab.click(tool.label)
@@ -53,7 +52,7 @@ test "with any tool, several fingers move the map as they do with Look, and pain
   // This finger gets to the same place by a stroke.
   tab.finger_down(frame, 200, 100)
   tab.finger_move(frame, 300, 220)
-  expect gesture(tab, Int(tool), totals) == with_look
+  expect gesture(tab, Int(tool), first_totals) == with_look
   expect saved_plan(tab) == plan and tab.is_disabled("Undo")
   expect tab.attribute(tool.label, "aria-pressed") == "true"
 }

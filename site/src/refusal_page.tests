@@ -1,23 +1,15 @@
 // Depths and thaws that the page refuses, in the example.
 import test_tabs { BrowserTab, css, open_tab, wait }
 import ./example
-import ./page_helpers { Hand, open_on_touch_screen, save_elsewhere, saved_plan, text_of }
+import ./page_helpers {
+  Hand, map, open_on_touch_screen, raise_piles, save_elsewhere, saved_plan, text_of, totals,
+}
 
 with test_tabs
 
-const map = "Neighborhood map"
 const blizzard = "Inches in Blizzard"
 
-fn totals(tab: BrowserTab) -> Text { text_of(tab, ".totals dd") }
-
 fn message(tab: BrowserTab) -> Text { text_of(tab, "#notices p") }
-
-// Drags Pile height from 6 ft to 8.
-fn raise_piles(tab: BrowserTab, hand: Hand) {
-  foot = tab.bounding_box("Pile height").width / 11.0
-  hand.drag(tab, "Pile height", (5.0 * foot, 10), (7.0 * foot, 10))
-  expect tab.value("Pile height") == "8"
-}
 
 fn move_blizzard_first(tab: BrowserTab, hand: Hand) {
   hand.drag(tab, "Move Blizzard", (16, 16), (16, -290))

@@ -64,7 +64,7 @@ test "a shorter way across lawn beats a longer one on pavement" {
   expect past_curb(["o.=", "==="], 1).path_from(2) == [2, 1, 0]
 }
 
-// Where each cell pointed before a push could leave the pavement.
+// Where each cell points, by a plain search outward from the pile along the pavement.
 fn arrows_on_pavement(map: Neighborhood, cells: [Cell]) -> List<Cell?> {
   var arrows: List<Cell?> = List.filled(cell_count, none), waiting: List<Cell> = cells
   for cell in cells { arrows[cell] = cell }
@@ -81,7 +81,7 @@ fn arrows_on_pavement(map: Neighborhood, cells: [Cell]) -> List<Cell?> {
   arrows
 }
 
-test "with no push past the curb, every arrow is as it always was" (seed: u32) {
+test "at 0 ft past the curb, every arrow is that of a search that knows only pavement" (seed: u32) {
   set_time_limit(120s)
   map = scrambled_plan(seed).map
   land = Terrain(map)

@@ -1,6 +1,6 @@
 import test_tabs { css }
 import ./helpers { small_plan }
-import ./page_helpers { open_lane, open_plan, open_street, path_of, send, text_of }
+import ./page_helpers { open_lane, open_plan, open_street, orders, path_of, send, text_of }
 import ./weather { Weather }
 
 with test_tabs
@@ -19,17 +19,16 @@ test "the contractor gets each cell's first choice, whichever storm was on show"
   tab = open_lane()
   tab.click("Show Storm 2")
   tab.type("Neighborhood", "Elm Row")
-  tab.click("Contractor’s map")
+  expect orders(tab) == [
+    "A 200 sq ft 2 yd³ Overflows at inch 11 of “Storm 1” Use B",
+    "B 200 sq ft 4 yd³ Overflows at inch 10 of “Storm 2” Use A",
+  ]
   expect tab.is_visible("Elm Row: where the snow goes")
   expect text_of(tab, ".estimate")
     == "400 sq ft to clear. For 24 in of snow, expect 2 truckloads of 1 yd³."
   expect path_of(tab, "[data-pile=A] .zone") == "M10 0h20v10h-20z"
   expect path_of(tab, "[data-pile=B] .zone") == "M30 0h20v10h-20z"
   expect tab.has_text(css("ol"), "no more than 150 ft") and tab.has_text(css("ol"), "up to 1 ft")
-  expect tab.texts(css(".orders tbody tr:not([aria-hidden])")) == [
-    "A 200 sq ft 2 yd³ Overflows at inch 11 of “Storm 1” Use B",
-    "B 200 sq ft 4 yd³ Overflows at inch 10 of “Storm 2” Use A",
-  ]
 }
 
 test "the contractor is told the size of the trucks" {

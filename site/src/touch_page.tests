@@ -1,18 +1,9 @@
 import test_tabs { BrowserTab, css, wait }
 import ./example
 import ./grid { cell_at }
-import ./page_helpers { open_on_touch_screen, saved_plan, text_of }
+import ./page_helpers { Hand, map, open_on_touch_screen, raise_piles, saved_plan, text_of, totals }
 
 with test_tabs
-
-const map = "Neighborhood map"
-
-fn drag_finger(tab: BrowserTab, target: Str, from: (F64, F64), to: (F64, F64)) {
-  tab.finger_down(target, from.0, from.1)
-  tab.finger_move(target, to.0, to.1)
-  wait(100ms)
-  tab.finger_up()
-}
 
 fn type_blizzard(tab: BrowserTab) {
   tab.tap("Inches in Blizzard")
@@ -22,34 +13,33 @@ fn type_blizzard(tab: BrowserTab) {
 test "a typed depth counts before a finger moves a slider" {
   tab = open_on_touch_screen(each(390, 1280))
   type_blizzard(tab)
-  foot = tab.bounding_box("Pile height").width / 11.0
-  drag_finger(tab, "Pile height", (5.0 * foot, 10), (7.0 * foot, 10))
-  expect tab.value("Pile height") == "8" and text_of(tab, ".totals dd") == "11 | $1,980 | 67 in"
+  raise_piles(tab, :finger)
+  expect totals(tab) == "11 | $1,980 | 67 in"
   expect text_of(tab, ".effect") == "Your last change saves 16 truckloads."
   tab.tap("Undo")
-  expect tab.value("Pile height") == "6" and text_of(tab, ".totals dd") == "27 | $4,860 | 67 in"
+  expect tab.value("Pile height") == "6" and totals(tab) == "27 | $4,860 | 67 in"
   tab.tap("Undo")
-  expect text_of(tab, ".totals dd") == "5 | $900 | 49 in"
+  expect totals(tab) == "5 | $900 | 49 in"
 }
 
 test "a typed depth counts before a finger paints" {
   tab = open_on_touch_screen(each(390, 1280))
   tab.tap("Eraser")
   type_blizzard(tab)
-  drag_finger(tab, map, (165, 195), (225, 195))
-  expect text_of(tab, ".totals dd") == "51 | $9,180 | 67 in"
+  Hand.finger.drag(tab, map, (165, 195), (225, 195))
+  expect totals(tab) == "51 | $9,180 | 67 in"
   expect text_of(tab, ".effect") == "Your last change adds 24 truckloads."
   tab.tap("Undo")
   expect saved_plan(tab).map == example.alder_court().map
-  expect text_of(tab, ".totals dd") == "27 | $4,860 | 67 in"
+  expect totals(tab) == "27 | $4,860 | 67 in"
 }
 
 test "a typed depth counts before a finger moves its storm" {
   tab = open_on_touch_screen(each(390, 1280))
   type_blizzard(tab)
-  drag_finger(tab, "Move Blizzard", (16, 16), (16, -290))
+  Hand.finger.drag(tab, "Move Blizzard", (16, 16), (16, -290))
   expect saved_plan(tab).winter[0].name == "Blizzard"
-  expect tab.texts(css(".totals dd"))[2] == "67 in"
+  expect totals(tab).ends_with("| 67 in")
   wait(1s)
   tab.tap("Undo")
   var expected = example.alder_court()
@@ -60,7 +50,7 @@ test "a typed depth counts before a finger moves its storm" {
 test "a finger can scroll the page in the middle of typing" {
   tab = open_on_touch_screen(each(390, 1280))
   type_blizzard(tab)
-  drag_finger(tab, css("h2", text: "The winter"), (20, 10), (20, 150))
+  Hand.finger.drag(tab, css("h2", text: "The winter"), (20, 10), (20, 150))
   expect tab.is_focused("Inches in Blizzard") and tab.is_disabled("Undo")
 }
 
@@ -76,7 +66,7 @@ test "a pinch with the eraser zooms and erases nothing, and the next touch erase
   tab.finger_move(map, 185, 205)
   tab.finger_up()
   wait(2s)
-  expect text_of(tab, ".totals dd") == "5 | $900 | 49 in" and tab.is_disabled("Undo")
+  expect totals(tab) == "5 | $900 | 49 in" and tab.is_disabled("Undo")
   expect tab.bounding_box(map).width > 1.5 * width
   tab.finger_down(map, 205, 195)
   tab.finger_up()

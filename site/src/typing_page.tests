@@ -4,12 +4,12 @@ import test_tabs { BrowserTab, css, open_tab, wait }
 import ./forecast { Forecast }
 import ./grid { cell_at }
 import ./helpers { small_plan }
-import ./page_helpers { Hand, open_plan, point_at_cell, save_elsewhere, saved_plan, text_of }
+import ./page_helpers {
+  Hand, map, open_plan, point_at_cell, save_elsewhere, saved_plan, text_of, totals,
+}
 import ./plan { Plan }
 
 with test_tabs
-
-const map = "Neighborhood map"
 
 type Unfinished = title | name | depth | percent | key_stroke
 type Change = stroke | slider_drag | slider_tap | reordering | new_storm | removal
@@ -74,8 +74,8 @@ fn make(kind: Change, hand: Hand, tab: BrowserTab, edit expected: Plan) {
 fn expect_shown(tab: BrowserTab, expected: Plan) {
   expect saved_plan(tab) == expected
   forecast = Forecast(expected)
-  totals = tab.texts(css(".totals dd"))
-  expect totals[0] == "{forecast.truckloads()}" and totals[2] == "{forecast.inches()} in"
+  expect totals(tab).starts_with("{forecast.truckloads()} | ")
+  expect totals(tab).ends_with(" | {forecast.inches()} in")
 }
 
 test "what's unfinished counts before the next change, and is the earlier step to undo" {

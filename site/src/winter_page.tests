@@ -1,7 +1,7 @@
 import test_tabs { css }
 import ./helpers { small_plan }
 import ./page_helpers {
-  drag_cells, open_lane, open_plan, open_street, path_of, saved_plan, text_of,
+  drag_cells, open_lane, open_plan, open_street, path_of, saved_plan, text_of, totals,
 }
 import ./weather { Weather }
 
@@ -11,17 +11,17 @@ test "a changed storm or thaw changes the hauling" {
   tab = open_lane()
   tab.type("Inches in Storm 2", "20")
   tab.press("enter")
-  expect text_of(tab, ".totals dd") == "5 | $500 | 32 in"
+  expect totals(tab) == "5 | $500 | 32 in"
   tab.type("Percent melted in Thaw 1", "100")
   tab.press("enter")
-  expect text_of(tab, ".totals dd") == "2 | $200 | 32 in"
+  expect totals(tab) == "2 | $200 | 32 in"
 }
 
 test "an impossible depth is refused" {
   tab = open_lane()
   tab.type("Inches in Storm 2", each("0", "61", "-3", "2.5", ""))
   tab.click("Show Thaw 1")
-  expect text_of(tab, ".totals dd") == "2 | $200 | 24 in"
+  expect totals(tab) == "2 | $200 | 24 in"
   expect tab.value("Inches in Storm 2") == "12"
 }
 
@@ -32,7 +32,7 @@ test "storms and thaws can be added and named" {
   tab.click("Add a thaw")
   expect text_of(tab, ".stage small") == "No snow | Storm 1 | Thaw 1 | Storm 2 | Big one | Thaw 2"
   expect text_of(tab, ".stage .amount") == "Start | 12 in | −50% | 12 in | 6 in | −25%"
-  expect text_of(tab, ".totals dd") == "5 | $500 | 30 in"
+  expect totals(tab) == "5 | $500 | 30 in"
 }
 
 test "removing the storm that's on show goes back a stage, and can be undone" {
@@ -41,7 +41,7 @@ test "removing the storm that's on show goes back a stage, and can be undone" {
   tab.click("Remove Storm 2")
   expect tab.is_visible("Piles after “Thaw 1”")
   tab.click("Undo")
-  expect text_of(tab, ".totals dd") == "2 | $200 | 24 in"
+  expect totals(tab) == "2 | $200 | 24 in"
 }
 
 test "a thaw that's moved before the snow melts nothing" {
@@ -49,7 +49,7 @@ test "a thaw that's moved before the snow melts nothing" {
   tab.press_in("Move Thaw 1", "space")
   tab.press("up")
   tab.press("space")
-  expect text_of(tab, ".totals dd") == "4 | $400 | 24 in"
+  expect totals(tab) == "4 | $400 | 24 in"
 }
 
 test "a full winter says so" {
@@ -61,7 +61,7 @@ test "a full winter says so" {
 
 test "each setting changes the forecast, at both of its ends" {
   tab = open_lane()
-  for (setting, amount, totals) in [
+  for (setting, amount, hauling) in [
     ("Pile height", "12", "0 | $0"),
     ("Pile height", "1", "2 | $200"),
     ("Longest push", "10", "6 | $600"),
@@ -72,7 +72,7 @@ test "each setting changes the forecast, at both of its ends" {
     ("Price of a truckload", "1000", "2 | $2,000"),
   ] {
     tab.type(setting, amount)
-    expect text_of(tab, ".totals dd") == "{totals} | 24 in"
+    expect totals(tab) == "{hauling} | 24 in"
   }
 
   tab.reload()
@@ -84,7 +84,7 @@ test "a slider's drag is saved when it ends, as one step" {
   tab.point_at("Pile height", 8, 10)
   tab.pointer_down()
   for x in [100.0, 200.0, 500.0] { tab.point_at("Pile height", x, 10) }
-  expect text_of(tab, ".totals dd") == "0 | $0 | 24 in"
+  expect totals(tab) == "0 | $0 | 24 in"
   tab.pointer_up()
   expect saved_plan(tab).equipment.pile_feet == 12
   tab.click("Undo")
@@ -96,7 +96,7 @@ test "a depth that's still being typed isn't lost to a stroke" {
   tab.click("Building")
   tab.type("Inches in Storm 2", "20")
   drag_cells(tab, (9, 9), (10, 9))
-  expect text_of(tab, ".totals dd") == "5 | $500 | 32 in"
+  expect totals(tab) == "5 | $500 | 32 in"
   expect path_of(tab, ".building") == "M90 90h20v10h-20z"
 }
 
@@ -121,9 +121,9 @@ test "a touch that's interrupted on a slider changes nothing" {
   tab = open_lane()
   tab.finger_down("Pile height", 8, 10)
   tab.finger_move("Pile height", 200, 10)
-  expect text_of(tab, ".totals dd") == "0 | $0 | 24 in"
+  expect totals(tab) == "0 | $0 | 24 in"
   tab.cancel_touch()
-  expect text_of(tab, ".totals dd") == "2 | $200 | 24 in"
+  expect totals(tab) == "2 | $200 | 24 in"
 }
 
 test "scrolling with a finger that lands on a slider changes nothing" {
@@ -138,7 +138,7 @@ test "a depth that's still being typed isn't lost to a reload" {
   tab = open_lane()
   tab.type("Inches in Storm 2", "20")
   tab.reload()
-  expect text_of(tab, ".totals dd") == "5 | $500 | 32 in"
+  expect totals(tab) == "5 | $500 | 32 in"
 }
 
 test "after the keys remove a storm or a thaw, Tab goes on within the winter" {
