@@ -21,9 +21,9 @@ pub fn open_plan(plan: Plan) -> BrowserTab {
 // Pile A holds 20 units and pile B holds 40, and each is nearest for two of the four paved cells.
 // The first storm leaves 20 and 28, and the thaw 10 and 14. The second storm fills A with its fifth
 // inch and B with its ninth, so its last three inches, or 12 units, are hauled.
-pub fn open_lane() -> BrowserTab {
-  open_plan(small_plan(["o====oo"], [:storm(12), :thaw(50), :storm(12)]))
-}
+pub const lane = small_plan(["o====oo"], [:storm(12), :thaw(50), :storm(12)])
+
+pub fn open_lane() -> BrowserTab { open_plan(lane) }
 
 // One 10 in storm falls, and each cell of a pile holds 120 units.
 pub fn open_street(lines: [Text], push_feet: Int = 150) -> BrowserTab {
