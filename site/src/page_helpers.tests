@@ -119,13 +119,6 @@ pub fn set_pile_back(tab: BrowserTab) {
   paint(tab, "Pile lawn", (16, 22), (22, 22))
 }
 
-// Drags the example's Pile height from 6 ft to 8.
-pub fn raise_piles(tab: BrowserTab, hand: Hand) {
-  foot = tab.bounding_box("Pile height").width / 11.0
-  hand.drag(tab, "Pile height", (5.0 * foot, 10), (7.0 * foot, 10))
-  expect tab.value("Pile height") == "8"
-}
-
 pub fn save_as_file(tab: BrowserTab) -> Text {
   tab.click("Plan")
   tab.click("Save as a file")

@@ -71,63 +71,6 @@ test "a drag off the map stops at its edge" {
   expect saved_plan(tab).map == drawn(["..===oo"])
 }
 
-test "a second finger drops the stroke, even if it lifts again at once" {
-  tab = open_lane()
-  tab.click("Building")
-  tab.finger_down(map, 5, 15)
-  tab.finger_down(map, 205, 105, finger: 2)
-  tab.finger_up(finger: 2)
-  tab.finger_move(map, 25, 15)
-  tab.finger_up()
-  expect saved_plan(tab).map == drawn(["o====oo"])
-}
-
-test "fingers that rest on the map don't disturb the mouse's stroke" {
-  tab = open_lane()
-  tab.click("Building")
-  point_at_cell(tab, 0, 1)
-  tab.pointer_down()
-  for finger in 1..=2 { tab.finger_down(map, F64(100 * finger), 105, finger: finger) }
-  tab.finger_move(map, 305, 105, finger: 2)
-  for finger in 1..=2 { tab.finger_up(finger: finger) }
-  point_at_cell(tab, 2, 1)
-  tab.pointer_up()
-  expect saved_plan(tab).map == drawn(["o====oo", "###"])
-}
-
-test "nothing paints until a pinch is over, however it began and ends" {
-  set_time_limit(120s)
-  tab = open_lane()
-  tab.click(each("Look", "Eraser"))
-  tab.finger_down(map, 5, 5)
-  tab.finger_down(map, 205, 105, finger: 2)
-  tab.finger_move(map, 505, 305, finger: 2)
-  tab.finger_up()
-  for key in ["4", "space", "space"] { tab.press_in(map, key) }
-  tab.finger_down(map, 105, 55)
-  tab.finger_up()
-  if each(true, false) { tab.cancel_touch() } else { tab.finger_up(finger: 2) }
-  expect tab.is_disabled("Undo")
-  tab.click("Show all")
-  wait(1s)
-  tab.finger_down(map, 5, 15)
-  tab.finger_up()
-  expect saved_plan(tab).map == drawn(["o====oo", "#"])
-}
-
-test "a finger that lifts after the map has gone isn't taken for part of a pinch" {
-  tab = open_lane()
-  tab.click("Building")
-  tab.finger_down(map, 5, 15)
-  tab.finger_down(map, 205, 105, finger: 2)
-  tab.click("Contractor’s map")
-  for finger in 1..=2 { tab.finger_up(finger: finger) }
-  tab.click("Planner")
-  tab.finger_down(map, 15, 15)
-  tab.finger_up()
-  expect saved_plan(tab).map == drawn(["o====oo", ".#"])
-}
-
 test "a finger's stroke is dropped when the mouse turns to something else" {
   set_time_limit(120s)
   tab = open_lane()

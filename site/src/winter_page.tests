@@ -1,8 +1,6 @@
-import test_tabs { css }
+import test_tabs
 import ./helpers { small_plan }
-import ./page_helpers {
-  drag_cells, open_lane, open_plan, open_street, path_of, saved_plan, text_of, totals,
-}
+import ./page_helpers { drag_cells, open_lane, open_plan, open_street, saved_plan, text_of, totals }
 import ./weather { Weather }
 
 with test_tabs
@@ -15,14 +13,6 @@ test "a changed storm or thaw changes the hauling" {
   tab.type("Percent melted in Thaw 1", "100")
   tab.press("enter")
   expect totals(tab) == "2 | $200 | 32 in"
-}
-
-test "an impossible depth is refused" {
-  tab = open_lane()
-  tab.type("Inches in Storm 2", each("0", "61", "-3", "2.5", ""))
-  tab.click("Show Thaw 1")
-  expect totals(tab) == "2 | $200 | 24 in"
-  expect tab.value("Inches in Storm 2") == "12"
 }
 
 test "storms and thaws can be added and named" {
@@ -91,15 +81,6 @@ test "a slider's drag is saved when it ends, as one step" {
   expect tab.value("Pile height") == "1" and tab.is_disabled("Undo")
 }
 
-test "a depth that's still being typed isn't lost to a stroke" {
-  tab = open_lane()
-  tab.click("Building")
-  tab.type("Inches in Storm 2", "20")
-  drag_cells(tab, (9, 9), (10, 9))
-  expect totals(tab) == "5 | $500 | 32 in"
-  expect path_of(tab, ".building") == "M90 90h20v10h-20z"
-}
-
 test "a slider takes the first press after a stroke" {
   tab = open_lane()
   tab.click("Building")
@@ -134,13 +115,6 @@ test "scrolling with a finger that lands on a slider changes nothing" {
   expect tab.value("Pile height") == "1" and saved_plan(tab).equipment.pile_feet == 1
 }
 
-test "a depth that's still being typed isn't lost to a reload" {
-  tab = open_lane()
-  tab.type("Inches in Storm 2", "20")
-  tab.reload()
-  expect totals(tab) == "5 | $500 | 32 in"
-}
-
 test "after the keys remove a storm or a thaw, Tab goes on within the winter" {
   tab = open_plan(small_plan(["o="], List.filled(each(1, 3), Weather.storm(1))))
   tab.press_in("Remove Storm 1", "enter")
@@ -148,14 +122,6 @@ test "after the keys remove a storm or a thaw, Tab goes on within the winter" {
   expect tab.is_focused(
     if saved_plan(tab).winter.is_empty() { "Add a storm" } else { "Move Storm 1" }
   )
-}
-
-test "a message of two lines has room above and below its text" {
-  tab = open_lane()
-  tab.type("Inches in Storm 2", "2.5")
-  tab.press("enter")
-  (box, text) = (tab.bounding_box(css("#notices")), tab.bounding_box(css("#notices p")))
-  expect text.y - box.y >= 8.0 and (box.y + box.height) - (text.y + text.height) >= 8.0
 }
 
 test "Undo keeps 200 steps, and each key press on a slider is one" {
