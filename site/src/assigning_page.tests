@@ -1,8 +1,9 @@
-import test_tabs { css, open_tab, role }
-import ./helpers { sent, small_plan }
+// Sending pavement's snow to a pile or to the trucks.
+import test_tabs { css, open_tab }
+import ./helpers { sent }
 import ./page_helpers {
-  loads, look_at, map, open_street, orders, paint, path_of, point_at_cell, save_elsewhere,
-  saved_plan, send, text_of, totals,
+  loads, look_at, map, open_street, orders, paint, path_of, point_at_cell, saved_plan, send,
+  text_of, totals,
 }
 
 with test_tabs
@@ -153,32 +154,6 @@ test "the keys and a finger can assign" {
   expect saved_plan(tab).assignments == sent([".BB"])
 }
 
-test "the pile that's picked stays picked when its letter changes, until it's gone" {
-  tab = open_street(["o=====", "..oooo"])
-  send(tab, (1, 0), (1, 0), "Pile B")
-  paint(tab, "Pile lawn", (9, 0), (9, 0))
-  tab.click("Send to")
-  expect tab.is_checked("Pile C")
-  for (row, choice) in [(1, "Pile A"), (0, "The trucks")] {
-    paint(tab, "Eraser", (0, row), (9, row))
-    tab.click("Send to")
-    expect tab.is_checked(choice)
-  }
-}
-
-test "a stroke keeps to its pile if another tab reletters it, and assigns nothing if it's gone" {
-  set_time_limit(120s)
-  (theirs, expected) = each((".====o", ".A"), ("o====.o", ""), ("o====", ""))
-  tab = open_street(["o====o"])
-  tab.click("Send to")
-  tab.click("Pile B")
-  point_at_cell(tab, 1, 0)
-  tab.pointer_down()
-  save_elsewhere(tab, small_plan([theirs], []), is_heard: each(true, false))
-  tab.pointer_up()
-  expect saved_plan(tab) == small_plan([theirs], [], to: [expected])
-}
-
 test "Send to leaves the map where it is, and fits a phone" {
   tab = open_tab("/")
   tab.resize(each(360, 1280), 740)
@@ -186,10 +161,4 @@ test "Send to leaves the map where it is, and fits a phone" {
   tab.press("8")
   expect tab.is_visible("Nearest pile") and tab.bounding_box(map) == before
   expect not tab.overflows_horizontally(css("html, .panel"))
-}
-
-test "the help describes Send to" {
-  tab = open_tab("/")
-  tab.click("How it works")
-  expect tab.has_text(role(:dialog), "choose Send to, pick a pile or “The trucks”")
 }

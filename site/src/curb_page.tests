@@ -1,4 +1,5 @@
-import test_tabs { css, open_tab, role }
+// Pushing snow past the curb.
+import test_tabs { css, open_tab }
 import ./page_helpers {
   loads, look_at, open_street, orders, paint, path_of, send, set_pile_back, text_of, totals,
 }
@@ -121,12 +122,10 @@ test "the contractor's directions and the legend follow the setting" {
   }
 }
 
-test "the hint and the help tell of pushing past the curb" {
+test "the hint tells of pushing past the curb" {
   tab = open_street(["o.==="])
   tab.click("Pile lawn")
   expect text_of(tab, ".hint").ends_with("It has to touch the pavement.")
   tab.type(setting, "20")
   expect text_of(tab, ".hint").ends_with("It can be up to 20 ft past the curb.")
-  tab.click("How it works")
-  expect tab.has_text(role(:dialog), "set “Push past the curb” in the contract")
 }

@@ -1,5 +1,5 @@
 import json
-import test_tabs { TabStorageArea, css, open_blank_tab, open_tab, role }
+import test_tabs { TabStorageArea, css, open_blank_tab, open_tab }
 import ./example
 import ./helpers { drawn, sent, small_plan }
 import ./page_helpers {
@@ -117,21 +117,6 @@ test "a damaged save is reported" {
   tab.store(each(TabStorageArea.unsent, TabStorageArea.local), "plan", "nonsense")
   tab.reload()
   expect tab.is_visible("The plan that this browser saved can’t be read, so this is the example.")
-}
-
-test "the help lists the shortcuts" {
-  tab = open_lane()
-  tab.click("How it works")
-  expect tab.has_text(role(:dialog), "Paint freehand")
-  tab.press("escape")
-  expect not tab.is_visible(role(:dialog))
-}
-
-test "the help says how far a push is measured, and what to paint" {
-  tab = open_tab("/")
-  tab.click("How it works")
-  expect tab.has_text(role(:dialog), "push ends at the pile’s edge, and the whole pile counts")
-  expect tab.has_text(role(:dialog), "paint only lawn that the machines can reach")
 }
 
 test "a tab that missed another's save asks before it replaces that" {

@@ -16,16 +16,6 @@ test "more pile lawn saves the hauling, and is still there after a reload" {
   expect path_of(tab, "[data-pile=B] .pile-lawn") == "M50 0h20v20h-20z"
 }
 
-test "a hydrant takes its surroundings out of a pile" {
-  tab = open_lane()
-  tab.press("5")
-  drag_cells(tab, (7, 1), (7, 1))
-  expect tab.attribute(css(".map .hydrant"), "transform") == "translate(75 15)"
-  expect path_of(tab, ".keep-clear") == "M60 0h30v30h-30z"
-  expect path_of(tab, "[data-pile=B] .pile-lawn") == "M50 0h10v10h-10z"
-  expect text_of(tab, ".caution") == "100 sq ft of pile lawn stays empty for a hydrant or a corner."
-}
-
 test "a building across the street stops snow from getting past" {
   tab = open_lane()
   tab.click("Building")

@@ -1,3 +1,4 @@
+// Which pile Send to has picked, as the map changes.
 import json
 import random { Rng }
 import test_tabs { BrowserTab, open_blank_tab }
@@ -121,6 +122,32 @@ test "the pick follows the saves of a tab that has an earlier version of the pag
     tab.store(:local, "plan", json.encode(small_plan([row], [])))
     expect tab.is_checked("Pile B")
   }
+}
+
+test "the pile that's picked stays picked when its letter changes, until it's gone" {
+  tab = open_street(["o=====", "..oooo"])
+  send(tab, (1, 0), (1, 0), "Pile B")
+  paint(tab, "Pile lawn", (9, 0), (9, 0))
+  tab.click("Send to")
+  expect tab.is_checked("Pile C")
+  for (row, choice) in [(1, "Pile A"), (0, "The trucks")] {
+    paint(tab, "Eraser", (0, row), (9, row))
+    tab.click("Send to")
+    expect tab.is_checked(choice)
+  }
+}
+
+test "a stroke keeps to its pile if another tab reletters it, and assigns nothing if it's gone" {
+  set_time_limit(120s)
+  (theirs, expected) = each((".====o", ".A"), ("o====.o", ""), ("o====", ""))
+  tab = open_street(["o====o"])
+  tab.click("Send to")
+  tab.click("Pile B")
+  point_at_cell(tab, 1, 0)
+  tab.pointer_down()
+  save_elsewhere(tab, small_plan([theirs], []), is_heard: each(true, false))
+  tab.pointer_up()
+  expect saved_plan(tab) == small_plan([theirs], [], to: [expected])
 }
 
 // Most changes touch the picked pile or the lawn beside it, so that it moves, splits, joins and
