@@ -1,3 +1,5 @@
+// The page as a whole, with its results, its map and its timeline. Each other subject has a file
+// whose name ends in _page.tests.
 import test_tabs { BrowserTab, css, open_tab, wait }
 import ./grid { cell_at }
 import ./helpers { small_plan }

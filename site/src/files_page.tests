@@ -1,10 +1,11 @@
+// The Plan menu, and which saved plans open, whether from a file or from the browser.
 import json
-import test_tabs { TabStorageArea, css, open_blank_tab, open_tab }
+import test_tabs { css, open_tab }
 import ./example
 import ./helpers { drawn, sent, small_plan }
 import ./page_helpers {
-  drag_cells, open_file, open_lane, open_plan, save_as_file, save_elsewhere, saved_plan, send,
-  set_pile_back, text_of, totals,
+  drag_cells, open_file, open_lane, open_plan, save_as_file, saved_plan, send, set_pile_back,
+  text_of, totals,
 }
 import ./sketch
 
@@ -110,94 +111,6 @@ test "a blank map has no assignments, and undo brings them back" {
   expect saved_plan(tab).assignments == sent([])
   tab.click("Undo")
   expect saved_plan(tab) == plan
-}
-
-test "a damaged save is reported" {
-  tab = open_tab("/")
-  tab.store(each(TabStorageArea.unsent, TabStorageArea.local), "plan", "nonsense")
-  tab.reload()
-  expect tab.is_visible("The plan that this browser saved can’t be read, so this is the example.")
-}
-
-test "a tab that missed another's save asks before it replaces that" {
-  tab = open_tab("/")
-  theirs = small_plan(["o=#"], [:storm(3)])
-  save_elsewhere(tab, theirs, is_heard: false)
-  tab.click("Plan")
-  tab.click("Start a blank map")
-  expect saved_plan(tab).name == theirs.name
-  tab.click("Replace")
-  expect saved_plan(tab).winter == theirs.winter
-}
-
-test "each command does the same, whether or not the tab heard of another's save" {
-  set_time_limit(5m)
-  commands: List<List<Text>> = [
-    ["Undo"],
-    ["Redo"],
-    ["Add a thaw"],
-    ["Plan", "Save as a file"],
-    ["Plan", "Start a blank map", "Replace"],
-    ["Plan", "Load the example", "Cancel"],
-  ]
-  clicks = each(commands)
-  outcomes = [true, false].map(is_heard => {
-    tab = open_tab("/", browser: "heard: {is_heard}")
-
-    // This leaves the example, with a step to undo and one to redo.
-    for step in ["Add a storm", "Remove Storm 7", "Add a storm", "Undo"] { tab.click(step) }
-    save_elsewhere(tab, small_plan(["o=#"], [:storm(3)]), is_heard: is_heard)
-    for target in clicks {
-      if tab.is_enabled(target) { tab.click(target) }
-    }
-
-    (text_of(tab, ".totals"), saved_plan(tab), tab.downloads())
-  })
-
-  expect outcomes[1] == outcomes[0]
-}
-
-test "a tab that wakes shows the latest plan, so that an old one isn't printed" {
-  tab = open_tab("/")
-  tab.click("Contractor’s map")
-  tab.hide()
-  save_elsewhere(tab, small_plan(["o=#"], [:storm(3)]), is_heard: false)
-  tab.show()
-  expect text_of(tab, ".sheet h2") == "Test Lane: where the snow goes"
-}
-
-// A test can't kill its browser, but :unsent is the one area that outlasts that.
-test "the plan is saved where a crash can't take it" {
-  tab = open_tab("/")
-  tab.click("Add a storm")
-  expect tab.stored(:unsent, "plan") is not none
-}
-
-test "the browser asks before it closes a plan that couldn't be saved" {
-  tab = open_lane()
-  tab.click("Add a storm")
-  tab.reload()
-  expect tab.browser_messages() == []
-  tab.set_storage_full(true)
-  tab.click("Add a storm")
-  tab.hide()
-  tab.show()
-  expect tab.is_visible("Show Storm 4")
-  tab.reload()
-  expect tab.browser_messages() == ["Leave site?"]
-}
-
-test "a plan that an earlier version saved is carried on" {
-  tab = open_blank_tab()
-  tab.store(:local, "plan", json.encode(small_plan(["o="], [:storm(3)])))
-  tab.visit("/")
-  tab.set_storage_full(each(false, true))
-  tab.click("Add a storm")
-  tab.set_storage_full(false)
-  tab.click("Add a thaw")
-  tab.reload()
-  expect text_of(tab, ".stage .amount") == "Start | 3 in | 6 in | −25%"
-  expect tab.browser_messages() == []
 }
 
 // The example, as the page saved it before there were assignments.

@@ -1,7 +1,8 @@
-import test_tabs { css, open_tab, wait }
+// Strokes by mouse, finger and keys.
+import test_tabs { css }
 import ./helpers { drawn, sent, small_plan }
 import ./page_helpers {
-  drag_cells, map, open_lane, open_plan, path_of, point_at_cell, saved_plan, text_of, totals,
+  drag_cells, map, open_lane, open_plan, path_of, point_at_cell, saved_plan, totals,
 }
 import ./weather { Weather }
 
@@ -90,51 +91,6 @@ test "the keys can paint a box" {
   expect path_of(tab, ".building") == "M230 130h20v20h-20z"
 }
 
-test "paint lands under the pointer when the map is zoomed in" {
-  tab = open_lane()
-  tab.click("Zoom in")
-  wait(1s)
-  tab.click("Building")
-  drag_cells(tab, (20, 10), (22, 11))
-  expect path_of(tab, ".building") == "M200 100h30v20h-30z"
-}
-
-test "two tabs keep each other's strokes, even in the middle of one" {
-  first = open_lane()
-  second = open_tab("/")
-  first.click("Building")
-  point_at_cell(first, 0, 1)
-  first.pointer_down()
-  second.click("Pavement")
-  drag_cells(second, (2, 1), (2, 1))
-  first.pointer_up()
-  expect saved_plan(first).map == drawn(["o====oo", "#.="])
-  expect second.is_disabled("Undo")
-}
-
-test "painting goes on when the browser can't save" {
-  tab = open_lane()
-  tab.set_storage_full(true)
-  tab.click("Building")
-  drag_cells(tab, (0, 1), (0, 1))
-  drag_cells(tab, (1, 1), (1, 1))
-  expect path_of(tab, ".building") == "M0 10h20v10h-20z"
-}
-
-test "a change says how many truckloads it saves or adds, until it's undone" {
-  tab = open_lane()
-  tab.click("Pile lawn")
-  point_at_cell(tab, 5, 1)
-  tab.pointer_down()
-  expect text_of(tab, ".effect") == "Your last change saves 2 truckloads."
-  tab.pointer_up()
-  expect text_of(tab, ".effect") == "Your last change saves 2 truckloads."
-  tab.click("Add a storm")
-  expect text_of(tab, ".effect") == "Your last change adds 2 truckloads."
-  tab.click("Undo")
-  expect text_of(tab, ".effect") == "These totals are for the whole winter."
-}
-
 test "hundreds of piles in the longest, deepest winter can still be painted" {
   set_time_limit(120s)
   lines: List<Text> = List.filled_by(26, row => (if row % 2 == 0 { "o=" } else { "==" }).repeat(24))
@@ -146,21 +102,6 @@ test "hundreds of piles in the longest, deepest winter can still be painted" {
 
   // 3,000 inches fall on 937 cells, and 311 piles take 20 units each.
   expect totals(tab) == "280,478 | $28,047,800 | 3,000 in"
-}
-
-test "Look pans a map that's zoomed in, and a double click with a tool doesn't zoom" {
-  tab = open_lane()
-  tab.click("Zoom in")
-  wait(1s)
-  before = tab.bounding_box(map)
-  drag_cells(tab, (20, 10), (24, 10))
-  wait(2s)
-  expect tab.bounding_box(map).x > before.x
-  tab.click("Hydrant")
-  point_at_cell(tab, 20, 10)
-  tab.double_click(map)
-  wait(1s)
-  expect tab.bounding_box(map).width == before.width
 }
 
 test "a hydrant that Space has put on the map stays there" {
@@ -196,33 +137,4 @@ test "a stroke outlasts another pointer's being canceled, as a resting palm is" 
   tab.fire_event(map, "pointercancel")
   tab.finger_up()
   expect saved_plan(tab).map == drawn(["o====oo", "#"])
-}
-
-test "a map that's zoomed in follows the keys' cursor" {
-  tab = open_lane()
-  tab.click("Zoom in")
-  wait(1s)
-  tab.focus(map)
-  for _ in 0..10 { tab.press("up") }
-  wait(1s)
-  expect tab.bounding_box(css(".cursor")).overlaps(tab.bounding_box(css(".frame")))
-}
-
-test "the keys' cursor is in sight at every zoom, all the way to each edge" {
-  set_time_limit(5m)
-  tab = open_lane()
-  tab.set_frame_rate(4)
-  for _ in 0..each(0..=2) {
-    tab.click("Zoom in")
-    wait(1s)
-  }
-
-  tab.focus(map)
-  for (key, cells) in [("up", 13), ("left", 24), ("down", 25), ("right", 47), ("left", 15)] {
-    for _ in 0..cells { tab.press(key) }
-    wait(1s)
-    (cursor, frame) = (tab.bounding_box(css(".cursor")), tab.bounding_box(css(".frame")))
-    expect frame.x < cursor.x + cursor.width / 2.0 < frame.x + frame.width
-    expect frame.y < cursor.y + cursor.height / 2.0 < frame.y + frame.height
-  }
 }

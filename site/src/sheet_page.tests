@@ -1,3 +1,4 @@
+// The contractor's map and the tables.
 import test_tabs { css }
 import ./helpers { small_plan }
 import ./page_helpers { open_lane, open_plan, open_street, orders, path_of, send, text_of }

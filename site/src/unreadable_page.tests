@@ -1,3 +1,4 @@
+// A plan in the browser that can't be read.
 import test_tabs { BrowserTab, TabStorageArea, css, open_tab, role, wait }
 
 with test_tabs
@@ -107,4 +108,11 @@ test "a tab that slept through the damage neither loses it nor gives an older on
   expect from_menu(tab) == "first"
   tab.store(:unsent, "plan", "second", is_heard: false)
   expect from_menu(tab) == "second"
+}
+
+test "a damaged save is reported" {
+  tab = open_tab("/")
+  tab.store(each(TabStorageArea.unsent, TabStorageArea.local), "plan", "nonsense")
+  tab.reload()
+  expect tab.is_visible(warning)
 }
