@@ -48,7 +48,7 @@ view Page() {
         selected={@screen}
         on.select={@screen = value}
       >
-        view label(choice) { {choice.label} }
+        view label(item) { {item.label} }
       </tabs.Tabs>
       <div class="actions">
         <HistoryButtons/>

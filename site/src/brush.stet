@@ -1,4 +1,5 @@
 // What each tool does to the plan, and which cells a stroke covers.
+import ./destinations { Pick }
 import ./grid { Cell, cell_at, column_of, row_of }
 import ./neighborhood { Square }
 import ./piles
@@ -13,34 +14,6 @@ pub table Tool | label: Str  | hint: Str {
   corner       | "Corner"    | "Drag over the corners that drivers have to see across."
   eraser       | "Eraser"    | "Takes off a hydrant or a corner. Elsewhere, it leaves plain lawn."
   send_to      | "Send to"   | "Pick where the snow should go, and drag over the pavement."
-}
-
-// Where Send to sends the snow. A pile is known by its cells, since Undo or another tab can change
-// its letter at any time.
-pub type Destination = pile(List<Cell>) | trucks | nearest
-
-// The first of Send to's choices, on a map that has these piles.
-pub fn Destination.first(standing: [List<Cell>]) -> Destination {
-  if standing.is_empty() { :trucks } else { :pile(standing[0]) }
-}
-
-// What a pick has become, now that the map has these piles.
-pub fn Destination.followed(self, standing: [List<Cell>]) -> Destination {
-  claim if self is not :pile(_) { result == self }
-
-  // It goes where an assignment would, and to the first choice only if its pile is gone.
-  claim if self is :pile(former) {
-    if piles.is_heir(none, former, standing) {
-      result == Destination.first(standing)
-    } else {
-      any heir in 0..standing.size {
-        piles.is_heir(heir, former, standing) and result == :pile(standing[heir])
-      }
-    }
-  }
-
-  :pile(cells) = self else return self
-  :pile(standing[piles.heir_of(cells, standing) else return Destination.first(standing)])
 }
 
 fn Tool.applied_to(self, square: Square) -> Square {
@@ -78,21 +51,17 @@ pub table Shape | label: Str {
   freehand      | "Freehand"
 }
 
-pub type Stroke {
-  tool: Tool,
-  to: Destination,
-  shape: Shape,
-  start: Cell,
-  end: Cell,
-  pub readonly cells: List<Cell>,
-}
+// What a stroke does to its cells. Send to assigns them, and the other tools paint.
+pub type Job = paint(Tool) | assign(Pick)
 
-pub fn Stroke.new(tool: Tool, shape: Shape, start: Cell, to: Destination = :nearest) -> Stroke {
-  Stroke { tool, to, shape, start, end: start, cells: [start] }
+pub type Stroke { job: Job, shape: Shape, start: Cell, end: Cell, pub readonly cells: List<Cell> }
+
+pub fn Stroke.new(job: Job, shape: Shape, start: Cell) -> Stroke {
+  Stroke { job, shape, start, end: start, cells: [start] }
 }
 
 pub fn Stroke.move_to(edit self, cell: Cell) {
-  if @tool == :hydrant {
+  if @job == :paint(:hydrant) {
     @cells = [cell]
   } else if @shape == :box {
     @cells = box_between(@start, cell)
@@ -104,25 +73,30 @@ pub fn Stroke.move_to(edit self, cell: Cell) {
 }
 
 // Returns how many cells lost their assignment because the stroke did away with its pile.
-pub fn Stroke.paint(self, edit plan: Plan) -> ignorable Int {
+pub fn Stroke.apply(self, edit plan: Plan) -> ignorable Int {
   // No stroke leaves a plan that would be refused the next time it's opened.
   claim if old plan.assignments.suit(plan.map) { plan.assignments.suit(plan.map) }
 
-  if @tool == :send_to {
-    @assign(edit plan)
-    return 0
+  match @job {
+    :paint(tool) => @paint(tool, edit plan)
+    :assign(pick) => {
+      @assign(pick, edit plan)
+      0
+    }
   }
+}
 
+fn Stroke.paint(self, tool: Tool, edit plan: Plan) -> Int {
   before = copy plan.map
   for cell in @cells {
-    plan.map.squares[cell] = @tool.applied_to(plan.map.squares[cell])
+    plan.map.squares[cell] = tool.applied_to(plan.map.squares[cell])
   }
 
   plan.assignments.carry_over(before, plan.map)
 }
 
-fn Stroke.assign(self, edit plan: Plan) {
-  match @to {
+fn Stroke.assign(self, pick: Pick, edit plan: Plan) {
+  match pick {
     :nearest => plan.assignments.assign(@cells, none, plan.map)
     :trucks => plan.assignments.assign(@cells, :trucks, plan.map)
     :pile(cells) => if piles.heir_of(cells, piles.find(plan.map)) is some(pile) {

@@ -2,10 +2,10 @@ import ./helpers { drawn, sent, small_plan }
 import ./neighborhood { Neighborhood }
 
 fn painted(lines: [Text], tool: Tool, shape: Shape, points: [(Int, Int)]) -> Neighborhood {
-  var stroke = Stroke(tool, shape, cell_at(points[0].0, points[0].1))
+  var stroke = Stroke(:paint(tool), shape, cell_at(points[0].0, points[0].1))
   for (column, row) in points { stroke.move_to(cell_at(column, row)) }
   var plan = small_plan(lines, [])
-  stroke.paint(edit plan)
+  stroke.apply(edit plan)
   plan.map
 }
 
@@ -46,8 +46,8 @@ test "an assignment goes to the pile that has the most of its old pile's cells" 
     (Tool.eraser, (0, 0), (9, 1), "", 0),
   )
   var plan = small_plan(["o=====", "..oooo"], [], to: [".BBBtA"])
-  var stroke = Stroke(tool, :box, cell_at(from.0, from.1))
+  var stroke = Stroke(:paint(tool), :box, cell_at(from.0, from.1))
   stroke.move_to(cell_at(to.0, to.1))
-  expect stroke.paint(edit plan) == dropped
+  expect stroke.apply(edit plan) == dropped
   expect plan.assignments == sent([expected])
 }

@@ -1,6 +1,7 @@
 // What the keyboard's shortcuts do, and the buttons that choose how to paint, or undo and redo.
 import widgets/shortcuts { Command }
-import ./brush { Destination, Shape, Tool }
+import ./brush { Shape, Tool }
+import ./destinations { Pick }
 import ./state/desk
 import ./state/painting
 import ./state/pick
@@ -10,7 +11,7 @@ import ./state/unfinished
 pub type Action =
   | choose_tool(Tool)
   | choose_shape(Shape)
-  | pick(Destination)
+  | choose_pick(Pick)
   | cancel
   | undo
   | redo
@@ -42,7 +43,7 @@ pub fn run(command: Action) {
   match command {
     :choose_tool(tool) => painting.choose_tool(tool)
     :choose_shape(shape) => painting.choose_shape(shape)
-    :pick(destination) => pick.choose(destination)
+    :choose_pick(chosen) => pick.choose(chosen)
     :cancel => painting.cancel()
     :undo => desk.undo_change()
     :redo => desk.redo_change()

@@ -91,9 +91,9 @@ pub fn look_at(tab: BrowserTab, column: Int, row: Int) -> Text {
   text_of(tab, ".hint")
 }
 
-pub fn send(tab: BrowserTab, from: (Int, Int), to: (Int, Int), destination: Str) {
+pub fn send(tab: BrowserTab, from: (Int, Int), to: (Int, Int), pick: Str) {
   tab.click("Send to")
-  tab.click(destination)
+  tab.click(pick)
   drag_cells(tab, from, to)
 }
 

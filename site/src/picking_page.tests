@@ -161,7 +161,7 @@ fn change_map(tab: BrowserTab, picked: [Cell], edit dice: Rng) {
     0..=1 if tab.is_enabled("Undo") => tab.click("Undo")
     2 => {
       var theirs = saved_plan(tab)
-      Stroke(:eraser, :box, cell).paint(edit theirs)
+      Stroke(:paint(:eraser), :box, cell).apply(edit theirs)
       save_elsewhere(tab, theirs)
     }
     3 => paint(tab, "Corner", spot, spot)

@@ -1,6 +1,6 @@
 // The tool in hand, and the stroke that's being made with it.
 import widgets/toasts
-import ../brush { Shape, Stroke, Tool }
+import ../brush { Job, Shape, Stroke, Tool }
 import ../grid { Cell }
 import ../wording
 import ./desk
@@ -41,15 +41,19 @@ pub fn begin(painter: Painter) {
 
   // Painting can move the first overflow, and the map shouldn't jump to it under the brush.
   playback.show(playback.stage)
-  stroke = Stroke(@tool, @shape, start, to: pick.destination else :nearest)
-  @under_way = UnderWay { stroke, painter }
+  @under_way = UnderWay { stroke: Stroke(job(), @shape, start), painter }
   preview()
+}
+
+fn job() -> Job {
+  if @tool != :send_to { return :paint(@tool) }
+  :assign(pick.picked else panic("choosing Send to always picks something"))
 }
 
 pub fn finish() {
   finished = @under_way.take() else return
   var dropped = 0
-  desk.change(plan => dropped = finished.stroke.paint(edit plan))
+  desk.change(plan => dropped = finished.stroke.apply(edit plan))
   if dropped > 0 {
     toasts.show(wording.dropped(dropped), kind: :warning, duration: 10s)
   }
@@ -62,5 +66,5 @@ pub fn cancel() {
 
 fn preview() {
   current = @under_way else return
-  desk.preview(plan => current.stroke.paint(edit plan))
+  desk.preview(plan => current.stroke.apply(edit plan))
 }

@@ -10,9 +10,9 @@ import ../state/playback
 import ../state/unfinished
 import ../wording
 import ./assigned { AssignedCells }
-import ./destinations { Destinations }
 import ./legend { Legend }
 import ./map { Map }
+import ./pick_buttons { PickButtons }
 import ./snowfall { Snowfall }
 
 pub view Editor() {
@@ -79,7 +79,7 @@ pub view Editor() {
   </div>
 
   // Above the map, these would move it from under the pointer whenever a key changed the tool.
-  if painting.tool == :send_to { <Destinations/> }
+  if painting.tool == :send_to { <PickButtons/> }
 }
 
 view Routes(paths: [List<Cell>]) {

@@ -1,4 +1,4 @@
-.destinations {
+.pick-buttons {
   display: flex;
   flex-wrap: wrap;
   gap: 2px;
