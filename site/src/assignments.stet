@@ -1,40 +1,38 @@
 // Where the secretary has said that each cell's snow should go.
+import ./destinations { Destination }
 import ./grid { Cell, cell_count }
 import ./neighborhood { Neighborhood }
 import ./piles
 
-// A pile is given by its place in the list of the map's piles.
-pub type Target = pile(Size) | trucks
+// A cell has none if it isn't assigned.
+pub data Assignments { by_cell: List<Destination?> } where by_cell.size == cell_count
 
-// A cell that has no target goes to the nearest pile.
-pub data Assignments { targets: List<Target?> } where targets.size == cell_count
-
-pub fn Assignments.new() -> Assignments { Assignments { targets: List.filled(cell_count, none) } }
+pub fn Assignments.new() -> Assignments { Assignments { by_cell: List.filled(cell_count, none) } }
 
 // Only plowed cells are assigned, and only to piles that are there.
 pub fn Assignments.suit(self, map: Neighborhood) -> Bool {
-  claim result == every cell, target in @targets {
-    (target is none or map.is_plowed(cell))
-      and if target is some(:pile(pile)) { pile < piles.find(map).size }
+  claim result == every cell, assigned in @by_cell {
+    (assigned is none or map.is_plowed(cell))
+      and if assigned is some(:pile(pile)) { pile < piles.find(map).size }
   }
 
   pile_count = piles.find(map).size
-  for cell, target in @targets {
-    if target is not none and not map.is_plowed(cell) { return false }
-    if target is some(:pile(pile)) and pile >= pile_count { return false }
+  for cell, assigned in @by_cell {
+    if assigned is not none and not map.is_plowed(cell) { return false }
+    if assigned is some(:pile(pile)) and pile >= pile_count { return false }
   }
 
   true
 }
 
-// Gives this target to the plowed cells among these, in place of what they had.
-pub fn Assignments.assign(edit self, cells: [Cell], target: Target?, map: Neighborhood) {
-  claim every cell, was in old @targets {
-    @targets[cell] == if cells.has(cell) and map.is_plowed(cell) { target } else { was }
+// Assigns the plowed cells among these, in place of what they had. None clears them.
+pub fn Assignments.assign(edit self, cells: [Cell], to: Destination?, map: Neighborhood) {
+  claim every cell, was in old @by_cell {
+    @by_cell[cell] == if cells.has(cell) and map.is_plowed(cell) { to } else { was }
   }
 
   for cell in cells {
-    if map.is_plowed(cell) { @targets[cell] = target }
+    if map.is_plowed(cell) { @by_cell[cell] = to }
   }
 }
 
@@ -42,11 +40,11 @@ pub fn Assignments.assign(edit self, cells: [Cell], target: Target?, map: Neighb
 // pile is gone.
 pub fn Assignments.carry_over(edit self, before: Neighborhood, after: Neighborhood) -> Int {
   claim @suit(after)
-  claim every cell, was in old @targets {
+  claim every cell, was in old @by_cell {
     if after.is_plowed(cell) {
-      is_carried(was, @targets[cell], piles.find(before), piles.find(after))
+      is_carried(was, @by_cell[cell], piles.find(before), piles.find(after))
     } else {
-      @targets[cell] is none
+      @by_cell[cell] is none
     }
   }
 
@@ -54,20 +52,20 @@ pub fn Assignments.carry_over(edit self, before: Neighborhood, after: Neighborho
   heirs = former.map(cells => piles.heir_of(cells, standing))
   var dropped = 0
   for cell in 0..cell_count {
-    invariant every other, was in old @targets {
+    invariant every other, was in old @by_cell {
       if other >= cell {
-        @targets[other] == was
+        @by_cell[other] == was
       } else if after.is_plowed(other) {
-        is_carried(was, @targets[other], former, standing)
+        is_carried(was, @by_cell[other], former, standing)
       } else {
-        @targets[other] is none
+        @by_cell[other] is none
       }
     }
 
     if not after.is_plowed(cell) {
-      @targets[cell] = none
-    } else if @targets[cell] is some(:pile(pile)) {
-      @targets[cell] = heirs[pile].map(heir => Target.pile(heir))
+      @by_cell[cell] = none
+    } else if @by_cell[cell] is some(:pile(pile)) {
+      @by_cell[cell] = heirs[pile].map(heir => Destination.pile(heir))
       if heirs[pile] is none { dropped += 1 }
     }
   }
@@ -77,8 +75,8 @@ pub fn Assignments.carry_over(edit self, before: Neighborhood, after: Neighborho
 
 // An assignment to a pile goes to that pile's heir, and any other stays as it was.
 spec fn is_carried(
-  was: Target?,
-  now: Target?,
+  was: Destination?,
+  now: Destination?,
   former: [List<Cell>],
   standing: [List<Cell>],
 ) -> Bool {
@@ -98,7 +96,7 @@ pub data Entry { column: Int, row: Int, to: Text }
 pub Assignments is StandIn {
   fn stand_in(self) -> List<Entry> {
     var entries = List<Entry>()
-    for cell, assigned in @targets {
+    for cell, assigned in @by_cell {
       to = name_of(assigned else continue)
       entries.push(Entry { column: grid.column_of(cell) + 1, row: grid.row_of(cell) + 1, to })
     }
@@ -110,21 +108,21 @@ pub Assignments is StandIn {
     var found = Assignments()
     for entry in entries {
       cell = grid.cell_at(entry.column - 1, entry.row - 1)
-      if found.targets[cell] is not none { return none }
-      found.targets[cell] = try target_named(entry.to)
+      if found.by_cell[cell] is not none { return none }
+      found.by_cell[cell] = try destination_named(entry.to)
     }
 
     found
   }
 }
 
-fn name_of(target: Target) -> Text {
-  match target {
+fn name_of(destination: Destination) -> Text {
+  match destination {
     :pile(pile) => piles.letter(pile)
     :trucks => "trucks"
   }
 }
 
-fn target_named(name: Str) -> Target? {
-  if name == "trucks" { Target.trucks } else { Target.pile(try piles.lettered(name)) }
+fn destination_named(name: Str) -> Destination? {
+  if name == "trucks" { Destination.trucks } else { Destination.pile(try piles.lettered(name)) }
 }

@@ -1,6 +1,6 @@
 // Compares whole forecasts with the slow model's, at every stage and for every cell.
 import random
-import ./assignments { Target }
+import ./destinations { Destination }
 import ./example
 import ./forecast { Forecast, Overflow }
 import ./grid { Cell }
@@ -75,11 +75,16 @@ fn expect_same_accounts(stage: Stage, before: Snapshot, after: Snapshot) {
 fn expect_same_deliveries(layout: Layout, stage: Stage, expected: Outcome, snapshot: Snapshot) {
   var made: List<List<(Int?, Int)>> = List.filled(grid.cell_count, [])
   for index, deliveries in stage.traffic.deliveries {
-    made[layout.sources[index].cell] =
-      deliveries.map(it => (it.pile.map(pile => Int(pile)), it.units))
+    made[layout.sources[index].cell] = deliveries.map(it => (as_in_slow_model(it.to), it.units))
   }
 
   for index, spot in expected.pavement { expect made[spot.cell] == runs(snapshot.inches[index]) }
+}
+
+// The slow model has shapes of its own, in which none stands for the trucks.
+fn as_in_slow_model(destination: Destination) -> Int? {
+  :pile(pile) = destination else return none
+  pile
 }
 
 // Each run of inches that went to one place, and its length.
@@ -108,9 +113,9 @@ fn expect_same_look(forecast: Forecast, stage: Int, expected: Outcome, index: In
   steps = Map.of(spot.wanted, ((distance, pile)) => (pile, distance))
   made = runs(snapshot.inches[index])
   look = inspect(forecast, stage, spot.cell)
-  target = forecast.plan.assignments.targets[spot.cell]
+  assigned = forecast.plan.assignments.by_cell[spot.cell]
   expect look.sentence
-    == sentence(made, snapshot.colors[index], steps, target) + note(target, steps)
+    == sentence(made, snapshot.colors[index], steps, assigned) + note(assigned, steps)
 
   var places = made.map(((place, _)) => place)
   if made.is_empty() { places.push(snapshot.colors[index]) }
@@ -119,17 +124,17 @@ fn expect_same_look(forecast: Forecast, stage: Int, expected: Outcome, index: In
   for at, path in look.paths { expect expected.piles[ends[at]].has(path[path.size - 1]) }
 }
 
-fn note(target: Target?, steps: Map<Int, Int>) -> Text {
-  match target else return "" {
+fn note(assigned: Destination?, steps: Map<Int, Int>) -> Text {
+  match assigned else return "" {
     :trucks => " Assigned to the trucks."
     :pile(pile) if steps.has(pile) => " Assigned to pile {letter(pile)}."
     :pile(pile) => " Assigned to pile {letter(pile)}, which is out of reach."
   }
 }
 
-fn sentence(made: [(Int?, Int)], next: Int?, steps: Map<Int, Int>, target: Target?) -> Text {
+fn sentence(made: [(Int?, Int)], next: Int?, steps: Map<Int, Int>, assigned: Destination?) -> Text {
   if made.is_empty() {
-    if target == :trucks { return "The next snow here is hauled." }
+    if assigned == :trucks { return "The next snow here is hauled." }
     pile = next else return "No pile in reach has room, so the next snow here is hauled."
     return "The next snow here goes {to_pile(pile, steps)}."
   }

@@ -1,9 +1,21 @@
-// Where Send to is set to send snow.
+// Where snow goes, and where Send to is set to send it.
 import ./grid { Cell }
-import ./piles
+import ./piles { PileNumber }
 
-// What's picked for Send to. A pile is known by its cells, since Undo or another tab can change its
-// letter at any time.
+// Where a cell's snow is assigned to go, or where it went.
+pub type Destination = pile(PileNumber) | trucks
+
+// The plows ask this of every unit of the winter, and in a browser `==` is slower.
+pub fn Destination.is_same_as(self, other: Destination) -> Bool {
+  claim result == (self == other)
+
+  :pile(pile) = other else return self is :trucks
+  self is :pile(own) and own == pile
+}
+
+// What's picked for Send to. This can't be a Destination. A pile's number holds for only one map,
+// and a pick has to outlast changes to the map, so it knows its pile by its cells. And Nearest pile
+// isn't a place, but the clearing of an assignment.
 pub type Pick = pile(List<Cell>) | trucks | nearest
 
 // What Send to offers first, on a map that has these piles.

@@ -2,6 +2,7 @@
 import ./grid
 import ./layout { Layout }
 import ./ledger { Ledger }
+import ./piles { PileNumber }
 import ./plan { Plan }
 import ./season { Stage }
 
@@ -60,7 +61,7 @@ pub spec fn Overflow.is_no_later_than(self, other: Overflow) -> Bool {
 }
 
 // When a pile first has to turn snow away, or none if it lasts the winter.
-pub fn Forecast.overflow_of(self, pile: Int) -> Overflow? {
+pub fn Forecast.overflow_of(self, pile: PileNumber) -> Overflow? {
   claim if result is some(first) {
     @stages[first.stage].traffic.overflow_inches[pile] == first.inch
   }
@@ -76,7 +77,7 @@ pub fn Forecast.overflow_of(self, pile: Int) -> Overflow? {
 }
 
 // The winter's first overflow, and all the piles that overflow in that same inch.
-pub fn Forecast.first_overflow(self) -> (Overflow, List<Int>)? {
+pub fn Forecast.first_overflow(self) -> (Overflow, List<PileNumber>)? {
   claim every pile in 0..@layout.piles.size {
     if @overflow_of(pile) is some(own) {
       result is some((moment, named))
@@ -89,7 +90,7 @@ pub fn Forecast.first_overflow(self) -> (Overflow, List<Int>)? {
     not named.is_empty() and every pile in named { @overflow_of(pile) == moment }
   }
 
-  piles = List.filled_by(@layout.piles.size, pile => Int(pile))
+  piles = List.filled_by(@layout.piles.size, pile => PileNumber(pile))
   overflows = piles.filter_map(pile => @overflow_of(pile))
   first = try overflows.min_by(overflow => (overflow.stage, overflow.inch))
   (first, piles.filter(pile => @overflow_of(pile) == first))

@@ -19,7 +19,7 @@ pub fn sent(lines: [Text]) -> Assignments {
   var found = Assignments()
   for row, line in lines {
     for column, character in line.bytes {
-      found.targets[grid.cell_at(column, row)] = match character {
+      found.by_cell[grid.cell_at(column, row)] = match character {
         '.' => none
         't' => some(:trucks)
         else => some(:pile(character - 'A'))

@@ -2,7 +2,7 @@
 import ./forecast { Forecast }
 import ./grid { Cell }
 import ./layout { Layout, Source, are_choices_for }
-import ./piles
+import ./piles { PileNumber }
 import ./plan { Plan }
 import ./routes
 import ./traffic { Delivery }
@@ -50,58 +50,64 @@ fn follow_snow(forecast: Forecast, stage: Int, index: Int) -> Inspection {
   parts = deliveries.map(delivery => describe_delivery(source, delivery))
   Inspection {
     sentence: "From here: {parts.join(", then ")}.",
-    paths: deliveries.filter_map(it => it.pile).map(pile => path_to(forecast, source, pile)),
+    paths: deliveries.filter_map(delivery => match delivery.to {
+      :pile(pile) => some(path_to(forecast, source, pile))
+      :trucks => none
+    }),
   }
 }
 
 fn look_ahead(forecast: Forecast, stage: Int, source: Source) -> Inspection {
   proved require are_choices_for(
     source.cell,
-    forecast.layout.assignments.targets[source.cell],
+    forecast.layout.assignments.by_cell[source.cell],
     source.choices,
     forecast.layout.piles,
   )
 
-  match forecast.stages[stage].after.first_with_room(source.choices) {
-    some(pile) => Inspection {
-      sentence: "The next snow here goes to {destination(source, pile)}.",
+  match forecast.stages[stage].after.next_destination(source.choices) {
+    :pile(pile) => Inspection {
+      sentence: "The next snow here goes to {describe_pile(source, pile)}.",
       paths: [path_to(forecast, source, pile)],
     }
-    none if forecast.layout.is_for_trucks(source.cell) => Inspection {
+    :trucks if forecast.layout.is_for_trucks(source.cell) => Inspection {
       sentence: "The next snow here is hauled.",
     }
-    none => Inspection { sentence: "No pile in reach has room, so the next snow here is hauled." }
+    :trucks => Inspection {
+      sentence: "No pile in reach has room, so the next snow here is hauled.",
+    }
   }
 }
 
-fn path_to(forecast: Forecast, source: Source, pile: Int) -> List<Cell> {
+fn path_to(forecast: Forecast, source: Source, pile: PileNumber) -> List<Cell> {
   proved require forecast.layout.has_route(source.cell, pile)
   claim is_allowed_push(result, source.cell, forecast.plan)
   claim forecast.layout.piles[pile].cells.has(result[result.size - 1])
 
-  target = forecast.layout.piles[pile]
+  end = forecast.layout.piles[pile]
   spec map = forecast.layout.map
   spec curb_steps = forecast.layout.curb_steps
-  proof routes.paths_are_plowable(target.routes, target.cells, map, curb_steps, source.cell)
-  proof routes.paths_are_as_long_as_ways(target.routes, target.cells, map, curb_steps, source.cell)
-  target.routes.path_from(source.cell)
+  proof routes.paths_are_plowable(end.routes, end.cells, map, curb_steps, source.cell)
+  proof routes.paths_are_as_long_as_ways(end.routes, end.cells, map, curb_steps, source.cell)
+  end.routes.path_from(source.cell)
 }
 
 fn describe_delivery(source: Source, delivery: Delivery) -> Text {
-  match delivery.pile {
-    some(pile) => "{delivery.units} in to {destination(source, pile)}"
-    none => "{delivery.units} in hauled away"
+  match delivery.to {
+    :pile(pile) => "{delivery.units} in to {describe_pile(source, pile)}"
+    :trucks => "{delivery.units} in hauled away"
   }
 }
 
-fn destination(source: Source, pile: Int) -> Text {
+// As in "pile A (40 ft)".
+fn describe_pile(source: Source, pile: PileNumber) -> Text {
   choice = source.choices.first_where(it => it.pile == pile) else panic("the pile is out of reach")
   "pile {piles.letter(pile)} ({choice.steps * grid.cell_feet} ft)"
 }
 
 fn describe_assignment(layout: Layout, source: Source) -> Text? {
-  target = try layout.assignments.targets[source.cell]
-  :pile(pile) = target else return "Assigned to the trucks."
+  assigned = try layout.assignments.by_cell[source.cell]
+  :pile(pile) = assigned else return "Assigned to the trucks."
   reach = if layout.is_assigned_out_of_reach(source) { ", which is out of reach" } else { "" }
   "Assigned to pile {piles.letter(pile)}{reach}."
 }

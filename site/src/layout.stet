@@ -1,15 +1,16 @@
 // Which piles each paved cell can send its snow to. This doesn't depend on the weather.
-import ./assignments { Assignments, Target }
+import ./assignments { Assignments }
+import ./destinations { Destination }
 import ./grid { Cell }
 import ./neighborhood { Neighborhood, Square }
-import ./piles
+import ./piles { PileNumber }
 import ./routes { Routes }
 import ./terrain { Terrain }
 
 pub data Pile { cells: List<Cell>, routes: Routes }
 
-// A pile, by its place in the layout's list, and how far away it is.
-pub data Choice { pile: Size, steps: Int }
+// A pile that a cell's snow may try, and how far away it is.
+pub data Choice { pile: PileNumber, steps: Int }
 
 pub data Source {
   cell: Cell,
@@ -64,7 +65,7 @@ pub type Layout {
       == any source in @sources { source.cell == cell }
   }
   claim every source in @sources {
-    are_choices_for(source.cell, @assignments.targets[source.cell], source.choices, @piles)
+    are_choices_for(source.cell, @assignments.by_cell[source.cell], source.choices, @piles)
   }
 
 // What a plow must never hit. Only claims use this, so a slip in the code can't change it.
@@ -72,8 +73,13 @@ spec fn is_obstacle(square: Square) -> Bool { square.has_hydrant or square.groun
 
 // A cell that's assigned to the trucks has no choices. Any other has just the piles that it has a
 // route to.
-pub spec fn are_choices_for(cell: Cell, target: Target?, choices: [Choice], among: [Pile]) -> Bool {
-  if target == :trucks { return choices.is_empty() }
+pub spec fn are_choices_for(
+  cell: Cell,
+  assigned: Destination?,
+  choices: [Choice],
+  among: [Pile],
+) -> Bool {
+  if assigned == :trucks { return choices.is_empty() }
   (every choice in choices {
     choice.pile < among.size and among[choice.pile].routes.ways[cell]?.steps == choice.steps
   })
@@ -81,14 +87,14 @@ pub spec fn are_choices_for(cell: Cell, target: Target?, choices: [Choice], amon
       among[pile].routes.ways[cell] is none or any choice in choices { choice.pile == pile }
     })
     and every later in 0..choices.size {
-      every earlier in 0..later { choices[earlier].comes_before(choices[later], target) }
+      every earlier in 0..later { choices[earlier].comes_before(choices[later], assigned) }
     }
 }
 
 // The assigned pile is first, and the rest go by distance, and then by letter.
-pub spec fn Choice.comes_before(self, other: Choice, target: Target?) -> Bool {
-  if target == :pile(other.pile) { return false }
-  if target == :pile(@pile) { return true }
+pub spec fn Choice.comes_before(self, other: Choice, assigned: Destination?) -> Bool {
+  if assigned == :pile(other.pile) { return false }
+  if assigned == :pile(@pile) { return true }
   @steps < other.steps or (@steps == other.steps and @pile < other.pile)
 }
 
@@ -100,26 +106,26 @@ pub spec fn Layout.is_for(self, map: Neighborhood, max_steps: Int, curb_steps: I
   }
 }
 
-pub spec fn Layout.has_route(self, cell: Cell, pile: Int) -> Bool {
-  0 <= pile < @piles.size and @piles[pile].routes.ways[cell] is not none
+pub spec fn Layout.has_route(self, cell: Cell, pile: PileNumber) -> Bool {
+  pile < @piles.size and @piles[pile].routes.ways[cell] is not none
 }
 
 pub fn Layout.is_for_trucks(self, cell: Cell) -> Bool {
-  claim result == (@assignments.targets[cell] is some(:trucks))
+  claim result == (@assignments.by_cell[cell] is some(:trucks))
 
-  @assignments.targets[cell] == :trucks
+  @assignments.by_cell[cell] == :trucks
 }
 
-pub spec fn Layout.assigns(self, cell: Cell, pile: Int) -> Bool {
-  @assignments.targets[cell] is some(:pile(assigned)) and assigned == pile
+pub spec fn Layout.assigns(self, cell: Cell, pile: PileNumber) -> Bool {
+  @assignments.by_cell[cell] is some(:pile(assigned)) and assigned == pile
 }
 
 // Whether a cell's snow should try this pile before that destination. Any pile in reach comes
 // before the trucks, unless the cell is assigned to them.
-pub spec fn Layout.prefers(self, cell: Cell, pile: Int, destination: Size?) -> Bool {
+pub spec fn Layout.prefers(self, cell: Cell, pile: PileNumber, destination: Destination) -> Bool {
   if @is_for_trucks(cell) { return false }
   way = @piles.get(pile)?.routes.ways[cell] else return false
-  other = destination else return true
+  :pile(other) = destination else return true
   other_way = @piles.get(other)?.routes.ways[cell] else return true
   if @assigns(cell, other) { return false }
   if @assigns(cell, pile) { return true }
@@ -141,7 +147,7 @@ pub fn Layout.new(
   var sources = plowed.map(cell => Source {
     cell,
     nearest_steps: found.filter_map(pile => pile.routes.ways[cell]?.steps).min(),
-    choices: choices_for(cell, assigned.targets[cell], found),
+    choices: choices_for(cell, assigned.by_cell[cell], found),
   })
 
   sources.sort_by(source => source.nearest_steps else 0)
@@ -149,10 +155,10 @@ pub fn Layout.new(
 }
 
 // Of two piles that are equally near, the one with the earlier letter comes first.
-fn choices_for(cell: Cell, target: Target?, among: [Pile]) -> List<Choice> {
-  claim are_choices_for(cell, target, result, among)
+fn choices_for(cell: Cell, assigned: Destination?, among: [Pile]) -> List<Choice> {
+  claim are_choices_for(cell, assigned, result, among)
 
-  if target == :trucks { return [] }
+  if assigned == :trucks { return [] }
   var choices = List<Choice>()
   for pile in 0..among.size {
     invariant every later in 0..choices.size {
@@ -165,7 +171,7 @@ fn choices_for(cell: Cell, target: Target?, among: [Pile]) -> List<Choice> {
     }
   }
 
-  match target {
+  match assigned {
     some(:pile(own)) => choices.sort_by(choice => (choice.pile != own, choice.steps))
     else => choices.sort_by(choice => choice.steps)
   }
@@ -173,12 +179,14 @@ fn choices_for(cell: Cell, target: Target?, among: [Pile]) -> List<Choice> {
   choices
 }
 
-pub fn Source.first_choice(self) -> Size? { @choices.first()?.pile }
+// Where the cell's snow goes while every pile has room.
+pub fn Source.first_destination(self) -> Destination {
+  :pile(@choices.first()?.pile else return :trucks)
+}
 
-// How many paved cells go to this pile while every pile has room. For none, it's how many are
-// always hauled.
-pub fn Layout.cells_served_by(self, pile: Size?) -> Int {
-  @sources.count(source => source.first_choice() == pile)
+// How many paved cells go there while every pile has room.
+pub fn Layout.cells_served_by(self, destination: Destination) -> Int {
+  @sources.count(source => source.first_destination() == destination)
 }
 
 // How many paved cells are always hauled only because they have no pile in reach.
@@ -187,9 +195,10 @@ pub fn Layout.stranded_cells(self) -> Int {
 }
 
 pub fn Layout.is_assigned_out_of_reach(self, source: Source) -> Bool {
-  @assignments.targets[source.cell] is some(:pile(pile)) and source.first_choice() != pile
+  @assignments.by_cell[source.cell] is some(:pile(pile))
+    and source.first_destination() != :pile(pile)
 }
 
-pub fn Layout.can_reach(self, pile: Size) -> Bool {
+pub fn Layout.can_reach(self, pile: PileNumber) -> Bool {
   @sources.any(source => @piles[pile].routes.ways[source.cell] is not none)
 }

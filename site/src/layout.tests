@@ -3,7 +3,7 @@ import ./helpers { drawn, sent }
 test "each cell goes to its nearest pile, and a tie goes to the earlier letter" {
   layout = Layout(drawn(["o=====o"]), 10)
   expect layout.sources.map(source => Int(source.cell)) == [1, 5, 2, 4, 3]
-  expect (layout.cells_served_by(0), layout.cells_served_by(1)) == (3, 2)
+  expect (layout.cells_served_by(:pile(0)), layout.cells_served_by(:pile(1))) == (3, 2)
 }
 
 test "nearness is measured along the pavement, and not across a building" {
@@ -14,7 +14,7 @@ test "nearness is measured along the pavement, and not across a building" {
 
 test "pavement can be out of reach, and so can a pile" {
   layout = Layout(drawn(["o=====.o"]), 3)
-  expect layout.cells_served_by(none) == 2
+  expect layout.cells_served_by(:trucks) == 2
   expect layout.can_reach(0) and not layout.can_reach(1)
 }
 

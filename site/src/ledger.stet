@@ -1,4 +1,5 @@
 // The account of a winter's snow. A unit is what one inch of snowfall leaves on one cell.
+import ./destinations { Destination }
 import ./grid { Cell }
 import ./layout { Choice, Layout }
 
@@ -47,14 +48,14 @@ pub spec fn Ledger.are_full(self, choices: [Choice]) -> Bool {
 
 // Whether a cell's next unit should go here: to the first of its choices that has room, or if
 // there's none, to the trucks.
-pub spec fn Ledger.is_next_for(self, cell: Cell, place: Size?, layout: Layout) -> Bool {
-  (if place is some(pile) {
+pub spec fn Ledger.is_next_for(self, cell: Cell, destination: Destination, layout: Layout) -> Bool {
+  (if destination is :pile(pile) {
     layout.has_route(cell, pile) and not layout.is_for_trucks(cell)
   })
     and every pile, stock in @piles {
-      if place == pile {
+      if destination == :pile(pile) {
         stock.load < stock.capacity
-      } else if layout.prefers(cell, pile, place) {
+      } else if layout.prefers(cell, pile, destination) {
         stock.load == stock.capacity
       }
     }
@@ -66,29 +67,39 @@ pub fn Ledger.piled(self) -> Int {
   @piles.sum(pile => pile.load)
 }
 
-pub fn Ledger.first_with_room(self, choices: [Choice]) -> Size? {
-  choices.first_where(choice => @piles[choice.pile].has_room())?.pile
-}
-
-// Puts one unit on the first of these piles that has room, and returns that pile. If they're all
-// full, the unit is hauled away.
-pub fn Ledger.clear_unit(edit self, choices: [Choice]) -> Size? {
-  proved require every choice in choices { choice.pile < @piles.size }
-  claim result == choices.first_where(choice => (old @piles)[choice.pile].has_room())?.pile
-  claim @cleared == old @cleared + 1 and @melted == old @melted and @has_same_piles_as(old self)
-  claim every i in 0..@piles.size {
-    @piles[i].load == (old @piles)[i].load + (if result == i { 1 } else { 0 })
+// The first of the choices from this one on that has room, or the trucks if they're all full.
+pub fn Ledger.next_destination(self, choices: [Choice], from: Size = 0) -> Destination {
+  for i in from..choices.size {
+    if @piles[choices[i].pile].has_room() { return :pile(choices[i].pile) }
   }
 
-  claim @hauled == old @hauled + (if result is none { 1 } else { 0 })
+  :trucks
+}
+
+// Puts one unit on the first of the choices from this one on that has room, and returns where it
+// went. If they're all full, the unit is hauled away. This runs for every unit of the winter, and
+// it's slower if the caller slices the choices.
+pub fn Ledger.clear_unit(edit self, choices: [Choice], from: Size = 0) -> Destination {
+  proved require from <= choices.size and every choice in choices { choice.pile < @piles.size }
+  claim match choices[from..].first_where(choice => (old @piles)[choice.pile].has_room()) {
+    some(first) => result == :pile(first.pile)
+    none => result == :trucks
+  }
+
+  claim @cleared == old @cleared + 1 and @melted == old @melted and @has_same_piles_as(old self)
+  claim every i in 0..@piles.size {
+    @piles[i].load == (old @piles)[i].load + (if result == :pile(i) { 1 } else { 0 })
+  }
+
+  claim @hauled == old @hauled + (if result == :trucks { 1 } else { 0 })
 
   // Nobody pays to haul snow that a pile in reach had room for.
-  claim @hauled == old @hauled or @are_full(choices)
+  claim @hauled == old @hauled or @are_full(choices[from..])
 
-  chosen = @first_with_room(choices)
-  if chosen is some(pile) { @piles[pile].load += 1 } else { @hauled += 1 }
+  destination = @next_destination(choices, from: from)
+  if destination is :pile(pile) { @piles[pile].load += 1 } else { @hauled += 1 }
   @cleared += 1
-  chosen
+  destination
 }
 
 // Each pile loses its share, rounded down so that a thaw never promises room that isn't there.

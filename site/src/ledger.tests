@@ -2,10 +2,10 @@ const second_then_first = [Choice { pile: 1, steps: 1 }, Choice { pile: 0, steps
 
 test "snow fills the nearest pile, then the next, and is then hauled" {
   var ledger = Ledger([1, 2])
-  expect ledger.clear_unit(second_then_first) == 1
-  expect ledger.clear_unit(second_then_first) == 1
-  expect ledger.clear_unit(second_then_first) == 0
-  expect ledger.clear_unit(second_then_first) is none
+  expect ledger.clear_unit(second_then_first) == :pile(1)
+  expect ledger.clear_unit(second_then_first) == :pile(1)
+  expect ledger.clear_unit(second_then_first) == :pile(0)
+  expect ledger.clear_unit(second_then_first) == :trucks
   expect (ledger.cleared, ledger.piled(), ledger.hauled) == (4, 3, 1)
 }
 

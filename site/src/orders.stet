@@ -3,11 +3,11 @@ import fields
 import ./equipment { units_per_yard }
 import ./forecast { Forecast }
 import ./layout { Layout }
-import ./piles
+import ./piles { PileNumber }
 import ./wording
 
 pub data Order {
-  pile: Int,
+  pile: PileNumber,
   letter: Text,
   pavement: Text,
   holds: Text,
@@ -21,7 +21,7 @@ pub fn for_piles(forecast: Forecast) -> List<Order> {
   List.filled_by(forecast.layout.piles.size, pile => Order {
     pile,
     letter: piles.letter(pile),
-    pavement: wording.square_feet(forecast.layout.cells_served_by(pile)),
+    pavement: wording.square_feet(forecast.layout.cells_served_by(:pile(pile))),
     holds: "{(forecast.totals().piles[pile].capacity / units_per_yard).with_commas()} yd³",
     outlook: wording.pile_fate(forecast, pile),
     when_full: when_full(forecast.layout, pile),
@@ -29,9 +29,9 @@ pub fn for_piles(forecast: Forecast) -> List<Order> {
 }
 
 // Where this pile's pavement turns next. Its cells may not all have the same second choice.
-fn when_full(layout: Layout, pile: Size) -> Text {
-  served = layout.sources.filter(source => source.first_choice() == pile)
-  second_choices = served.filter_map(source => source.choices.get(1).map(it => Int(it.pile)))
+fn when_full(layout: Layout, pile: PileNumber) -> Text {
+  served = layout.sources.filter(source => source.first_destination() == :pile(pile))
+  second_choices = served.filter_map(source => source.choices.get(1)?.pile)
   others = wording.letters(Set.of(second_choices).keys().sorted())
   if served.is_empty() {
     "—"

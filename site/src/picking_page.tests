@@ -194,6 +194,6 @@ test "through any changes to the map, a stroke goes to the heir of the pile that
     tab.click("Send to")
     expect tab.is_checked("Pile {piles.letter(picked)}")
     drag_cells(tab, (turn, 4), (turn, 4))
-    expect saved_plan(tab).assignments.targets[grid.cell_at(turn, 4)] == :pile(picked)
+    expect saved_plan(tab).assignments.by_cell[grid.cell_at(turn, 4)] == :pile(picked)
   }
 }

@@ -2,6 +2,9 @@
 import ./grid { Cell, cell_count }
 import ./neighborhood { Neighborhood }
 
+// A pile's place in the list that `find` gives, counting from 0. People see it as a letter.
+pub type PileNumber = Size
+
 pub spec fn may_pile_on(map: Neighborhood, cell: Cell) -> Bool {
   map.squares[cell].ground == :pile_lawn and not map.must_stay_clear(cell)
 }
@@ -121,7 +124,7 @@ pub spec fn shared_cells(a: [Cell], b: [Cell]) -> Int { a.count(cell => b.has(ce
 
 // A pile's heir has the most of its cells, and the earlier letter in a tie. There's none only if no
 // pile has any of them.
-pub spec fn is_heir(heir: Size?, former: [Cell], among: [List<Cell>]) -> Bool {
+pub spec fn is_heir(heir: PileNumber?, former: [Cell], among: [List<Cell>]) -> Bool {
   pile = heir else return every cells in among { shared_cells(former, cells) == 0 }
   pile < among.size and shared_cells(former, among[pile]) > 0 and every other, cells in among {
     shared_cells(former, cells) + one_if(other < pile) <= shared_cells(former, among[pile])
@@ -129,10 +132,10 @@ pub spec fn is_heir(heir: Size?, former: [Cell], among: [List<Cell>]) -> Bool {
 }
 
 // What a pile that had these cells has become, now that the map has been painted on.
-pub fn heir_of(former: [Cell], among: [List<Cell>]) -> Size? {
+pub fn heir_of(former: [Cell], among: [List<Cell>]) -> PileNumber? {
   claim is_heir(result, former, among)
 
-  var heir: Size? = none, most = 0
+  var heir: PileNumber? = none, most = 0
   for pile, cells in among {
     invariant if heir is some(best) {
       best < pile and most > 0 and most == shared_cells(former, among[best])
@@ -151,13 +154,13 @@ pub fn heir_of(former: [Cell], among: [List<Cell>]) -> Size? {
 }
 
 // Piles are lettered as a spreadsheet's columns are: A to Z, and then AA.
-pub fn letter(pile: Int) -> Text {
+pub fn letter(pile: PileNumber) -> Text {
   last = "{Char(u8('A' + pile % 26))}"
   if pile < 26 { last } else { letter(pile / 26 - 1) + last }
 }
 
 // The pile that has this letter. No map has room for so many piles that one needs three.
-pub fn lettered(name: Str) -> Size? {
+pub fn lettered(name: Str) -> PileNumber? {
   if not name.bytes.all(character => character is 'A'..='Z') { return none }
   match name.bytes {
     [only] => Int(only - 'A')

@@ -71,7 +71,7 @@ test "a file opens only if it has every one of its lines, but for the push past 
   // An empty list of assignments is one line, which an older plan rightly lacks.
   var plan = scrambled_plan(seed)
   plan.map.squares[0] = Square { ground: :pavement }
-  plan.assignments.targets[0] = :trucks
+  plan.assignments.by_cell[0] = :trucks
   lines = json.pretty(json.encode(plan)).lines().map(line => "{line.trim()}")
   expect Plan.parse(lines.join("")) is not none
   plan.equipment.curb_feet = 0

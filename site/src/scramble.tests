@@ -1,6 +1,6 @@
 // Makes plans at random, of any size, anywhere on the map and with any equipment.
 import random { Rng }
-import ./assignments { Target }
+import ./destinations { Destination }
 import ./equipment { Equipment }
 import ./forecast { Forecast }
 import ./grid { cell_at }
@@ -40,12 +40,12 @@ pub fn assigned_plan(seed: u32) -> Plan {
   for source in layout.sources {
     if dice.below(10) >= assigned_in_ten { continue }
     kind = dice.below(4)
-    plan.assignments.targets[source.cell] = if kind == 0 or layout.piles.is_empty() {
-      Target.trucks
+    plan.assignments.by_cell[source.cell] = if kind == 0 or layout.piles.is_empty() {
+      Destination.trucks
     } else if kind == 1 or source.choices.is_empty() {
-      Target.pile(dice.below(layout.piles.size))
+      Destination.pile(dice.below(layout.piles.size))
     } else {
-      Target.pile(source.choices[dice.below(source.choices.size)].pile)
+      Destination.pile(source.choices[dice.below(source.choices.size)].pile)
     }
   }
 
@@ -96,7 +96,7 @@ fn scrambled_map(edit dice: Rng) -> Neighborhood {
 // Whether some cell's first choice is reached over just this many unpaved cells.
 fn crosses(layout: Layout, unpaved: Int) -> Bool {
   layout.sources.any(source => {
-    source.first_choice() is some(pile)
+    source.first_destination() is :pile(pile)
       and layout.piles[pile].routes.ways[source.cell]?.unpaved == unpaved
   })
 }
@@ -110,7 +110,7 @@ test "scrambled plans reach the cases that matter" {
 
   expect forecasts.any(it => it.layout.piles.size > 26)
   expect forecasts.any(it => it.layout.piles.any(pile => pile.cells.size >= 10))
-  expect forecasts.count(it => it.layout.cells_served_by(none) > 0) >= 10
+  expect forecasts.count(it => it.layout.cells_served_by(:trucks) > 0) >= 10
 
   overflowing = forecasts.filter(it => it.first_overflow() is not none and it.totals().melted > 0)
   expect overflowing.size >= 15

@@ -152,9 +152,11 @@ fn plow_cell(
   claim account.cleared == old account.cleared + 1 and account.melted == old account.melted
 
   // The ledger and the record change by the same amounts.
-  claim account.hauled - traffic.total_to(none) == old (account.hauled - traffic.total_to(none))
+  claim account.hauled - traffic.total_to(:trucks)
+    == old (account.hauled - traffic.total_to(:trucks))
   claim every pile, stock in old account.piles {
-    account.piles[pile].load - traffic.total_to(pile) == stock.load - (old traffic).total_to(pile)
+    account.piles[pile].load - traffic.total_to(:pile(pile))
+      == stock.load - (old traffic).total_to(:pile(pile))
   }
 
   // What the other cells have found stays true.
@@ -179,10 +181,14 @@ fn plow_cell(
     passed += 1
   }
 
-  destination = account.clear_unit(source.choices[passed..])
+  destination = account.clear_unit(source.choices, from: passed)
 
   // The piles that were skipped are just those that the cell would have preferred.
-  prove destination == source.choices.get(passed)?.pile
+  prove match source.choices.get(passed) {
+    some(choice) => destination == :pile(choice.pile)
+    none => destination == :trucks
+  }
+
   prove every pile in 0..layout.piles.size {
     layout.prefers(source.cell, pile, destination)
       == any i in 0..passed { source.choices[i].pile == pile }

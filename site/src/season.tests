@@ -22,9 +22,9 @@ test "a full pile's snow goes on to the next, and then to the trucks" {
   expect stage.traffic.overflow_inches == [11, 16]
   expect (stage.hauled(), stage.truckloads) == (12, 2)
   expect stage.traffic.deliveries[0] == [
-    Delivery { pile: 0, units: 10 },
-    Delivery { pile: 1, units: 5 },
-    Delivery { pile: none, units: 3 },
+    Delivery { to: :pile(0), units: 10 },
+    Delivery { to: :pile(1), units: 5 },
+    Delivery { to: :trucks, units: 3 },
   ]
 }
 

@@ -124,7 +124,7 @@ fn preferences(plan: Plan, piles: [List<Spot>]) -> List<Paved> {
   for edit spot in found { spot.wanted.sort() }
   found.sort_by(spot => if spot.wanted.is_empty() { unreachable } else { spot.wanted[0].0 })
   for edit spot in found {
-    spot.wanted = match plan.assignments.targets[spot.cell] else continue {
+    spot.wanted = match plan.assignments.by_cell[spot.cell] else continue {
       :trucks => []
       :pile(own) => spot.wanted.filter(it => it.1 == own) + spot.wanted.filter(it => it.1 != own)
     }

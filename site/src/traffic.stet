@@ -1,9 +1,11 @@
 // The record of where one storm's snow went. The map's colors, its arrows and Look come from this.
+import ./destinations { Destination }
 import ./layout { Choice, Layout }
 import ./ledger { Ledger }
+import ./piles { PileNumber }
 
-// Some of one cell's snow, and the pile that took it, or none if it was hauled.
-pub data Delivery { pile: Size?, units: Int }
+// Some of one cell's snow, and where it went.
+pub data Delivery { to: Destination, units: Int }
 
 pub data Traffic {
   // For each of the layout's sources, its deliveries in the order that they were made.
@@ -14,29 +16,29 @@ pub data Traffic {
 
 pub spec fn units_in(made: [Delivery]) -> Int { made.sum(delivery => delivery.units) }
 
-pub spec fn units_to(made: [Delivery], pile: Size?) -> Int {
-  made.sum(delivery => if delivery.pile == pile { delivery.units } else { 0 })
+pub spec fn units_to(made: [Delivery], to: Destination) -> Int {
+  made.sum(delivery => if delivery.to == to { delivery.units } else { 0 })
 }
 
-// What all the cells together sent to a pile, or for none, to the trucks.
-pub spec fn Traffic.total_to(self, pile: Size?) -> Int {
-  @deliveries.sum(made => units_to(made, pile))
+// What all the cells together sent there.
+pub spec fn Traffic.total_to(self, to: Destination) -> Int {
+  @deliveries.sum(made => units_to(made, to))
 }
 
 // Each pile gained just what was delivered to it, and the trucks took just what was left to them.
 pub spec fn Traffic.accounts_for(self, before: Ledger, after: Ledger) -> Bool {
   after.has_same_piles_as(before)
-    and after.hauled == before.hauled + @total_to(none)
+    and after.hauled == before.hauled + @total_to(:trucks)
     and every pile in 0..after.piles.size {
-      after.piles[pile].load == before.piles[pile].load + @total_to(pile)
+      after.piles[pile].load == before.piles[pile].load + @total_to(:pile(pile))
     }
 }
 
 // Where one inch of a cell's snow went. The first inch is 1.
-pub spec fn destination_of(made: [Delivery], inch: Int) -> Size? {
-  latest = made.last() else return none
+pub spec fn destination_of(made: [Delivery], inch: Int) -> Destination {
+  latest = made.last() else return :trucks
   earlier = made[..made.size - 1]
-  if inch > units_in(earlier) { latest.pile } else { destination_of(earlier, inch) }
+  if inch > units_in(earlier) { latest.to } else { destination_of(earlier, inch) }
 }
 
 // Every delivery has some snow in it, and goes to the trucks or to a pile that its own cell has a
@@ -45,7 +47,7 @@ pub spec fn Traffic.keeps_to_routes(self, layout: Layout) -> Bool {
   @is_sized_for(layout) and every source, made in @deliveries {
     every delivery in made {
       delivery.units > 0
-        and if delivery.pile is some(pile) { layout.has_route(layout.sources[source].cell, pile) }
+        and if delivery.to is :pile(pile) { layout.has_route(layout.sources[source].cell, pile) }
     }
   }
 }
@@ -54,23 +56,29 @@ pub spec fn Traffic.keeps_to_routes(self, layout: Layout) -> Bool {
 pub spec fn Traffic.piles_no_truck_snow(self, layout: Layout) -> Bool {
   @is_sized_for(layout) and every source, made in @deliveries {
     every delivery in made {
-      if layout.is_for_trucks(layout.sources[source].cell) { delivery.pile is none }
+      if layout.is_for_trucks(layout.sources[source].cell) { delivery.to == :trucks }
     }
   }
 }
 
 // Whether this inch of a cell's snow went past one of its choices, to a later one or to the trucks.
-pub spec fn Traffic.went_past(self, layout: Layout, pile: Int, source: Int, inch: Int) -> Bool {
+pub spec fn Traffic.went_past(
+  self,
+  layout: Layout,
+  pile: PileNumber,
+  source: Int,
+  inch: Int,
+) -> Bool {
   0 <= source < min(@deliveries.size, layout.sources.size)
     and 1 <= inch <= units_in(@deliveries[source])
     and layout.prefers(layout.sources[source].cell, pile, destination_of(@deliveries[source], inch))
 }
 
 // Whether a pile took any snow once the plows had got to this inch of this cell.
-pub spec fn Traffic.took_more(self, pile: Int, source: Int, inch: Int) -> Bool {
+pub spec fn Traffic.took_more(self, pile: PileNumber, source: Int, inch: Int) -> Bool {
   any other, made in @deliveries {
     any later in inch..=units_in(made) {
-      (later > inch or other >= source) and destination_of(made, later) == pile
+      (later > inch or other >= source) and destination_of(made, later) == :pile(pile)
     }
   }
 }
@@ -121,7 +129,7 @@ pub proof fn hauling_is_a_last_resort(
   delivery: Size,
 ) {
   require traffic.keeps_the_rules(layout, after) and source < layout.sources.size
-  require traffic.deliveries[source].get(delivery) is some(made) and made.pile is none
+  require traffic.deliveries[source].get(delivery) is some(made) and made.to == :trucks
   require not layout.is_for_trucks(layout.sources[source].cell)
   claim every pile, stock in after.piles {
     if layout.has_route(layout.sources[source].cell, pile) { stock.load == stock.capacity }
@@ -137,13 +145,13 @@ pub proof fn assigned_pile_comes_first(
   layout: Layout,
   after: Ledger,
   source: Size,
-  pile: Size,
+  pile: PileNumber,
 ) {
   require traffic.keeps_the_rules(layout, after) and source < layout.sources.size
-  require layout.assignments.targets[layout.sources[source].cell] == :pile(pile)
+  require layout.assignments.by_cell[layout.sources[source].cell] == :pile(pile)
   require layout.has_route(layout.sources[source].cell, pile)
   claim every inch in 1..=units_in(traffic.deliveries[source]) {
-    destination_of(traffic.deliveries[source], inch) == pile
+    destination_of(traffic.deliveries[source], inch) == :pile(pile)
       or (not after.piles[pile].has_room() and not traffic.took_more(pile, source, inch))
   }
 }
@@ -151,7 +159,7 @@ pub proof fn assigned_pile_comes_first(
 proof fn delivery_has_an_inch(made: [Delivery], at: Size) {
   require at < made.size and every delivery in made { delivery.units > 0 }
   claim 0 <= units_in(made[..at]) < units_in(made)
-  claim destination_of(made, units_in(made[..at]) + 1) == made[at].pile
+  claim destination_of(made, units_in(made[..at]) + 1) == made[at].to
 
   if at < made.size - 1 { delivery_has_an_inch(made[..made.size - 1], at) }
 }
@@ -185,37 +193,37 @@ pub fn Traffic.new(layout: Layout) -> Traffic {
   }
 }
 
-// The deliveries are as they were, with one more inch that went to this pile.
-pub spec fn adds_unit(before: [Delivery], after: [Delivery], pile: Size?) -> Bool {
+// The deliveries are as they were, with one more inch that went there.
+pub spec fn adds_unit(before: [Delivery], after: [Delivery], to: Destination) -> Bool {
   units_in(after) == units_in(before) + 1
-    and destination_of(after, units_in(after)) == pile
+    and destination_of(after, units_in(after)) == to
     and (every inch in 1..=units_in(before) {
       destination_of(after, inch) == destination_of(before, inch)
     })
     and every delivery in after {
       delivery.units > 0
-        and (delivery.pile == pile or any earlier in before { earlier.pile == delivery.pile })
+        and (delivery.to == to or any earlier in before { earlier.to == delivery.to })
     }
 }
 
-pub fn Traffic.note_delivery(edit self, source: Size, pile: Size?) {
+pub fn Traffic.note_delivery(edit self, source: Size, to: Destination) {
   proved require source < @deliveries.size
   proved require every delivery in @deliveries[source] { delivery.units > 0 }
   claim @overflow_inches == old @overflow_inches and @deliveries.size == old @deliveries.size
   claim every other, made in @deliveries { other == source or made == (old @deliveries)[other] }
-  claim adds_unit(old @deliveries[source], @deliveries[source], pile)
-  claim every place: Size? {
-    @total_to(place) == (old self).total_to(place) + (if place == pile { 1 } else { 0 })
+  claim adds_unit(old @deliveries[source], @deliveries[source], to)
+  claim every place: Destination {
+    @total_to(place) == (old self).total_to(place) + (if place == to { 1 } else { 0 })
   }
 
   edit made = @deliveries[source]
-  if edit made.last() is some(latest) and latest.pile == pile {
+  if edit made.last() is some(latest) and latest.to.is_same_as(to) {
     latest.units += 1
   } else {
-    made.push(Delivery { pile, units: 1 })
+    made.push(Delivery { to, units: 1 })
   }
 }
 
-pub fn Traffic.note_overflow(edit self, pile: Size, inch: Int) {
+pub fn Traffic.note_overflow(edit self, pile: PileNumber, inch: Int) {
   if @overflow_inches[pile] is none { @overflow_inches[pile] = inch }
 }

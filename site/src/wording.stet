@@ -3,17 +3,17 @@ import ./brush { Tool }
 import ./equipment { Equipment }
 import ./forecast { Forecast, Overflow }
 import ./grid
-import ./piles
+import ./piles { PileNumber }
 
 // As in "A", "A and B" or "A, B and C".
-pub fn letters(numbers: [Int]) -> Text {
+pub fn letters(numbers: [PileNumber]) -> Text {
   names = numbers.map(pile => piles.letter(pile))
   if names.size <= 1 { return names.join("") }
   "{names[..names.size - 1].join(", ")} and {names[names.size - 1]}"
 }
 
 // A headline cuts a long list short, since the gauges under it tell the rest.
-fn few_letters(numbers: [Int]) -> Text {
+fn few_letters(numbers: [PileNumber]) -> Text {
   if numbers.size <= 5 { return letters(numbers) }
   "{numbers[..4].map(pile => piles.letter(pile)).join(", ")} and {numbers.size - 4} more"
 }
@@ -40,7 +40,7 @@ pub fn verdict(forecast: Forecast) -> Verdict {
     }
   } else if forecast.layout.sources.all(source => forecast.layout.is_for_trucks(source.cell)) {
     Verdict { headline: "No pile overflows", detail: "All the pavement is assigned to the trucks." }
-  } else if forecast.layout.cells_served_by(none) == forecast.layout.sources.size {
+  } else if forecast.layout.cells_served_by(:trucks) == forecast.layout.sources.size {
     feet = forecast.plan.equipment.setback_feet()
     near = if feet == 0 { "beside" } else { "within {feet} ft of" }
     Verdict {
@@ -64,7 +64,7 @@ pub fn effect(truckloads_added: Int) -> Text {
   "Your last change {verb} {truckloads_added.abs().with_noun("truckload", "truckloads")}."
 }
 
-pub fn pile_fate(forecast: Forecast, pile: Int) -> Text {
+pub fn pile_fate(forecast: Forecast, pile: PileNumber) -> Text {
   if forecast.overflow_of(pile) is some(overflow) {
     "Overflows at {moment(forecast, overflow)}"
   } else if forecast.layout.can_reach(pile) {

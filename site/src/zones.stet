@@ -1,4 +1,5 @@
 // Divides the pavement by where its snow is going at one stage of the winter.
+import ./destinations { Destination }
 import ./forecast { Forecast }
 import ./grid { Cell }
 import ./layout { Layout }
@@ -7,8 +8,8 @@ import ./traffic { destination_of, units_in }
 
 pub data Zones { by_pile: List<List<Cell>>, hauled: List<Cell> = [] }
 
-spec fn Zones.puts(self, cell: Cell, zone: Size?) -> Bool {
-  pile = zone else return @hauled.has(cell)
+spec fn Zones.puts(self, cell: Cell, zone: Destination) -> Bool {
+  :pile(pile) = zone else return @hauled.has(cell)
   pile < @by_pile.size and @by_pile[pile].has(cell)
 }
 
@@ -32,8 +33,8 @@ pub fn Zones.new(forecast: Forecast, stage: Int) -> Zones {
   var zones = Zones { by_pile: List.filled(layout.piles.size, []) }
   for index, source in layout.sources {
     match zone_of(layout, forecast.stages[stage], index) {
-      some(pile) => zones.by_pile[pile].push(source.cell)
-      none => zones.hauled.push(source.cell)
+      :pile(pile) => zones.by_pile[pile].push(source.cell)
+      :trucks => zones.hauled.push(source.cell)
     }
   }
 
@@ -42,16 +43,16 @@ pub fn Zones.new(forecast: Forecast, stage: Int) -> Zones {
 
 // After a storm, a cell belongs where its last inch went. At any other stage, it belongs to the
 // first of its choices that has room for the next storm.
-fn zone_of(layout: Layout, stage: Stage, index: Size) -> Size? {
+fn zone_of(layout: Layout, stage: Stage, index: Size) -> Destination {
   proved require index < layout.sources.size and stage.traffic.keeps_the_rules(layout, stage.after)
   spec cell = layout.sources[index].cell
   spec made = stage.traffic.deliveries[index]
   claim if made.is_empty() { stage.after.is_next_for(cell, result, layout) }
   claim if not made.is_empty() { result == destination_of(made, units_in(made)) }
-  claim if result is some(pile) { layout.has_route(cell, pile) }
+  claim if result is :pile(pile) { layout.has_route(cell, pile) }
 
   match stage.traffic.deliveries[index].last() {
-    some(delivery) => delivery.pile
-    none => stage.after.first_with_room(layout.sources[index].choices)
+    some(delivery) => delivery.to
+    none => stage.after.next_destination(layout.sources[index].choices)
   }
 }

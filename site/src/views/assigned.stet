@@ -6,9 +6,9 @@ import ./map { tints }
 
 pub view AssignedCells(layout: Layout) {
   for source in layout.sources key source.cell {
-    target = layout.assignments.targets[source.cell] else continue
+    destination = layout.assignments.by_cell[source.cell] else continue
     <g class="assigned" transform="translate({center_x(source.cell)} {center_y(source.cell)})">
-      match target {
+      match destination {
         :pile(pile) => {
           <g class="tint-{pile % tints}" class.too-far={layout.is_assigned_out_of_reach(source)}>
             <Tile/>

@@ -5,7 +5,7 @@ import ../labels { Label, half_height }
 import ../layout { Pile }
 import ../ledger { Stock }
 import ../neighborhood { Neighborhood }
-import ../piles
+import ../piles { PileNumber }
 import ../shapes { center_x, center_y }
 import ../zones { Zones }
 import ./crossing_lines { CrossingLines }
@@ -44,7 +44,7 @@ pub view Map(
     if has_crossings { <CrossingLines layout={forecast.layout} zones={@zones}/> }
     <Scale/>
     for index, pile in forecast.layout.piles key index {
-      <Labels index={index} cells={pile.cells} stock={@stocks[index]} map={@map}/>
+      <Labels pile={index} cells={pile.cells} stock={@stocks[index]} map={@map}/>
     }
     children()
   </svg>
@@ -122,10 +122,10 @@ view KeepClear(map: Neighborhood) {
 }
 
 // The style sheet shows one of the two.
-view Labels(index: Int, cells: [Cell], stock: Stock, map: Neighborhood) {
-  live letter = piles.letter(index)
+view Labels(pile: PileNumber, cells: [Cell], stock: Stock, map: Neighborhood) {
+  live letter = piles.letter(pile)
 
-  <g class="label tint-{index % tints}" class.full={not stock.has_room()}>
+  <g class="label tint-{pile % tints}" class.full={not stock.has_room()}>
     <g class="fitted"><Pill label={labels.off_pavement(@letter, stock, cells, map)}/></g>
     <g class="enlarged"><Pill label={labels.in_middle(@letter, stock, cells)}/></g>
   </g>

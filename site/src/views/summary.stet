@@ -1,7 +1,7 @@
 // The answers: which pile overflows first, what's hauled, and how full each pile is.
 import icons { Icon }
 import ../forecast { Forecast }
-import ../piles
+import ../piles { PileNumber }
 import ../wording
 import ./map { tints }
 
@@ -41,7 +41,7 @@ pub view Summary(forecast: Forecast, stage: Int, truckloads_added: Int) {
   </aside>
 }
 
-view Gauge(forecast: Forecast, stage: Int, pile: Int) {
+view Gauge(forecast: Forecast, stage: Int, pile: PileNumber) {
   stock = forecast.stages.get(stage)?.after.piles.get(pile) else return
   letter = piles.letter(pile)
 
