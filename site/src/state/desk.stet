@@ -1,31 +1,12 @@
-// The plan that's being worked on, which is kept in the browser, and its history.
-import router
-import storage
+// The plan that's being worked on: its history, the preview of a change, and that change's effect.
 import extra/undo { History }
-import ../example
 import ../forecast { Forecast }
 import ../plan { Plan }
 import ./pick
-import ./unreadable
+import ./saves
 
-// This area outlasts a crash of the browser.
-live slot = storage.slot(
-  "plan",
-  example.alder_court(),
-  from_text: Plan.parse,
-  area: :unsent,
-  on.outside_change: take_outside_change(),
-)
-
-// Earlier versions of the page saved here. Their plan is used until this one has saved its own.
-live earlier_slot = storage.slot(
-  "plan",
-  example.alder_court(),
-  from_text: Plan.parse,
-  on.outside_change: follow_pick(),
-)
-
-live has_saved = @slot.found is not none or @slot.is_unreadable
+live store =
+  saves.saved_plan(on.change: pick.follow(@saved.map), on.outside_change: take_outside_change())
 
 var history = History<Plan>.new(max_steps: 200)
 
@@ -35,7 +16,7 @@ var draft: Plan? = none
 // How many truckloads the latest change added. It's negative if that saved some.
 var latest_effect = 0
 
-pub live saved = if @has_saved { @slot.value } else { @earlier_slot.value }
+pub live saved = @store.value
 live saved_forecast = Forecast(@saved)
 pub live forecast = @draft.map(plan => Forecast(plan)) else @saved_forecast
 
@@ -45,7 +26,7 @@ pub live truckloads_added = if @draft is none {
   @forecast.truckloads() - @saved_forecast.truckloads()
 }
 
-pub live is_unreadable = if @has_saved { @slot.is_unreadable } else { @earlier_slot.is_unreadable }
+pub live is_unreadable = @store.is_unreadable
 pub live can_undo = @history.can_undo()
 pub live can_redo = @history.can_redo()
 
@@ -82,36 +63,13 @@ pub fn redo_change() {
   if @history.redo(edit plan) { save(plan) }
 }
 
-// A tab that was asleep may not have heard of another tab's save.
-pub fn latest() -> Plan {
-  read_again()
-  @saved
-}
-
-fn read_again() {
-  @slot.read_again()
-  unreadable.read_again()
-}
-
-task catch_up_on_waking {
-  loop {
-    await Window.wait_for(["visibilitychange", "focus"])
-    read_again()
-  }
-}
-
-task guard_unsaved_work {
-  run while @slot.has_failed
-
-  await router.ask_before_leaving("Your plan couldn’t be saved. Leave anyway?")
-}
+// The saved plan, even if this tab hadn't yet heard of the latest save.
+pub fn latest() -> Plan { @store.latest() }
 
 fn save(plan: Plan) {
   @draft = none
   @latest_effect = 0
-  if @is_unreadable { unreadable.set_aside() }
-  @slot.set(plan)
-  follow_pick()
+  @store.set(plan)
 }
 
 // Another tab has changed the plan, and Undo here would erase its work.
@@ -119,7 +77,4 @@ fn take_outside_change() {
   @history.clear()
   @latest_effect = 0
   @draft = none
-  follow_pick()
 }
-
-fn follow_pick() { pick.follow(@saved.map) }

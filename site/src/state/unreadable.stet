@@ -3,9 +3,10 @@ import browser
 import page { StorageArea }
 import storage
 import ../plan { Plan }
+import ./save_places { key }
 
 var latest: Text? = find_latest()
-live other_tabs = storage.watch("plan", on.outside_change: read_again())
+live other_tabs = storage.watch(key, on.outside_change: read_again())
 
 pub live is_on_offer = @latest is not none
 
@@ -20,16 +21,18 @@ pub fn download() {
 // then another would pass for the latest.
 pub fn set_aside() {
   text = @latest else return
-  earlier = texts_set_aside(:unsent)
+  earlier = texts_set_aside(save_places.area)
 
   // If there's no room for a copy, the slot won't save over the original.
-  if earlier.last() != text { _ = Storage.set(:unsent, key_of(earlier.size + 1), text) }
+  if earlier.last() != text {
+    _ = Storage.set(save_places.area, key_of(earlier.size + 1), text)
+  }
 }
 
-// Earlier versions of the page saved in :local, so what's there is older.
+// This looks from the newest to the oldest.
 fn find_latest() -> Text? {
-  for area in [StorageArea.unsent, StorageArea.local] {
-    if Storage.get(area, "plan") is some(text) and Plan.parse(text) is none { return text }
+  for area in [save_places.area, save_places.earlier_area] {
+    if Storage.get(area, key) is some(text) and Plan.parse(text) is none { return text }
     if texts_set_aside(area).last() is some(text) { return text }
   }
 
@@ -45,5 +48,5 @@ fn texts_set_aside(area: StorageArea) -> List<Text> {
 
 // These are the keys under which storage.slot keeps what it couldn't read.
 fn key_of(number: Int) -> Text {
-  if number == 1 { "plan.unread" } else { "plan.unread.{number}" }
+  if number == 1 { "{key}.unread" } else { "{key}.unread.{number}" }
 }
