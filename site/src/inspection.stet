@@ -1,7 +1,7 @@
 // What to tell someone who points at a cell.
 import ./forecast { Forecast }
 import ./grid { Cell }
-import ./layout { Layout, Source, are_choices_for }
+import ./layout { Layout, Source, are_choices_for, is_obstacle }
 import ./piles { PileNumber }
 import ./plan { Plan }
 import ./routes
@@ -20,13 +20,14 @@ spec fn is_allowed_push(path: [Cell], start: Cell, plan: Plan) -> Bool {
 }
 
 pub fn inspect(forecast: Forecast, stage: Int, cell: Cell) -> Inspection {
+  // README.md's row "The map follows the snow".
   claim every path in result.paths { is_allowed_push(path, cell, forecast.plan) }
-  claim every path in result.paths {
-    every passed in path { forecast.plan.map.squares[passed].ground != :building }
-  }
 
+  // Its row "Snow is never pushed through a building or a hydrant". That follows from the claim
+  // above only while the code's `is_plowed` is right, since `is_plowable` goes by it. Saying it
+  // again here keeps a slip in that code from changing it.
   claim every path in result.paths {
-    every passed in path { not forecast.plan.map.squares[passed].has_hydrant }
+    every passed in path { not is_obstacle(forecast.plan.map.squares[passed]) }
   }
 
   match forecast.layout.sources.find_where(source => source.cell == cell) {

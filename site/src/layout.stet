@@ -29,18 +29,13 @@ pub type Layout {
   // These are in the order that they're plowed, which begins with the cells nearest to a pile.
   pub readonly sources: List<Source>,
 }
-  // No pile covers a cell that has to stay clear, and no route leaves the pavement too soon.
-  claim every pile in @piles {
-    every cell in pile.cells { piles.may_pile_on(@map, cell) }
-  }
+  // Each quoted rule is a row of README.md's table.
+  //
+  // What a route may cross. The first claim gives all of it, but by `may_cross`, which shares
+  // `is_plowed` with the code. A slip there would change the claim too, so the next two say it
+  // again from the squares alone.
   claim every pile in @piles { pile.routes.lead_to(pile.cells, @map, @curb_steps) }
-  // A pile in two parts would carry snow across whatever lies between them.
-  claim every pile in @piles {
-    piles.is_connected(pile.cells) and piles.is_whole(pile.cells, @map)
-  }
-  claim piles.cover_lawn(@piles.map(pile => pile.cells), @map)
-  // A hydrant or a building isn't plowed, and no route starts on one or steps onto one.
-  claim every source in @sources { not is_obstacle(@map.squares[source.cell]) }
+  // "Snow is never pushed through a building or a hydrant": no route is on one or steps onto one.
   claim every pile in @piles {
     every cell: Cell {
       if pile.routes.ways[cell] is some(way) {
@@ -49,7 +44,7 @@ pub type Layout {
       }
     }
   }
-  // No route is off the pavement far from its pile, or runs over a cell of any pile.
+  // "A push leaves the pavement only near its pile", and never runs over a cell of any pile.
   claim every pile in @piles {
     every cell: Cell {
       if pile.routes.ways[cell] is some(way) and way.steps > 0 {
@@ -58,18 +53,33 @@ pub type Layout {
       }
     }
   }
-  // Pavement with no hydrant is plowed once, and only toward piles that it has a route to.
+  // "Snow is never pushed through a building or a hydrant" once it's on its pile, either. A pile in
+  // two parts would carry snow across whatever lies between them.
+  claim every pile in @piles {
+    piles.is_connected(pile.cells) and piles.is_whole(pile.cells, @map)
+  }
+  // "Snow is never piled on a keep-clear cell", and all other pile lawn is in exactly one pile.
+  claim every pile in @piles {
+    every cell in pile.cells { piles.may_pile_on(@map, cell) }
+  }
+  claim piles.cover_lawn(@piles.map(pile => pile.cells), @map)
+  // "Cleared = piled + melted + hauled" counts each plowed cell once. The first claim goes by the
+  // code's `is_plowed`, so the next two say again which cells those are.
   claim @sources.size == @map.squares.count(square => square.is_plowed())
   claim every cell: Cell {
     (@map.squares[cell].ground == :pavement and not is_obstacle(@map.squares[cell]))
       == any source in @sources { source.cell == cell }
   }
+  claim every source in @sources { not is_obstacle(@map.squares[source.cell]) }
+  // "Snow goes to a nearby pile with room" and "Assigned snow goes where it's sent": a cell tries
+  // just the piles that it has a route to, in the right order. That those routes are the shortest,
+  // and within the longest push, is `is_for`, which `Layout.new` claims.
   claim every source in @sources {
     are_choices_for(source.cell, @assignments.by_cell[source.cell], source.choices, @piles)
   }
 
 // What a plow must never hit. Only claims use this, so a slip in the code can't change it.
-spec fn is_obstacle(square: Square) -> Bool { square.has_hydrant or square.ground == :building }
+pub spec fn is_obstacle(square: Square) -> Bool { square.has_hydrant or square.ground == :building }
 
 // A cell that's assigned to the trucks has no choices. Any other has just the piles that it has a
 // route to.
