@@ -14,6 +14,7 @@ test "the example's piles and hydrants are on the map" {
   expect tab.count(css(".map .hydrant")) == 4
 }
 
+// This is README.md's example.
 test "in the example, piles of 8 ft save two truckloads" {
   tab = open_tab("/")
   expect totals(tab) == "5 | $900 | 49 in"
@@ -23,6 +24,9 @@ test "in the example, piles of 8 ft save two truckloads" {
   tab.type("Pile height", "8")
   expect totals(tab) == "3 | $540 | 49 in"
   expect tab.is_visible("Your last change saves 2 truckloads.")
+  tab.click("Contractor’s map")
+  expect text_of(tab, ".estimate b") == "3 truckloads"
+  expect text_of(tab, ".sheet ol").contains("up to 8 ft high")
 }
 
 test "the page opens at the first overflow, with the winter's totals" {
