@@ -81,7 +81,7 @@ test "a stroke that covers the picked pile and is canceled leaves it picked" {
   expect tab.is_checked("Pile B")
 }
 
-test "nothing is picked until Send to is chosen, and the trucks stay picked like any choice" {
+test "nothing is picked until Send to is chosen, and the trucks stay picked like any pile" {
   tab = open_street([".====o"])
   paint(tab, "Pile lawn", (0, 0), (0, 0))
   tab.click("Send to")
@@ -130,10 +130,10 @@ test "the pile that's picked stays picked when its letter changes, until it's go
   paint(tab, "Pile lawn", (9, 0), (9, 0))
   tab.click("Send to")
   expect tab.is_checked("Pile C")
-  for (row, choice) in [(1, "Pile A"), (0, "The trucks")] {
+  for (row, label) in [(1, "Pile A"), (0, "The trucks")] {
     paint(tab, "Eraser", (0, row), (9, row))
     tab.click("Send to")
-    expect tab.is_checked(choice)
+    expect tab.is_checked(label)
   }
 }
 
